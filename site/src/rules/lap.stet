@@ -1,0 +1,65 @@
+// The rule that a stroke goes around exactly once. It's stated on the stroke's progress, which is
+// how many degrees each of its spots has come around the center since the first.
+
+// No hand stops on the very spot where it began, so one lap is anything in this range.
+pub const shortest_lap = 330
+pub const longest_lap = 420
+
+// A pen often hooks backward as it lands or lifts.
+const longest_retreat = 30
+
+// With fewer spots than this allows, the corners of a square would pass for a perfect circle.
+const longest_step = 40
+
+// The reasons why a stroke may not count.
+pub type Refusal = too_small | doubled_back | unfinished | overshot | skipped
+
+spec fn never_doubles_back(progress: [Int]) -> Bool {
+  every later in 0..progress.size {
+    every earlier in 0..later { progress[earlier] - progress[later] <= longest_retreat }
+  }
+}
+
+spec fn never_skips(progress: [Int]) -> Bool {
+  every i in 1..progress.size { progress[i] - progress[i - 1] <= longest_step }
+}
+
+pub spec fn is_one_lap(progress: [Int]) -> Bool {
+  progress.any(degrees => degrees >= shortest_lap)
+    and progress.all(degrees => degrees <= longest_lap)
+    and never_doubles_back(progress)
+    and never_skips(progress)
+}
+
+// Fails with the reason, unless this is one lap.
+pub fn check_lap(progress: [Int]) {
+  require progress.first() == 0
+  claim succeeds == is_one_lap(progress)
+
+  var furthest = 0, has_skipped = false
+  for i, degrees in progress {
+    invariant progress[..max(i, 1)].has(furthest) and every j in 0..i { progress[j] <= furthest }
+    invariant never_doubles_back(progress[..i]) and has_skipped != never_skips(progress[..i])
+
+    if furthest - degrees > longest_retreat { fail Refusal.doubled_back }
+    if i > 0 and degrees - progress[i - 1] > longest_step { has_skipped = true }
+    furthest = max(furthest, degrees)
+  }
+
+  if furthest < shortest_lap { fail Refusal.unfinished }
+  if furthest > longest_lap { fail Refusal.overshot }
+  if has_skipped { fail Refusal.skipped }
+}
+
+// Nobody can earn a score by leaving out a side, or by going over the same ground again.
+pub proof fn a_lap_covers_the_circle_once(progress: [Int], direction: Int) {
+  require progress.first() == 0, is_one_lap(progress), 0 <= direction < 360
+  claim progress.any(degrees => (degrees - direction).abs() <= 30)
+  claim every a in progress {
+    every b in progress { a - b <= 450 }
+  }
+
+  // The first spot to come near the direction can't have jumped past it.
+  first = progress.find_where(degrees => degrees >= direction - 30) else return
+  prove (progress[first] - direction).abs() <= 30
+}
