@@ -1,0 +1,86 @@
+// Finds the circle that best fits a shape, by least squares over evenly spaced directions.
+import math { tau }
+import ./edge { Course, Edge, cut_depth, mean, sample_count, travel_to }
+import ./lap { check_lap }
+import ./orbit { Orbit }
+import ./point { Point, mix }
+
+// A fairly round loop settles in three or four rounds, and a triangle in about ten.
+const fitting_rounds = 16
+
+pub data Circle { center: Point, radius: F64 }
+pub data Fit { circle: Circle, edge: Edge }
+
+// One turn of an orbit, closed up, and still at its own size.
+data Outline { course: Course, radii: List<F64>, gap: F64, miss: F64 }
+
+// Fails with a Refusal unless the shape goes once around the circle's center.
+pub fn fit_shape(shape: [(Int, Int)]) -> Fit {
+  require not shape.is_empty()
+  claim if succeeds { goes_around_once(shape, result.circle.center) }
+
+  points = points_of(shape)
+  center = best_center(points)
+  orbit = Orbit(points, center)
+  check_lap(orbit.progress)
+
+  outline = outline_of(orbit)
+  radius = mean(outline.radii)
+  errors = outline.radii.map(distance => distance / radius - 1.0)
+  Fit {
+    circle: Circle { center, radius },
+    edge: Edge { course: outline.course, errors, gap: outline.gap, miss: outline.miss / radius },
+  }
+}
+
+pub spec fn goes_around_once(shape: [(Int, Int)], center: Point) -> Bool {
+  lap.is_one_lap(Orbit(points_of(shape), center).progress)
+}
+
+fn points_of(shape: [(Int, Int)]) -> List<Point> {
+  shape.map(((x, y)) => Point { x: F64(x), y: F64(y) })
+}
+
+// From a wrong center, the radii rise and fall once around the loop, and their crest points toward
+// the right one. The best fit is where that wave is gone.
+fn best_center(points: [Point]) -> Point {
+  var center = middle_of(points)
+  for _ in 0..fitting_rounds {
+    orbit = Orbit(points, center)
+
+    // This is far from a loop, and will be refused.
+    if orbit.sweep() < 0.75 * tau { break }
+    outline = outline_of(orbit)
+    center += outline.course.wave_in(outline.radii, 1)
+  }
+
+  center
+}
+
+// A shape touches both axes, so its middle is halfway to its farthest extent along each.
+fn middle_of(points: [Point]) -> Point {
+  var corner = Point {}
+  for point in points {
+    corner = Point { x: max(corner.x, point.x), y: max(corner.y, point.y) }
+  }
+
+  corner / 2.0
+}
+
+// If the stroke overlaps itself, this trims both of its ends alike. If it stops short, this cuts
+// straight across the gap.
+fn outline_of(orbit: Orbit) -> Outline {
+  drawn = min(orbit.sweep(), tau)
+  trimmed = (orbit.sweep() - drawn) / 2.0
+  gap = tau - drawn
+  (first, last) = (orbit.radius_at(trimmed), orbit.radius_at(trimmed + drawn))
+  radii = List.filled_by(sample_count, sample => {
+    travel = travel_to(sample)
+    if travel <= drawn { return orbit.radius_at(trimmed + travel) }
+    mix(last, first, (travel - drawn) / gap) * (1.0 - cut_depth(travel, gap))
+  })
+
+  untrimmed = Course { start: orbit.start, is_clockwise: orbit.is_clockwise }
+  course = Course { ..untrimmed, start: untrimmed.angle_after(trimmed).floor_mod(tau) }
+  Outline { course, radii, gap, miss: last - first }
+}

@@ -1,0 +1,70 @@
+// A stroke as it's seen from a center. Reading it by angle, and not spot by spot, is what keeps the
+// pointer's sampling rate and the hand's speed out of the score.
+import ./point { Point, mix, turn_between }
+
+// `angle` is how far the stroke has come around since it began, in its own direction.
+data Sighting { angle: F64, radius: F64 }
+
+pub type Orbit {
+  pub readonly start: F64,
+  pub readonly is_clockwise: Bool,
+  // There's one of these for each spot, in whole degrees.
+  pub readonly progress: List<Int>,
+  // These are only the spots that went farther around than any before them.
+  advances: List<Sighting>,
+}
+  claim @progress.first() == 0 and not @advances.is_empty()
+
+pub fn Orbit.new(points: [Point], center: Point) -> Orbit {
+  require not points.is_empty()
+
+  offsets = points.map(point => point - center)
+  angles = unwound(offsets.map(offset => offset.angle()))
+  is_clockwise = angles[angles.size - 1] >= 0.0
+  var progress: List<Int> = [0]
+  var advances: List<Sighting> = [Sighting { angle: 0.0, radius: offsets[0].length() }]
+  for i in 1..offsets.size {
+    angle = if is_clockwise { angles[i] } else { -angles[i] }
+    progress.push(angle.to_degrees().round().to_int_clamped())
+    if angle > advances[advances.size - 1].angle {
+      advances.push(Sighting { angle, radius: offsets[i].length() })
+    }
+  }
+
+  Orbit { start: offsets[0].angle(), is_clockwise, progress, advances }
+}
+
+// How far each angle has turned from the first, counting whole turns too.
+fn unwound(angles: [F64]) -> List<F64> {
+  var turned: List<F64> = [0.0]
+  for i in 1..angles.size {
+    turned.push(turned[i - 1] + turn_between(angles[i - 1], angles[i]))
+  }
+
+  turned
+}
+
+// The farthest that the stroke got around.
+pub fn Orbit.sweep(self) -> F64 { @advances[@advances.size - 1].angle }
+
+// The stroke's distance from the center when it had come this far around. Joining the spots with
+// straight lines would turn a slow pointer's circle into a polygon, so this joins their radii with
+// a cubic curve.
+pub fn Orbit.radius_at(self, angle: F64) -> F64 {
+  next = @advances.partition_point(sighting => sighting.angle <= angle)
+  if next == 0 { return @advances[0].radius }
+  if next == @advances.size { return @advances[next - 1].radius }
+
+  (before, after) = (@advances[next - 1], @advances[next])
+  width = after.angle - before.angle
+  share = (angle - before.angle) / width
+  rise = after.radius - before.radius
+  bow = mix(@slope_at(next - 1) * width - rise, rise - @slope_at(next) * width, share)
+  max(0.0, before.radius + rise * share + bow * share * (1.0 - share))
+}
+
+fn Orbit.slope_at(self, index: Int) -> F64 {
+  before = @advances[max(index - 1, 0)]
+  after = @advances[min(index + 1, @advances.size - 1)]
+  (after.radius - before.radius) / (after.angle - before.angle)
+}
