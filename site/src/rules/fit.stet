@@ -1,7 +1,7 @@
 // Finds the circle that best fits a shape, by least squares over evenly spaced directions.
 import math { tau }
 import ./edge { Course, Edge, cut_depth, mean, sample_count, travel_to }
-import ./lap { check_lap }
+import ./lap { check_lap, is_one_lap }
 import ./orbit { Orbit }
 import ./point { Point, mix }
 
@@ -17,7 +17,7 @@ data Outline { course: Course, radii: List<F64>, gap: F64, miss: F64 }
 // Fails with a Refusal unless the shape goes once around the circle's center.
 pub fn fit_shape(shape: [(Int, Int)]) -> Fit {
   require not shape.is_empty()
-  claim if succeeds { goes_around_once(shape, result.circle.center) }
+  claim succeeds == goes_around_once(shape)
 
   points = points_of(shape)
   center = best_center(points)
@@ -33,8 +33,10 @@ pub fn fit_shape(shape: [(Int, Int)]) -> Fit {
   }
 }
 
-pub spec fn goes_around_once(shape: [(Int, Int)], center: Point) -> Bool {
-  lap.is_one_lap(Orbit(points_of(shape), center).progress)
+pub spec fn goes_around_once(shape: [(Int, Int)]) -> Bool {
+  require not shape.is_empty()
+
+  is_one_lap(Orbit(points_of(shape), best_center(points_of(shape))).progress)
 }
 
 fn points_of(shape: [(Int, Int)]) -> List<Point> {

@@ -1,0 +1,56 @@
+// Decides whether a stroke counts. This is the only way from a stroke to a roti.
+import ./fit { Circle, Fit, fit_shape, goes_around_once }
+import ./lap { Refusal }
+import ./point { Point }
+import ./stroke {
+  Frame, Move, Spot, board_width, frame_of, is_moved_copy, shape_ignores_position_and_size,
+  shape_of, shape_width,
+}
+
+// A roti has to be wider than this.
+pub const smallest_width = board_width / 5
+
+// Fails with a Refusal if the stroke doesn't count. The circle is in the board's units.
+pub fn judge(stroke: [Spot]) -> Fit {
+  claim if succeeds { goes_around_once(shape_of(stroke)) }
+  claim if succeeds { 2.0 * result.circle.radius > F64(smallest_width) }
+  claim if fails { not is_large_lap(stroke) }
+
+  // No dot or flick of the wrist is ever scored.
+  claim if succeeds {
+    any a in stroke {
+      any b in stroke { b.x - a.x > smallest_width or b.y - a.y > smallest_width }
+    }
+  }
+
+  if stroke.is_empty() { fail Refusal.too_small }
+  frame = frame_of(stroke)
+  if frame.width <= smallest_width { fail Refusal.too_small }
+  fitted = fit_shape(shape_of(stroke))
+  circle = on_board(fitted.circle, frame)
+
+  // A long tail can give a wide frame to a small loop.
+  if not (2.0 * circle.radius > F64(smallest_width)) { fail Refusal.too_small }
+  Fit { circle, edge: fitted.edge }
+}
+
+spec fn is_large_lap(stroke: [Spot]) -> Bool {
+  not stroke.is_empty()
+    and frame_of(stroke).width > smallest_width
+    and fit_shape(shape_of(stroke)) returns fitted
+    and 2.0 * on_board(fitted.circle, frame_of(stroke)).radius > F64(smallest_width)
+}
+
+fn on_board(circle: Circle, frame: Frame) -> Circle {
+  scale = F64(frame.width) / F64(shape_width)
+  corner = Point { x: F64(frame.left), y: F64(frame.top) }
+  Circle { center: corner + circle.center * scale, radius: circle.radius * scale }
+}
+
+// The score is worked out from the edge alone, so position and size can't affect it.
+pub proof fn edge_ignores_position_and_size(stroke: [Spot], other: [Spot], move: Move) {
+  require is_moved_copy(stroke, other, move), judge(stroke) succeeds, judge(other) succeeds
+  claim identical(judge(other).edge, judge(stroke).edge)
+
+  shape_ignores_position_and_size(stroke, other, move)
+}

@@ -1,0 +1,55 @@
+import math { tau }
+import ./hand { Hand, clumsy, spot_at, wavy }
+import ./point { polar }
+
+fn traced(steps: Int, point_at: fn(F64) -> Point) -> List<Spot> {
+  List.filled_by(steps + 1, step => spot_at(point_at(F64(step) / F64(steps) * tau)))
+}
+
+test "the circle is found where it was drawn" {
+  center = Point { x: 31_000.0, y: -4_000.0 }
+  circle = judge(Hand { center, radius: 17_000.0, waves: wavy(3, 0.1).waves }.stroke()).circle
+  expect (circle.center - center).length() < 5.0 and circle.radius.is_near(17_000.0, 5.0)
+}
+
+test "a roti has to be wider than a fifth of the board" {
+  _ = judge(Hand { radius: 10_010.0 }.stroke())
+  expect judge(Hand { radius: 10_000.0 }.stroke()) fails Refusal.too_small
+  expect judge([]) fails Refusal.too_small
+  expect judge([Spot { x: 5, y: 5 }]) fails Refusal.too_small
+}
+
+test "a thin oval isn't made large enough by its length" {
+  expect judge(Hand { ..wavy(2, 0.3), radius: 9_000.0 }.stroke()) fails Refusal.too_small
+}
+
+test "it has to go around once, in either direction" {
+  way = each(1.0, -1.0)
+  _ = judge(Hand { ..clumsy(), sweep: way * each(338.0, 360.0, 412.0) }.stroke())
+  expect judge(Hand { sweep: way * each(90.0, 180.0, 320.0) }.stroke()) fails Refusal.unfinished
+  expect judge(Hand { sweep: way * each(430.0, 720.0, 1080.0) }.stroke()) fails Refusal.overshot
+}
+
+test "a line, a figure of eight and a loop within a loop don't count" {
+  expect judge(traced(40, t => Point { x: t * 9_000.0, y: t * 2_000.0 })) fails Refusal.unfinished
+  eight = traced(90, t => Point { x: (2.0 * t + 1.0).sin(), y: 2.0 * (t + 0.5).sin() } * 20_000.0)
+  expect judge(eight) fails Refusal.doubled_back
+  expect judge(
+    traced(120, t => polar(2.0 * t, 25_000.0) + polar(t, 9_000.0))
+  ) fails Refusal.overshot
+}
+
+test "the corners of a hexagon aren't a circle" {
+  expect judge(Hand { steps: 6 }.stroke()) fails Refusal.skipped
+}
+
+test "any scribble is judged without a panic" (stroke: List<Spot>) {
+  _ = judge(stroke) catch _ { return }
+}
+
+type Reach = Int where 1 <= it <= 90_000
+
+test "any jagged loop is judged without a panic" (radii: [Reach; 24]) {
+  stroke = List.filled_by(25, i => spot_at(polar(F64(i) / 24.0 * tau, F64(radii[i % 24]))))
+  _ = judge(stroke) catch _ { return }
+}
