@@ -1,0 +1,92 @@
+// Splits an edge's error into five parts, which add back up to it at every sample.
+import math { tau }
+import ./edge { Course, Edge, cut_depth, mean, sample_count, travel_to }
+import ./point { Point }
+
+pub type Part = oval | triangle | square | spiral | tremor
+
+pub data Parts {
+  // These three are waves with two, three and four crests, as `Course.wave_in` gives them.
+  oval: Point,
+  triangle: Point,
+  square: Point,
+  // How much the radius grows in one turn.
+  drift: F64,
+  spiral: List<F64>,
+  tremor: List<F64>,
+  course: Course,
+}
+
+// The spiral comes out first, because a step in the edge would otherwise be taken for lumps.
+// The tremor is whatever is left at the end.
+pub fn split(edge: Edge) -> Parts {
+  course = edge.course
+  cut = List.filled_by(sample_count, sample => -cut_depth(travel_to(sample), edge.gap))
+  coil = coil_of(edge.gap)
+  drift = drift_in(minus(edge.errors, cut), coil, edge)
+  spiral = without_waves(plus(cut, scaled(coil, drift)), course, 1)
+  closed = minus(edge.errors, spiral)
+  Parts {
+    oval: course.wave_in(closed, 2),
+    triangle: course.wave_in(closed, 3),
+    square: course.wave_in(closed, 4),
+    drift,
+    spiral,
+    tremor: without_waves(closed, course, 4),
+    course,
+  }
+}
+
+// What one part adds to the edge at each sample.
+pub fn Parts.errors_of(self, part: Part) -> List<F64> {
+  match part {
+    :oval => wave_along(@course, @oval, 2)
+    :triangle => wave_along(@course, @triangle, 3)
+    :square => wave_along(@course, @square, 4)
+    :spiral => @spiral
+    :tremor => @tremor
+  }
+}
+
+pub fn wave_along(course: Course, wave: Point, crests: Int) -> List<F64> {
+  List.filled_by(sample_count, sample => {
+    phase = F64(crests) * course.angle_of(sample)
+    wave.x * phase.cos() + wave.y * phase.sin()
+  })
+}
+
+// A radius that grows steadily by 1 along the stroke, and falls back across its gap.
+pub fn coil_of(gap: F64) -> List<F64> {
+  drawn = tau - gap
+  List.filled_by(sample_count, sample => {
+    travel = travel_to(sample)
+    if travel <= drawn { travel / drawn - 0.5 } else { 0.5 - (travel - drawn) / gap }
+  })
+}
+
+// The drift is the amount of coil that best explains what no lumps can. It's never more than the
+// ends really miss by, so a loop that closes has no spiral, however shaky it is.
+fn drift_in(errors: [F64], coil: [F64], edge: Edge) -> F64 {
+  step = without_waves(coil, edge.course, 4)
+  best = math.dot(errors, step) / math.dot(step, step)
+  best.clamp(min(edge.miss, 0.0), max(edge.miss, 0.0))
+}
+
+// Takes away the mean, and every wave that has up to this many crests. Those of one crest only move
+// the circle.
+fn without_waves(samples: [F64], course: Course, most_crests: Int) -> List<F64> {
+  level = mean(samples)
+  var rest = samples.map(sample => sample - level)
+  for crests in 1..=most_crests {
+    rest = minus(rest, wave_along(course, course.wave_in(samples, crests), crests))
+  }
+
+  rest
+}
+
+pub fn plus(a: [F64], b: [F64]) -> List<F64> { List.filled_by(a.size, i => a[i] + b[i]) }
+fn minus(a: [F64], b: [F64]) -> List<F64> { List.filled_by(a.size, i => a[i] - b[i]) }
+pub fn scaled(samples: [F64], factor: F64) -> List<F64> { samples.map(sample => sample * factor) }
+
+// The root mean square, which is how far the edge typically strays.
+pub fn size_of(errors: [F64]) -> F64 { mean(errors.map(error => error * error)).sqrt() }

@@ -1,0 +1,85 @@
+import ./hand { Hand, Wave, clumsy, spot_at, wavy }
+import ./judge { judge }
+import ./point { polar }
+
+fn parts_of(hand: Hand) -> Parts { split(judge(hand.stroke()).edge) }
+
+fn is_alone(parts: Parts, part: Part, others_under: F64) -> Bool {
+  Part.all.all(other => other == part or size_of(parts.errors_of(other)) < others_under)
+}
+
+test "each lump is found at its height, and taken for nothing else" {
+  (part, crests) = each((Part.oval, 2), (Part.triangle, 3), (Part.square, 4), (Part.tremor, 9))
+  hand = Hand {
+    ..wavy(crests, 0.05, toward: 20.0),
+    start: each(0.0, 77.0),
+    sweep: each(360.0, -390.0),
+  }
+
+  parts = parts_of(hand)
+  expect size_of(parts.errors_of(part)).is_near(0.05 / 2.0.sqrt(), 0.0002)
+  expect is_alone(parts, part, 0.0002)
+}
+
+test "a lump points the same way on the screen, wherever the stroke starts and whichever way it goes" {
+  parts = parts_of(Hand {
+    ..wavy(3, 0.05, toward: 20.0),
+    start: each(0.0, 200.0),
+    sweep: each(360.0, -360.0),
+  })
+
+  expect (parts.triangle - polar(60.0.to_radians(), 0.05)).length() < 0.0002
+}
+
+test "a spiral isn't taken for lumps" {
+  drift = each(0.15, -0.15)
+  parts = parts_of(Hand { drift, sweep: each(360.0, -360.0, 400.0) })
+  expect parts.drift.is_near(drift, 0.005) and is_alone(parts, :spiral, 0.002)
+}
+
+test "a gap is a failure to close" {
+  parts = parts_of(Hand { sweep: 334.0 })
+  expect size_of(parts.spiral) > 0.004 and is_alone(parts, :spiral, 0.0005)
+}
+
+test "a shaky loop that closes has no spiral" {
+  expect size_of(parts_of(wavy(5, 0.04, toward: F64(each(0..6)) * 12.0)).spiral) < 0.0002
+}
+
+test "a flick as the pen lifts isn't taken for a spiral all the way around" {
+  var points = Hand {}.points()
+  points[120] = Hand { radius: 36_000.0 }.point_at(1.0)
+  edge = judge(points.map(spot_at)).edge
+  expect edge.miss > 0.19 and split(edge).drift < 0.04
+}
+
+test "a mixture is taken apart" {
+  parts = parts_of(clumsy())
+  expect parts.oval.length().is_near(0.06, 0.004)
+  expect parts.triangle.length().is_near(0.03, 0.003)
+  expect parts.square.length().is_near(0.015, 0.003)
+  expect parts.drift.is_near(0.08, 0.015)
+  expect size_of(parts.tremor).is_near(0.008 / 2.0.sqrt(), 0.001)
+}
+
+type Permille = Int where -60 <= it <= 60
+type Overrun = Int where -15 <= it <= 45
+
+test "the parts add up to the whole error" (
+  heights: [Permille; 6],
+  drift: Permille,
+  overrun: Overrun,
+) {
+  waves = List.filled_by(6, i => Wave {
+    crests: i + 2,
+    height: F64(heights[i]) / 1000.0,
+    toward: F64(i * i),
+  })
+
+  edge = judge(Hand { waves, drift: F64(drift) / 500.0, sweep: F64(360 + overrun) }.stroke()).edge
+  parts = split(edge)
+  var rest = copy edge.errors
+  for part in Part.all { rest = minus(rest, parts.errors_of(part)) }
+
+  expect rest.all(error => error.abs() < 0.00001)
+}
