@@ -1,0 +1,56 @@
+// The rule for a habit: a distortion has to point the same way across most attempts.
+import ./score { Stray }
+
+// Random errors quite often agree in three tries of five, and seldom in six of eight.
+pub const stack_size = 8
+pub const votes_needed = 6
+
+// A distortion that's fainter than this doesn't point anywhere.
+const faintest = 50
+const widest_spread = 45
+
+// A direction in degrees, where 360 brings the distortion back onto itself. So an oval that lies
+// flat is at 0, and one that stands up is at 180.
+pub type Heading = Int where 0 <= it < 360
+
+// One distortion, in one attempt.
+pub data Lean { heading: Heading, strength: Stray }
+
+fn degrees_apart(a: Heading, b: Heading) -> Int { min((a - b).abs(), 360 - (a - b).abs()) }
+
+pub fn Lean.points_toward(self, heading: Heading) -> Bool {
+  @strength >= faintest and degrees_apart(@heading, heading) <= widest_spread
+}
+
+pub fn votes_for(leans: [Lean], heading: Heading) -> Int {
+  leans.count(lean => lean.points_toward(heading))
+}
+
+// A heading that as many attempts as possible agree on.
+pub fn favorite_heading(leans: [Lean]) -> Heading {
+  claim every other in 0..360 { votes_for(leans, other) <= votes_for(leans, result) }
+
+  var best: Heading = 0
+  for heading in 0..360 {
+    invariant every other in 0..heading { votes_for(leans, other) <= votes_for(leans, best) }
+
+    if votes_for(leans, heading) > votes_for(leans, best) { best = heading }
+  }
+
+  best
+}
+
+pub fn is_habit(votes: Size, attempts: Size) -> Bool {
+  claim if result { 2 * votes > attempts and attempts >= stack_size }
+  claim if attempts == stack_size { result == (votes >= votes_needed) }
+
+  attempts >= stack_size and votes * stack_size >= attempts * votes_needed
+}
+
+// Attempts that are said to agree never pull against each other, and none of them is too faint to
+// matter.
+pub proof fn agreeing_leans_pull_together(a: Lean, b: Lean, heading: Heading) {
+  require a.points_toward(heading), b.points_toward(heading)
+  claim (a.heading - b.heading + 90).floor_mod(360) <= 180
+  claim a.strength > 0 and b.strength > 0
+}
