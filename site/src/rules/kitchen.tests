@@ -1,0 +1,34 @@
+import ./hand { wavy }
+import ./judge { judge }
+
+// Ovals of 2%, 4% and 10% score 93, 86 and 65.
+fn oval(height: F64) -> Edge { judge(wavy(2, height).stroke()).edge }
+
+test "a full stack drops its oldest roti, but not the best score" {
+  var kitchen = Kitchen()
+  _ = kitchen.add(oval(0.02), false)
+  for _ in 0..8 { _ = kitchen.add(oval(0.1), false) }
+
+  expect kitchen.freehand.map(roti => roti.number) == [2, 3, 4, 5, 6, 7, 8, 9]
+  expect kitchen.best == 93 and average_score(kitchen.freehand) == 65
+}
+
+test "each stack has its own average" {
+  var kitchen = Kitchen()
+  expect average_score(kitchen.guided) is none
+  _ = kitchen.add(oval(0.02), true)
+  _ = kitchen.add(oval(0.1), false)
+  _ = kitchen.add(oval(0.04), true)
+  expect average_score(kitchen.guided) == 90 and average_score(kitchen.freehand) == 65
+}
+
+test "a kitchen reads back as it was saved" {
+  var kitchen = Kitchen()
+  _ = kitchen.add(oval(0.04), false)
+  expect json.decode<Kitchen>(json.encode(kitchen)) == kitchen
+}
+
+test "a saved roti with too few samples isn't read" {
+  saved = `{"course":{"start":0,"is_clockwise":true},"errors":[0.1],"gap":0,"miss":0}`
+  expect json.try_decode<Edge>(saved) is none
+}
