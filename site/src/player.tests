@@ -1,0 +1,31 @@
+// What a player does, for page tests.
+import test_tabs { BrowserTab, TestColor, css }
+import ./rules/hand { Hand }
+import ./rules/point { Point }
+import ./rules/stroke { board_width }
+
+pub const board = css("#dough")
+
+// How many of the screen's pixels there are to each of the board's units.
+pub fn pixel_scale(tab: BrowserTab) -> F64 { tab.bounding_box(board).width / F64(board_width) }
+
+// Presses and drags, and doesn't let go.
+pub fn drag_along(tab: BrowserTab, points: [Point]) {
+  scale = pixel_scale(tab)
+  for i, point in points {
+    tab.point_at(board, point.x * scale, point.y * scale)
+    if i == 0 { tab.pointer_down() }
+  }
+}
+
+pub fn roll(tab: BrowserTab, hand: Hand, steps: Int = 36) {
+  drag_along(tab, Hand { ..hand, steps }.points())
+  tab.pointer_up()
+}
+
+pub fn caption(tab: BrowserTab) -> Text { tab.texts(css(".caption")).join("") }
+
+pub fn color_on_board(tab: BrowserTab, point: Point) -> TestColor {
+  scale = pixel_scale(tab)
+  tab.color_at(board, point.x * scale, point.y * scale)
+}

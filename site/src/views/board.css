@@ -1,0 +1,27 @@
+/* The whole board has to fit in the window, since a finger on it can't scroll. */
+.workbench { width: min(100%, max(16rem, 100dvh - 5rem)); justify-self: center }
+
+.board {
+  display: grid;
+  overflow: hidden;
+  border-radius: 18px;
+  box-shadow: 0 6px 0 #2b180c, 0 16px 30px rgb(0 0 0 / 0.45);
+  cursor: crosshair;
+  touch-action: none;
+  user-select: none;
+  -webkit-user-select: none;
+}
+
+.board > :global(*) { grid-area: 1 / 1 }
+
+.invitation {
+  place-self: center;
+  text-align: center;
+  font: italic clamp(2rem, 4vw, 3.2rem) / 1.15 var(--font-heading);
+  pointer-events: none;
+}
+
+.invitation small { display: block; font-size: 0.5em; color: inherit; opacity: 0.85 }
+
+.caption { min-height: 1.6em; margin-top: 1rem; text-align: center; color: var(--faded) }
+.refusal { color: var(--chili) }

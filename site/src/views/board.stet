@@ -1,0 +1,74 @@
+// The board that the player draws on, and the line of words below it.
+import browser
+import ../game
+import ../paint/scene { Scene }
+import ../rules/score { score_of }
+import ../rules/stroke { Spot, board_width, farthest }
+import ../words { advice_for }
+import ./painting { Painting }
+
+const board_pixels = 1400
+
+live scene: Scene = match game.phase {
+  :waiting => :bare
+  :rolling | :served => :rolling(game.spots)
+  :refused(_) => :spoiled(game.spots)
+}
+
+// A pointer that's let go in another window may never be reported.
+task cancel_when_left {
+  loop {
+    await Window.wait_for(["blur"])
+    game.cancel_stroke()
+  }
+}
+
+fn spot_at(client_x: F64, client_y: F64, event: prelude.PointerEvent) -> Spot {
+  scale = F64(board_width) / event.width
+  Spot {
+    x: ((client_x - event.client_x + event.x) * scale).to_int_clamped(-farthest, farthest),
+    y: ((client_y - event.client_y + event.y) * scale).to_int_clamped(-farthest, farthest),
+  }
+}
+
+fn spot_of(event: prelude.PointerEvent) -> Spot { spot_at(event.client_x, event.client_y, event) }
+
+// A browser sends one move a frame, and packs the others into it. A quick loop needs them all.
+fn spots_of(event: prelude.PointerEvent) -> List<Spot> {
+  packed =
+    browser.event_of(event.handle)?.as<browser.PointerEvent>()?.get_coalesced_events() else []
+  if packed.is_empty() { return [spot_of(event)] }
+  packed.map(move => spot_at(move.client_x, move.client_y, event))
+}
+
+pub view Board() {
+  <section class="workbench" aria-label="Rolling board">
+    <div
+      class="board"
+      on.pointerdown={if event.button == 0 { game.begin_stroke(event.id, spot_of(event)) }}
+      on.pointermove={if game.phase == :rolling { game.extend_stroke(event.id, spots_of(event)) }}
+      on.pointerup={game.end_stroke(event.id, spot_of(event))}
+      on.pointercancel={game.cancel_stroke(by: event.id)}
+      on.contextmenu.prevent={}
+    >
+      <Painting picture={:wood} pixels={board_pixels} aria-hidden="true"/>
+      <Painting
+        id="dough"
+        picture={:scene(@scene)}
+        pixels={board_pixels}
+        role="img"
+        aria-label="The board"
+      />
+      if game.phase == :waiting {
+        <p class="invitation">"Draw a circle" <small>"in one quick stroke"</small></p>
+      }
+    </div>
+    <p class="caption" role="status">
+      match game.phase {
+        :waiting | :rolling => "Press, go around once, and let go."
+        :refused(why) => <strong class="refusal">{advice_for(why)}</strong>
+        :served => if game.served is some(fit) { "{score_of(fit.edge)} out of 100" }
+      }
+    </p>
+  </section>
+}
