@@ -15,7 +15,7 @@
   --radius: 10px;
 }
 
-body { background: var(--cloth) }
+html, body { background: var(--cloth) }
 
 .kitchen {
   display: grid;
@@ -36,6 +36,9 @@ body { background: var(--cloth) }
   gap: 1rem;
 }
 
+.counter { display: grid; grid-template-columns: minmax(0, 1fr); gap: 1rem }
+
+h1, h2 { font-family: var(--font-heading); letter-spacing: 0 }
 h1 { font-size: 2rem; line-height: 1.15; color: var(--saffron) }
 hgroup p { margin: 0; color: var(--faded) }
 canvas { display: block; width: 100%; height: auto }

@@ -1,5 +1,6 @@
 import ./game
 import ./views/board { Board }
+import ./views/verdict { Verdict }
 
 view Page() {
   <main class="kitchen dark" on.keydown.escape={game.cancel_stroke()}>
@@ -10,5 +11,6 @@ view Page() {
       </hgroup>
     </header>
     <Board/>
+    <div class="counter"><Verdict/></div>
   </main>
 }

@@ -1,18 +1,50 @@
 import test_tabs { css, open_tab, wait }
-import ./player { board, caption, color_on_board, drag_along, pixel_scale, roll }
+import ./player { board, caption, color_on_board, drag_along, open_page, pixel_scale, roll, score }
 import ./rules/hand { Hand, wavy }
 import ./rules/point { Point }
 
 with test_tabs
 
 test "a loop is scored" {
-  tab = open_tab("/")
+  tab = open_page()
   roll(tab, wavy(2, 0.1))
-  expect caption(tab) == "65 out of 100"
+  expect score(tab) == "65" and tab.is_visible("Fold it, and nobody will know.")
+  expect tab.has_text(css(".verdict"), "by 7.1% of the radius")
+}
+
+test "the roti is baked where it was drawn, and marked where it misses its circle" {
+  tab = open_page()
+
+  // This reaches 24,000 to each side of its center, and 16,000 up and down.
+  roll(tab, Hand { ..wavy(2, 0.2), center: Point { x: 35_000.0, y: 60_000.0 }, radius: 20_000.0 })
+  dough = color_on_board(tab, Point { x: 35_000.0, y: 60_000.0 })
+  expect dough.a == 255 and dough.r > dough.g > dough.b
+  too_much = color_on_board(tab, Point { x: 57_000.0, y: 60_000.0 })
+  expect too_much.a == 255 and too_much.r > too_much.g + 80
+  too_little = color_on_board(tab, Point { x: 35_000.0, y: 42_000.0 })
+  expect too_little.g > too_little.r + 80
+  expect color_on_board(tab, Point { x: 35_000.0, y: 39_000.0 }).a == 0
+  expect color_on_board(tab, Point { x: 60_000.0, y: 60_000.0 }).a == 0
+}
+
+test "the same shape scores the same anywhere, at any size and at any rate" {
+  tab = open_page()
+  roll(
+    tab,
+    Hand { ..wavy(3, 0.04), center: Point { x: 20_000.0, y: 80_000.0 }, radius: 12_000.0 },
+    steps: 24,
+  )
+  expect score(tab) == "86"
+  roll(tab, Hand {})
+  expect score(tab) == "100"
+
+  // This one strays off the board.
+  roll(tab, Hand { ..wavy(3, 0.04), radius: 49_000.0 }, steps: 90)
+  expect score(tab) == "86"
 }
 
 test "a stroke that doesn't count says why" {
-  tab = open_tab("/")
+  tab = open_page()
   roll(tab, Hand { radius: 9_000.0 })
   expect caption(tab).starts_with("That’s too small.")
   roll(tab, Hand { sweep: 300.0 })
@@ -29,7 +61,7 @@ test "a stroke that doesn't count says why" {
 }
 
 test "the line is drawn under the pointer" {
-  tab = open_tab("/")
+  tab = open_page()
   drag_along(tab, Hand { start: 0.0, sweep: 90.0, steps: 9 }.points())
   wait(50ms)
   expect color_on_board(tab, Point { x: 71_213.0, y: 71_213.0 }).a == 255
@@ -37,7 +69,7 @@ test "the line is drawn under the pointer" {
 }
 
 test "Escape throws a stroke away" {
-  tab = open_tab("/")
+  tab = open_page()
   drag_along(tab, Hand { steps: 18 }.points())
   expect not tab.is_visible(css(".invitation"))
   tab.press("escape")
@@ -46,7 +78,7 @@ test "Escape throws a stroke away" {
 }
 
 test "a second finger neither joins a stroke nor ends it" {
-  tab = open_tab("/")
+  tab = open_page()
   points = Hand { steps: 24 }.points().map(point => point * pixel_scale(tab))
   tab.finger_down(board, points[0].x, points[0].y)
   for i, point in points[1..] {
@@ -61,21 +93,29 @@ test "a second finger neither joins a stroke nor ends it" {
   tab.finger_up()
 
   // The finger slides in straight lines, and a polygon of 24 sides strays by 0.26%.
-  expect caption(tab) == "99 out of 100"
+  expect score(tab) == "99"
 }
 
 test "a touch that's interrupted isn't judged, and the next stroke is" {
-  tab = open_tab("/")
+  tab = open_page()
   tab.finger_down(board, 100.0, 100.0)
   tab.finger_move(board, 300.0, 100.0)
   tab.cancel_touch()
   expect tab.is_visible(css(".invitation"))
   roll(tab, Hand {})
-  expect caption(tab) == "100 out of 100"
+  expect score(tab) == "100"
 }
 
 test "the other mouse button draws nothing" {
-  tab = open_tab("/")
+  tab = open_page()
   tab.right_click(board)
   expect tab.is_visible(css(".invitation"))
+}
+
+test "the dough is raw at first, and browns within a second" {
+  tab = open_tab("/")
+  roll(tab, Hand {}, steps: 12)
+  raw = color_on_board(tab, Point { x: 50_000.0, y: 76_000.0 })
+  wait(1s)
+  expect color_on_board(tab, Point { x: 50_000.0, y: 76_000.0 }).b < raw.b - 30
 }

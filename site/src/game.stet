@@ -1,14 +1,18 @@
 // The state of play, from the pointer going down to a roti on the board.
+import ./motion { animate }
 import ./rules/fit { Fit }
 import ./rules/judge { judge }
 import ./rules/lap { Refusal }
 import ./rules/stroke { Spot }
+
+const baking_time = 900ms
 
 pub type Phase = waiting | rolling | refused(Refusal) | served
 
 pub var phase = Phase.waiting
 pub var spots: List<Spot> = []
 pub var served: Fit? = none
+pub var doneness = 1.0
 
 // Only the pointer that began a stroke can go on with it, so a stray finger does no harm.
 var pointer: Int? = none
@@ -18,6 +22,8 @@ pub fn begin_stroke(by: Int, at: Spot) {
   @pointer = by
   @spots = [at]
   @phase = :rolling
+  bake.stop()
+  @doneness = 1.0
 }
 
 pub fn extend_stroke(by: Int, more: [Spot]) {
@@ -34,6 +40,14 @@ pub fn end_stroke(by: Int, at: Spot) {
   }
 
   @phase = :served
+  bake()
+}
+
+action bake() {
+  restart if running
+
+  @doneness = 0.0
+  await animate(baking_time, share => @doneness = share)
 }
 
 // A stroke that's interrupted is thrown away, and not judged. With no pointer, this is any stroke.

@@ -1,10 +1,18 @@
 // What a player does, for page tests.
-import test_tabs { BrowserTab, TestColor, css }
+import test_tabs { BrowserTab, TestColor, css, open_blank_tab }
 import ./rules/hand { Hand }
 import ./rules/point { Point }
 import ./rules/stroke { board_width }
 
 pub const board = css("#dough")
+
+// Without motion every picture is finished at once, which makes a test much quicker.
+pub fn open_page() -> BrowserTab {
+  tab = open_blank_tab()
+  tab.set_reduced_motion(true)
+  tab.visit("/")
+  tab
+}
 
 // How many of the screen's pixels there are to each of the board's units.
 pub fn pixel_scale(tab: BrowserTab) -> F64 { tab.bounding_box(board).width / F64(board_width) }
@@ -29,3 +37,5 @@ pub fn color_on_board(tab: BrowserTab, point: Point) -> TestColor {
   scale = pixel_scale(tab)
   tab.color_at(board, point.x * scale, point.y * scale)
 }
+
+pub fn score(tab: BrowserTab) -> Text { tab.texts(css(".score b")).join("") }

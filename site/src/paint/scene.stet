@@ -1,10 +1,15 @@
 // What lies on the board.
+import browser
+import ../rules/fit { Circle }
 import ../rules/point { Point }
 import ../rules/stroke { Spot, board_width }
-import ./pen { Pen, fill, outline, trace }
+import ./bread { Loaf, paint_loaf }
+import ./marks { Pen, fill, outline, trace, trace_circle }
 import ./wood { side }
 
-pub type Scene = bare | rolling(List<Spot>) | spoiled(List<Spot>)
+pub type Scene = bare | rolling(List<Spot>) | spoiled(List<Spot>) | baking(Bake)
+
+pub data Bake { loaf: Loaf, circle: Circle, doneness: F64 }
 
 const board_scale = side / F64(board_width)
 
@@ -20,7 +25,37 @@ pub fn paint_scene(pen: Pen, scene: Scene) {
       trace_stroke(pen, stroke)
       outline(pen, "#ff8f73", 7.0)
     }
+    :baking(bake) => paint_bake(pen, bake)
   }
+}
+
+// The best-fitting circle fades in as the bread browns. It shows as mint where the dough fell
+// short of it, and the dough that went past it is stained with chili.
+fn paint_bake(pen: Pen, bake: Bake) {
+  radius = bake.circle.radius * board_scale
+  pen.save()
+  pen.translate(bake.circle.center.x * board_scale, bake.circle.center.y * board_scale)
+  pen.scale(radius, radius)
+  trace_circle(pen, Point {}, 1.0)
+  fill(pen, "rgb(80 214 180 / {0.7 * bake.doneness})")
+  paint_loaf(pen, bake.loaf, doneness: bake.doneness)
+  pen.global_alpha = bake.doneness
+  stain_overhang(pen, bake.loaf.rim)
+  trace_circle(pen, Point {}, 1.0)
+  outline(pen, "rgb(30 14 4 / 0.55)", 6.0 / radius)
+  outline(pen, "white", 3.0 / radius, dash: 10.0 / radius)
+  pen.restore()
+}
+
+fn stain_overhang(pen: Pen, rim: [Point]) {
+  pen.save()
+  trace(pen, rim)
+  pen.clip()
+  trace_circle(pen, Point {}, 1.0)
+  pen.rect(-100, -100, 200, 200)
+  pen.fill_style = "rgb(226 66 34 / 0.62)"
+  pen.fill(:evenodd)
+  pen.restore()
 }
 
 fn trace_stroke(pen: Pen, stroke: [Spot]) {

@@ -2,7 +2,7 @@
 import browser
 import random { Rng }
 import ../rules/point { Point }
-import ./pen { Pen, fill, outline, smudge, trace, trace_circle }
+import ./marks { Pen, fill, outline, smudge, trace, trace_circle }
 
 // The board is painted 1000 units square.
 pub const side = 1000.0

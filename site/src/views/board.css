@@ -25,3 +25,9 @@
 
 .caption { min-height: 1.6em; margin-top: 1rem; text-align: center; color: var(--faded) }
 .refusal { color: var(--chili) }
+
+.key { display: inline-flex; align-items: center; gap: 0.4em; margin-inline: 0.6em }
+.key::before { content: ""; width: 0.85em; height: 0.85em; border-radius: 50% }
+.key.circle::before { border: 2px dashed white }
+.key.over::before { background: #e26c42 }
+.key.under::before { background: #52ae8e }

@@ -1,8 +1,9 @@
 // The board that the player draws on, and the line of words below it.
 import browser
 import ../game
-import ../paint/scene { Scene }
-import ../rules/score { score_of }
+import ../paint/bread { Loaf, rim_of }
+import ../paint/scene { Bake, Scene }
+import ../rules/fit { Fit }
 import ../rules/stroke { Spot, board_width, farthest }
 import ../words { advice_for }
 import ./painting { Painting }
@@ -11,8 +12,14 @@ const board_pixels = 1400
 
 live scene: Scene = match game.phase {
   :waiting => :bare
-  :rolling | :served => :rolling(game.spots)
+  :rolling => :rolling(game.spots)
+  :served => if game.served is some(fit) { :baking(bake_of(fit, game.doneness)) } else { :bare }
   :refused(_) => :spoiled(game.spots)
+}
+
+fn bake_of(fit: Fit, doneness: F64) -> Bake {
+  loaf = Loaf { bread: :roti, rim: rim_of(fit.edge.course, fit.edge.errors), seed: 1 }
+  Bake { loaf, circle: fit.circle, doneness }
 }
 
 // A pointer that's let go in another window may never be reported.
@@ -67,8 +74,14 @@ pub view Board() {
       match game.phase {
         :waiting | :rolling => "Press, go around once, and let go."
         :refused(why) => <strong class="refusal">{advice_for(why)}</strong>
-        :served => if game.served is some(fit) { "{score_of(fit.edge)} out of 100" }
+        :served => <Legend/>
       }
     </p>
   </section>
+}
+
+view Legend() {
+  <span class="key circle">"Best-fitting circle"</span>
+  <span class="key over">"Too much"</span>
+  <span class="key under">"Too little"</span>
 }

@@ -1,0 +1,26 @@
+// The score of the roti that's being looked at.
+import ../game
+import ../rules/parts { size_of }
+import ../rules/score { score_of }
+import ../words { percent, verdict_for }
+
+pub view Verdict() {
+  <section class="verdict" aria-label="Score" aria-live="polite" aria-atomic="true">
+    if game.served is some(fit) {
+      score = score_of(fit.edge)
+      <p class="score"><b>"{score}"</b> <small>"out of 100"</small></p>
+      <div>
+        <h2>{verdict_for(score)}</h2>
+        <p>
+          "Its edge typically misses the circle by {percent(size_of(fit.edge.errors))} of the radius."
+        </p>
+      </div>
+    } else {
+      <p class="score empty-score" aria-hidden="true"><b>"?"</b> <small>"out of 100"</small></p>
+      <div>
+        <h2>"How round can you roll?"</h2>
+        <p>"Every wobble is a mix of five faults, and each bakes its own bread."</p>
+      </div>
+    }
+  </section>
+}
