@@ -1,5 +1,6 @@
 import ./game
 import ./views/board { Board }
+import ./views/breads { Breads }
 import ./views/verdict { Verdict }
 
 view Page() {
@@ -11,6 +12,6 @@ view Page() {
       </hgroup>
     </header>
     <Board/>
-    <div class="counter"><Verdict/></div>
+    <div class="counter"><Verdict/><Breads/></div>
   </main>
 }

@@ -3,6 +3,7 @@ import ./motion { animate }
 import ./rules/fit { Fit }
 import ./rules/judge { judge }
 import ./rules/lap { Refusal }
+import ./rules/parts { split }
 import ./rules/stroke { Spot }
 
 const baking_time = 900ms
@@ -13,6 +14,8 @@ pub var phase = Phase.waiting
 pub var spots: List<Spot> = []
 pub var served: Fit? = none
 pub var doneness = 1.0
+
+pub live parts = @served.map(fit => split(fit.edge))
 
 // Only the pointer that began a stroke can go on with it, so a stray finger does no harm.
 var pointer: Int? = none

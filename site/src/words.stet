@@ -1,5 +1,8 @@
 // What the page says.
+import ./rules/habit { pull_of }
 import ./rules/lap { Refusal }
+import ./rules/parts { Part, Parts, size_of }
+import ./rules/point { Point }
 import ./rules/score { Score }
 
 pub table advice_for(refusal: Refusal) -> Str {
@@ -21,3 +24,53 @@ pub table verdict_for(score: Score) -> Str {
 }
 
 pub fn percent(fraction: F64) -> Text { "{(fraction * 100.0).to_fixed(1)}%" }
+
+pub table name_of(part: Part) -> Str {
+  :oval     => "Oval"
+  :triangle => "Triangle"
+  :square   => "Square"
+  :spiral   => "Spiral"
+  :tremor   => "Tremor"
+}
+
+pub table meaning_of(part: Part) -> Str {
+  :oval     => "a stretch"
+  :triangle => "three lumps"
+  :square   => "four lumps"
+  :spiral   => "won’t close"
+  :tremor   => "fine shake"
+}
+
+// What one part did to one roti, such as "stretched 6.0% toward 4 and 10 o’clock".
+pub fn describe_part(parts: Parts, part: Part, gap: F64) -> Text {
+  size = size_of(parts.errors_of(part))
+  if size < 0.0005 { return "none to speak of" }
+  degrees_short = gap.to_degrees().round()
+  match part {
+    :tremor => "shakes by about {percent(size)}"
+    :spiral if degrees_short >= 1.0 => {
+      shortfall = "stops {degrees_short.to_fixed(0)}° short"
+      if parts.drift.abs() < 0.005 { return shortfall }
+      "{describe_pull(part, pull_of(parts, part))}, and {shortfall}"
+    }
+    else => describe_pull(part, pull_of(parts, part))
+  }
+}
+
+pub fn describe_pull(part: Part, pull: Point) -> Text {
+  height = percent(pull.length())
+  match part {
+    :oval => "stretches {height} toward {crest_hours(pull, 2)}"
+    :triangle => "bulges {height} at {crest_hours(pull, 3)}"
+    :square => "bulges {height} at {crest_hours(pull, 4)}"
+    :spiral => "winds {if pull.x > 0.0 { "outward" } else { "inward" }} by {height}"
+    :tremor => "points nowhere"
+  }
+}
+
+// Where a wave's crests are on a clock's face, such as "1, 5 and 9 o’clock".
+fn crest_hours(wave: Point, crests: Int) -> Text {
+  first = 3 + (wave.angle().to_degrees() / F64(crests) / 30.0).round().to_int_clamped()
+  hours = List.filled_by(crests, i => (first + i * 12 / crests - 1).floor_mod(12) + 1).sorted()
+  "{hours[..crests - 1].map(hour => "{hour}").join(", ")} and {hours[crests - 1]} o’clock"
+}

@@ -4,11 +4,8 @@ import math { tau }
 import random { Rng }
 import ../rules/edge { Course }
 import ../rules/point { Point, polar }
-import ./marks { Pen, fill, outline, smudge, trace }
-
-pub table Bread | middle: Str | rim: Str  | char: Str   | blisters: Int | blister_size: F64 {
-  roti          | "#f1d9a4"   | "#dfb673" | "112 56 18" | 80            | 0.1
-}
+import ./marks { Pen, fill, outline, smudge, trace_rim }
+import ./recipes { Bread, anywhere, paint_finish }
 
 // The seed places the blisters, so a bread looks the same each time that it's painted.
 pub data Loaf { bread: Bread, rim: List<Point>, seed: Int }
@@ -19,11 +16,6 @@ pub fn rim_of(course: Course, errors: [F64]) -> List<Point> {
   List.filled_by(errors.size, i => polar(course.angle_of(i), max(0.0, 1.0 + errors[i])))
 }
 
-pub fn trace_rim(pen: Pen, rim: [Point]) {
-  trace(pen, rim)
-  pen.close_path()
-}
-
 // `doneness` goes from 0, for raw dough, to 1.
 pub fn paint_loaf(pen: Pen, loaf: Loaf, doneness: F64 = 1.0) {
   var rng = random.new(loaf.seed)
@@ -32,6 +24,7 @@ pub fn paint_loaf(pen: Pen, loaf: Loaf, doneness: F64 = 1.0) {
   trace_rim(pen, loaf.rim)
   pen.clip()
   paint_crust(pen, loaf, edit rng)
+  paint_finish(pen, loaf.bread, loaf.rim, edit rng)
   for _ in 0..loaf.bread.blisters { paint_blister(pen, loaf.bread, doneness, edit rng) }
   paint_bran(pen, loaf.bread, edit rng)
   trace_rim(pen, loaf.rim)
@@ -85,6 +78,3 @@ fn paint_bran(pen: Pen, bread: Bread, edit rng: Rng) {
 
   fill(pen, "rgb({bread.char} / 0.22)")
 }
-
-// This reaches past the circle, to cover a bread that does.
-fn anywhere(edit rng: Rng) -> Point { polar(rng.float() * tau, 1.25 * rng.float().sqrt()) }

@@ -5,10 +5,15 @@ import ../rules/point { Point }
 
 pub type Pen = CanvasRenderingContext2D
 
-// These two leave a path on the pen, to fill, stroke or clip by.
+// These three leave a path on the pen, to fill, stroke or clip by.
 pub fn trace(pen: Pen, points: [Point]) {
   pen.begin_path()
   for point in points { pen.line_to(point.x, point.y) }
+}
+
+pub fn trace_rim(pen: Pen, rim: [Point]) {
+  trace(pen, rim)
+  pen.close_path()
 }
 
 pub fn trace_circle(pen: Pen, center: Point, radius: F64) {

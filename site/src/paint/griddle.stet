@@ -1,0 +1,23 @@
+// The small pictures beside the board.
+import browser
+import ../rules/point { Point }
+import ./bread { Loaf, paint_loaf }
+import ./marks { Pen, fill, outline, trace_circle }
+import ./wood { side }
+
+// Puts the pen in the middle of the picture, with room for this many radii on every side.
+fn center_on_bread(pen: Pen, room: F64) {
+  pen.translate(side / 2.0, side / 2.0)
+  pen.scale(side / 2.0 / room, side / 2.0 / room)
+}
+
+// A bread on an iron griddle, with a true circle over it to compare.
+pub fn paint_griddle(pen: Pen, loaf: Loaf) {
+  center_on_bread(pen, 1.36)
+  trace_circle(pen, Point {}, 1.33)
+  fill(pen, "#16181a")
+  outline(pen, "#3d4447", 0.05)
+  paint_loaf(pen, loaf)
+  trace_circle(pen, Point {}, 1.0)
+  outline(pen, "rgb(255 255 255 / 0.75)", 0.018, dash: 0.06)
+}
