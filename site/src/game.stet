@@ -1,21 +1,14 @@
 // The state of play, from the pointer going down to a roti on the board.
-import ./motion { animate }
-import ./rules/fit { Fit }
 import ./rules/judge { judge }
 import ./rules/lap { Refusal }
-import ./rules/parts { split }
+import ./rules/parts { Part }
 import ./rules/stroke { Spot }
-
-const baking_time = 900ms
+import ./serving
 
 pub type Phase = waiting | rolling | refused(Refusal) | served
 
 pub var phase = Phase.waiting
 pub var spots: List<Spot> = []
-pub var served: Fit? = none
-pub var doneness = 1.0
-
-pub live parts = @served.map(fit => split(fit.edge))
 
 // Only the pointer that began a stroke can go on with it, so a stray finger does no harm.
 var pointer: Int? = none
@@ -25,8 +18,7 @@ pub fn begin_stroke(by: Int, at: Spot) {
   @pointer = by
   @spots = [at]
   @phase = :rolling
-  bake.stop()
-  @doneness = 1.0
+  serving.settle()
 }
 
 pub fn extend_stroke(by: Int, more: [Spot]) {
@@ -37,20 +29,13 @@ pub fn end_stroke(by: Int, at: Spot) {
   if @pointer != by { return }
   @pointer = none
   @spots.push(at)
-  @served = judge(@spots) catch why {
+  fitted = judge(@spots) catch why {
     @phase = :refused(why)
     return
   }
 
   @phase = :served
-  bake()
-}
-
-action bake() {
-  restart if running
-
-  @doneness = 0.0
-  await animate(baking_time, share => @doneness = share)
+  serving.serve(fitted)
 }
 
 // A stroke that's interrupted is thrown away, and not judged. With no pointer, this is any stroke.
@@ -58,4 +43,12 @@ pub fn cancel_stroke(by: Int? = none) {
   if @pointer is none or (by is not none and @pointer != by) { return }
   @pointer = none
   @phase = :waiting
+}
+
+// Puts one fault of the served roti on the board, or takes it off again.
+pub fn toggle_spotlight(part: Part) {
+  if serving.served is none { return }
+  cancel_stroke()
+  @phase = :served
+  serving.shine_on(if serving.spotlight == part { none } else { some(part) })
 }

@@ -2,10 +2,12 @@
 import browser
 import ../game
 import ../paint/bread { Loaf, rim_of }
+import ../paint/recipes { bread_for }
 import ../paint/scene { Bake, Scene }
 import ../rules/fit { Fit }
 import ../rules/stroke { Spot, board_width, farthest }
-import ../words { advice_for }
+import ../serving
+import ../words { advice_for, name_of }
 import ./painting { Painting }
 
 const board_pixels = 1400
@@ -13,13 +15,14 @@ const board_pixels = 1400
 live scene: Scene = match game.phase {
   :waiting => :bare
   :rolling => :rolling(game.spots)
-  :served => if game.served is some(fit) { :baking(bake_of(fit, game.doneness)) } else { :bare }
+  :served => if serving.served is some(fit) { :baking(bake_of(fit)) } else { :bare }
   :refused(_) => :spoiled(game.spots)
 }
 
-fn bake_of(fit: Fit, doneness: F64) -> Bake {
-  loaf = Loaf { bread: :roti, rim: rim_of(fit.edge.course, fit.edge.errors), seed: 1 }
-  Bake { loaf, circle: fit.circle, doneness }
+fn bake_of(fit: Fit) -> Bake {
+  bread = serving.spotlight.map(bread_for) else :roti
+  loaf = Loaf { bread, rim: rim_of(fit.edge.course, serving.shown_errors), seed: 1 }
+  Bake { loaf, circle: fit.circle, doneness: serving.doneness }
 }
 
 // A pointer that's let go in another window may never be reported.
@@ -74,7 +77,12 @@ pub view Board() {
       match game.phase {
         :waiting | :rolling => "Press, go around once, and let go."
         :refused(why) => <strong class="refusal">{advice_for(why)}</strong>
-        :served => <Legend/>
+        :served => match serving.spotlight {
+          some(
+            part
+          ) => "{name_of(part)} alone, at its true size. Press it again for the whole roti."
+          none => <Legend/>
+        }
       }
     </p>
   </section>

@@ -8,7 +8,13 @@
   border-radius: 14px;
   line-height: 1.25;
   text-align: center;
+  gap: 0;
+  cursor: pointer;
+  transition: background 150ms;
 }
+
+.bread:hover { background: var(--panel) }
+.bread[aria-pressed="true"] { background: var(--panel); box-shadow: inset 0 0 0 2px var(--saffron) }
 
 .bread b { margin-top: 0.35rem }
 .bread i { font: italic 1rem / 1.2 var(--font-heading); color: var(--faded) }

@@ -6,6 +6,7 @@ import ../paint/recipes { bread_for }
 import ../rules/judge { judge }
 import ../rules/parts { Part, Parts, scaled, split }
 import ../rules/score { costs_of, score_of }
+import ../serving
 import ../words { describe_part, meaning_of, name_of }
 import ./painting { Painting }
 
@@ -33,12 +34,14 @@ fn loaf_of(parts: Parts, part: Part) -> Loaf {
 
 live example = split((judge(example_stroke()) catch _ { panic("the example counts") }).edge)
 
-live costs: List<Int>? = match (game.served, game.parts) {
+live costs: List<Int>? = match (serving.served, serving.parts) {
   (some(fit), some(parts)) => costs_of(parts, score_of(fit.edge))
   else => none
 }
 
 live costliest: Part? = @costs.map(costs => Part.all.max_by(part => costs[Int(part)]) else :oval)
+
+live diagnosed = if serving.spotlight is none { @costliest } else { serving.spotlight }
 
 pub view Breads() {
   <section aria-label="The five faults">
@@ -48,21 +51,26 @@ pub view Breads() {
       }
     </div>
     <p class="diagnosis">
-      match (game.served, game.parts, @costliest) {
+      match (serving.served, serving.parts, @diagnosed) {
         (some(fit), some(parts), some(part)) => <span>
           <b>"{name_of(part)}: "</b> "{describe_part(parts, part, fit.edge.gap)}."
         </span>
         else => <span>"These are samples, until you roll your own."</span>
       }
-      <small>"Each bread exaggerates its fault, up to five times."</small>
+      <small>"Faults are shown up to five times as large. Press one to see it on the board."</small>
     </p>
   </section>
 }
 
 view BreadCard(part: Part, cost: Int?) {
-  <div class="bread" class.costliest={@costliest == part and cost != 0}>
+  <button
+    class="bread plain"
+    class.costliest={@costliest == part and cost != 0}
+    aria-pressed={serving.spotlight == part}
+    on.click={game.toggle_spotlight(part)}
+  >
     <Painting
-      picture={:griddle(loaf_of(game.parts else @example, part))}
+      picture={:griddle(loaf_of(serving.parts else @example, part))}
       pixels={280}
       aria-hidden="true"
     />
@@ -75,5 +83,5 @@ view BreadCard(part: Part, cost: Int?) {
         some(points) => "−{points.with_noun("point", "points")}"
       }
     </span>
-  </div>
+  </button>
 }

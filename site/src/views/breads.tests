@@ -1,7 +1,7 @@
-import test_tabs { BrowserTab, css }
-import ../player { open_page, roll, score }
+import test_tabs { BrowserTab, css, open_tab, wait }
+import ../player { caption, color_on_board, open_page, roll, score }
 import ../rules/hand { Hand, Wave }
-import ../rules/point { polar }
+import ../rules/point { Point, polar }
 
 with test_tabs
 
@@ -38,4 +38,47 @@ test "each bread has its own fault's cost, and its shape" {
   expect reaches(tab, 1, 90.0, 1.12) and not reaches(tab, 1, 0.0, 0.88)
   expect reaches(tab, 2, 60.0, 1.09) and not reaches(tab, 2, 0.0, 0.92)
   expect [0.0, 45.0, 90.0].all(at => reaches(tab, 3, at, 0.94) and not reaches(tab, 3, at, 1.07))
+}
+
+// A flat oval with a triangle on it, which reaches 1.3 radii at three o'clock. The oval alone
+// reaches 1.2, and the triangle 1.1.
+fn roll_lopsided(tab: BrowserTab) {
+  waves: List<Wave> = [Wave { crests: 2, height: 0.2 }, Wave { crests: 3, height: 0.1 }]
+  roll(tab, Hand { waves }, steps: 24)
+}
+
+fn board_reaches(tab: BrowserTab, radii: F64) -> Bool {
+  color_on_board(tab, Point { x: 50_000.0 + 30_000.0 * radii, y: 50_000.0 }).a == 255
+}
+
+test "pressing a bread shows that fault alone on the board, until it's pressed again" {
+  tab = open_page()
+  roll_lopsided(tab)
+  tab.click(css(".bread", showing: "Triangle"))
+  expect board_reaches(tab, 1.06) and not board_reaches(tab, 1.15)
+  expect caption(tab).starts_with("Triangle alone") and diagnosis(tab).starts_with("Triangle:")
+  tab.click(css(".bread", showing: "Triangle"))
+  expect board_reaches(tab, 1.25) and diagnosis(tab).starts_with("Oval:")
+}
+
+test "a new roti is shown whole, and a bread brings it back after a spoiled stroke" {
+  tab = open_page()
+  roll(tab, Hand {}, steps: 12)
+  tab.click(css(".bread", showing: "Square"))
+  roll_lopsided(tab)
+  expect tab.count(css("[aria-pressed=true]")) == 0 and board_reaches(tab, 1.25)
+  roll(tab, Hand { sweep: 90.0 }, steps: 4)
+  expect not board_reaches(tab, 1.15)
+  tab.click(css(".bread", showing: "Oval"))
+  expect board_reaches(tab, 1.15) and not board_reaches(tab, 1.25)
+}
+
+test "pressing breads in quick succession ends on the last" {
+  set_time_limit(120s)
+  tab = open_tab("/")
+  roll_lopsided(tab)
+  tab.click(css(".bread", showing: "Tremor"))
+  tab.click(css(".bread", showing: "Oval"))
+  wait(500ms)
+  expect board_reaches(tab, 1.15) and not board_reaches(tab, 1.25)
 }

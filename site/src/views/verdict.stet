@@ -2,11 +2,12 @@
 import ../game
 import ../rules/parts { size_of }
 import ../rules/score { score_of }
+import ../serving
 import ../words { percent, verdict_for }
 
 pub view Verdict() {
   <section class="verdict" aria-label="Score" aria-live="polite" aria-atomic="true">
-    if game.served is some(fit) {
+    if serving.served is some(fit) {
       score = score_of(fit.edge)
       <p class="score"><b>"{score}"</b> <small>"out of 100"</small></p>
       <div>
