@@ -1,7 +1,21 @@
+import widgets/dialog
 import ./game
+import ./pantry
 import ./views/board { Board }
 import ./views/breads { Breads }
+import ./views/stack { Stack }
 import ./views/verdict { Verdict }
+
+fn ask_to_start_over() {
+  is_sure = await dialog.confirm(
+    "Start over?",
+    detail: "Your rotis, your habit and your best score will be gone.",
+    accept: "Eat them all",
+    decline: "Keep them",
+    is_destructive: true,
+  )
+  if is_sure { game.start_over() }
+}
 
 view Page() {
   <main class="kitchen dark" on.keydown.escape={game.cancel_stroke()}>
@@ -10,8 +24,16 @@ view Page() {
         <h1>"A Perfectly Round Roti"</h1>
         <p>"Nobody has rolled one yet. Find out what your hand does instead."</p>
       </hgroup>
+      <button
+        class="ghost"
+        disabled={pantry.contents.made == 0}
+        on.click={await ask_to_start_over()}
+      >
+        "Start over"
+      </button>
     </header>
     <Board/>
-    <div class="counter"><Verdict/><Breads/></div>
+    <div class="counter"><Verdict/><Breads/><Stack/></div>
+    <dialog.ConfirmDialog/>
   </main>
 }

@@ -1,9 +1,16 @@
 // The state of play, from the pointer going down to a roti on the board.
+import ./pantry
+import ./rules/fit { Circle, Fit }
 import ./rules/judge { judge }
+import ./rules/kitchen { Roti }
 import ./rules/lap { Refusal }
 import ./rules/parts { Part }
+import ./rules/point { Point }
 import ./rules/stroke { Spot }
 import ./serving
+
+// A roti that's brought back from the stack is put here.
+const middle = Circle { center: Point { x: 50_000.0, y: 50_000.0 }, radius: 30_000.0 }
 
 pub type Phase = waiting | rolling | refused(Refusal) | served
 
@@ -35,7 +42,8 @@ pub fn end_stroke(by: Int, at: Spot) {
   }
 
   @phase = :served
-  serving.serve(fitted)
+  serving.serve(fitted, pantry.keep(fitted.edge).number)
+  serving.bake()
 }
 
 // A stroke that's interrupted is thrown away, and not judged. With no pointer, this is any stroke.
@@ -51,4 +59,17 @@ pub fn toggle_spotlight(part: Part) {
   cancel_stroke()
   @phase = :served
   serving.shine_on(if serving.spotlight == part { none } else { some(part) })
+}
+
+pub fn look_back_at(roti: Roti) {
+  cancel_stroke()
+  @phase = :served
+  serving.serve(Fit { circle: middle, edge: roti.edge }, roti.number)
+}
+
+pub fn start_over() {
+  cancel_stroke()
+  @phase = :waiting
+  serving.clear()
+  pantry.empty()
 }

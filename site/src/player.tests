@@ -1,6 +1,9 @@
 // What a player does, for page tests.
+import json
 import test_tabs { BrowserTab, TestColor, css, open_blank_tab }
 import ./rules/hand { Hand }
+import ./rules/judge { judge }
+import ./rules/kitchen { Kitchen }
 import ./rules/point { Point }
 import ./rules/stroke { board_width }
 
@@ -11,6 +14,17 @@ pub fn open_page() -> BrowserTab {
   tab = open_blank_tab()
   tab.set_reduced_motion(true)
   tab.visit("/")
+  tab
+}
+
+// Opens the page for a player who has already rolled these.
+pub fn open_with(hands: [Hand]) -> BrowserTab {
+  var saved = Kitchen()
+  for hand in hands { _ = saved.add(judge(hand.stroke()).edge, false) }
+
+  tab = open_page()
+  tab.store(:local, "kitchen", json.encode(saved))
+  tab.reload()
   tab
 }
 
@@ -39,3 +53,8 @@ pub fn color_on_board(tab: BrowserTab, point: Point) -> TestColor {
 }
 
 pub fn score(tab: BrowserTab) -> Text { tab.texts(css(".score b")).join("") }
+
+// Whether a roti of the usual size and place covers the board this far toward three o'clock.
+pub fn board_reaches(tab: BrowserTab, radii: F64) -> Bool {
+  color_on_board(tab, Point { x: 50_000.0 + 30_000.0 * radii, y: 50_000.0 }).a == 255
+}

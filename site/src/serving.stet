@@ -7,6 +7,7 @@ const baking_time = 900ms
 const morphing_time = 350ms
 
 pub var served: Fit? = none
+pub var number: Int? = none
 pub var doneness = 1.0
 pub var spotlight: Part? = none
 
@@ -28,10 +29,14 @@ pub live shown_errors = if @morph == 1.0 {
   plus(scaled(@errors_before, 1.0 - @morph), scaled(@errors_after, @morph))
 }
 
-pub fn serve(fit: Fit) {
+pub fn serve(fit: Fit, roti_number: Int) {
   settle()
-  @served = fit
-  bake()
+  (@served, @number) = (fit, roti_number)
+}
+
+pub fn clear() {
+  settle()
+  (@served, @number) = (none, none)
 }
 
 // Goes straight to the whole roti, fully baked.
@@ -41,7 +46,7 @@ pub fn settle() {
   (@doneness, @morph, @spotlight) = (1.0, 1.0, none)
 }
 
-action bake() {
+pub action bake() {
   restart if running
 
   @doneness = 0.0

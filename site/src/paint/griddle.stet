@@ -21,3 +21,8 @@ pub fn paint_griddle(pen: Pen, loaf: Loaf) {
   trace_circle(pen, Point {}, 1.0)
   outline(pen, "rgb(255 255 255 / 0.75)", 0.018, dash: 0.06)
 }
+
+pub fn paint_thumbnail(pen: Pen, loaf: Loaf) {
+  center_on_bread(pen, max(1.22, loaf.rim.map(point => point.length()).max() else 0.0))
+  paint_loaf(pen, loaf)
+}

@@ -21,7 +21,12 @@ live scene: Scene = match game.phase {
 
 fn bake_of(fit: Fit) -> Bake {
   bread = serving.spotlight.map(bread_for) else :roti
-  loaf = Loaf { bread, rim: rim_of(fit.edge.course, serving.shown_errors), seed: 1 }
+  loaf = Loaf {
+    bread,
+    rim: rim_of(fit.edge.course, serving.shown_errors),
+    seed: serving.number else 0,
+  }
+
   Bake { loaf, circle: fit.circle, doneness: serving.doneness }
 }
 

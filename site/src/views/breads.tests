@@ -1,7 +1,7 @@
 import test_tabs { BrowserTab, css, open_tab, wait }
-import ../player { caption, color_on_board, open_page, roll, score }
+import ../player { board_reaches, caption, open_page, roll, score }
 import ../rules/hand { Hand, Wave }
-import ../rules/point { Point, polar }
+import ../rules/point { polar }
 
 with test_tabs
 
@@ -45,10 +45,6 @@ test "each bread has its own fault's cost, and its shape" {
 fn roll_lopsided(tab: BrowserTab) {
   waves: List<Wave> = [Wave { crests: 2, height: 0.2 }, Wave { crests: 3, height: 0.1 }]
   roll(tab, Hand { waves }, steps: 24)
-}
-
-fn board_reaches(tab: BrowserTab, radii: F64) -> Bool {
-  color_on_board(tab, Point { x: 50_000.0 + 30_000.0 * radii, y: 50_000.0 }).a == 255
 }
 
 test "pressing a bread shows that fault alone on the board, until it's pressed again" {

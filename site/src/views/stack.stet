@@ -1,0 +1,49 @@
+// The latest rotis, in a row.
+import ../game
+import ../paint/bread { Loaf, rim_of }
+import ../pantry
+import ../rules/kitchen { Roti, average_score }
+import ../rules/score { score_of }
+import ../rules/vote { stack_size }
+import ../serving
+import ./painting { Painting }
+
+pub view Stack() {
+  live rotis = pantry.contents.freehand
+
+  <section aria-labelledby="stack-title">
+    <header>
+      <h2 id="stack-title">"Your stack"</h2>
+      if average_score(@rotis) is some(average) {
+        <p class="figures">
+          "Average " <b>"{average}"</b> " · Best ever " <b>"{pantry.contents.best}"</b>
+        </p>
+      }
+    </header>
+    <div class="rotis">
+      for roti in @rotis { <Thumbnail roti={roti}/> }
+      for place in @rotis.size..stack_size {
+        <div class="vacant" aria-hidden="true">"{place + 1}"</div>
+      }
+    </div>
+  </section>
+}
+
+view Thumbnail(roti: Roti) {
+  live score = score_of(roti.edge)
+  live loaf = Loaf {
+    bread: :roti,
+    rim: rim_of(roti.edge.course, roti.edge.errors),
+    seed: roti.number,
+  }
+
+  <button
+    class="roti plain"
+    aria-label="Roti {roti.number}, which scored {@score}"
+    aria-current={serving.number == roti.number}
+    on.click={game.look_back_at(roti)}
+  >
+    <Painting picture={:thumbnail(@loaf)} pixels={160} aria-hidden="true"/>
+    <span>"{@score}"</span>
+  </button>
+}

@@ -1,0 +1,66 @@
+import test_tabs { BrowserTab, css }
+import ../player { board_reaches, drag_along, open_page, open_with, roll, score }
+import ../rules/hand { Hand, wavy }
+
+with test_tabs
+
+fn scores(tab: BrowserTab) -> List<Text> { tab.texts(css(".roti")) }
+
+test "rotis that count are stacked, and are still there after a reload" {
+  tab = open_page()
+  expect scores(tab) == [] and tab.count(css(".vacant")) == 8
+  roll(tab, wavy(2, 0.02), steps: 24)
+  roll(tab, Hand { sweep: 200.0 }, steps: 8)
+  roll(tab, wavy(2, 0.1), steps: 24)
+  tab.reload()
+  expect scores(tab) == ["93", "65"] and tab.count(css(".vacant")) == 6
+  expect tab.texts(css(".figures")) == ["Average 79 · Best ever 93"]
+}
+
+test "a ninth roti pushes out the first" {
+  tab = open_with([wavy(2, 0.02)] + List.filled(7, wavy(2, 0.1)))
+  roll(tab, wavy(2, 0.04), steps: 24)
+  expect scores(tab) == ["65", "65", "65", "65", "65", "65", "65", "86"]
+  expect tab.texts(css(".figures")) == ["Average 68 · Best ever 93"]
+}
+
+test "pressing a roti brings it back, and doesn't stack it again" {
+  tab = open_with([wavy(2, 0.2), wavy(3, 0.04)])
+  tab.click("Roti 1, which scored 29")
+  expect score(tab) == "29" and tab.texts(css(".costliest b")) == ["Oval"]
+  expect board_reaches(tab, 1.15) and not board_reaches(tab, 1.25)
+  tab.click("Roti 2, which scored 86")
+  expect tab.texts(css(".costliest b")) == ["Triangle"]
+  expect tab.texts(css("[aria-current=true]")) == ["86"] and scores(tab) == ["29", "86"]
+}
+
+test "starting over asks first" {
+  tab = open_with([wavy(2, 0.1)])
+  tab.click("Roti 1, which scored 65")
+  tab.click("Start over")
+  tab.click("Keep them")
+  expect scores(tab) == ["65"]
+  tab.click("Start over")
+  tab.click("Eat them all")
+  expect scores(tab) == [] and score(tab) == "?" and tab.is_visible(css(".invitation"))
+  tab.reload()
+  expect scores(tab) == [] and tab.is_disabled("Start over")
+}
+
+test "two tabs that are drawn on at once share one stack" {
+  (first, second) = (open_page(), open_page())
+  drag_along(first, Hand { ..wavy(2, 0.1), steps: 24 }.points())
+  roll(second, Hand {}, steps: 12)
+  first.pointer_up()
+  expect scores(first) == ["100", "65"] and scores(second) == ["100", "65"]
+}
+
+test "the game goes on if what was saved is damaged, or nothing can be saved" {
+  tab = open_page()
+  tab.store(:local, "kitchen", `{"freehand":[{"number":1,"edge":{}}]}`)
+  tab.reload()
+  tab.set_storage_full(true)
+  roll(tab, Hand {}, steps: 12)
+  roll(tab, wavy(2, 0.1), steps: 24)
+  expect scores(tab) == ["100", "65"]
+}
