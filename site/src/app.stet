@@ -3,6 +3,7 @@ import ./game
 import ./pantry
 import ./views/board { Board }
 import ./views/breads { Breads }
+import ./views/habits { Habits }
 import ./views/stack { Stack }
 import ./views/verdict { Verdict }
 
@@ -33,7 +34,7 @@ view Page() {
       </button>
     </header>
     <Board/>
-    <div class="counter"><Verdict/><Breads/><Stack/></div>
+    <div class="counter"><Verdict/><Breads/><Stack/><Habits/></div>
     <dialog.ConfirmDialog/>
   </main>
 }

@@ -4,7 +4,7 @@ import test_tabs { BrowserTab, TestColor, css, open_blank_tab }
 import ./rules/hand { Hand }
 import ./rules/judge { judge }
 import ./rules/kitchen { Kitchen }
-import ./rules/point { Point }
+import ./rules/point { Point, polar }
 import ./rules/stroke { board_width }
 
 pub const board = css("#dough")
@@ -57,4 +57,16 @@ pub fn score(tab: BrowserTab) -> Text { tab.texts(css(".score b")).join("") }
 // Whether a roti of the usual size and place covers the board this far toward three o'clock.
 pub fn board_reaches(tab: BrowserTab, radii: F64) -> Bool {
   color_on_board(tab, Point { x: 50_000.0 + 30_000.0 * radii, y: 50_000.0 }).a == 255
+}
+
+// The color this many radii from the middle of a griddle, so many degrees past three o'clock.
+pub fn color_on_griddle(tab: BrowserTab, griddle: Str, degrees: F64, radii: F64) -> TestColor {
+  middle = tab.bounding_box(griddle).width / 2.0
+  point = polar(degrees.to_radians(), radii * middle / 1.36) + middle
+  tab.color_at(griddle, point.x, point.y)
+}
+
+pub fn dough_reaches(tab: BrowserTab, griddle: Str, degrees: F64, radii: F64) -> Bool {
+  color = color_on_griddle(tab, griddle, degrees, radii)
+  color.r > color.b + 25
 }

@@ -2,8 +2,11 @@
 import browser
 import ../rules/point { Point }
 import ./bread { Loaf, paint_loaf }
-import ./marks { Pen, fill, outline, trace_circle }
+import ./marks { Pen, fill, outline, trace_circle, trace_rim }
 import ./wood { side }
+
+// The rims of a stack laid over each other, and the shape that they have in common.
+pub data Portrait { tries: List<List<Point>>, habit: Loaf? }
 
 // Puts the pen in the middle of the picture, with room for this many radii on every side.
 fn center_on_bread(pen: Pen, room: F64) {
@@ -11,15 +14,28 @@ fn center_on_bread(pen: Pen, room: F64) {
   pen.scale(side / 2.0 / room, side / 2.0 / room)
 }
 
-// A bread on an iron griddle, with a true circle over it to compare.
-pub fn paint_griddle(pen: Pen, loaf: Loaf) {
+// An iron griddle, with a true circle over whatever is on it, to compare.
+fn on_griddle(pen: Pen, paint_contents: fn()) {
   center_on_bread(pen, 1.36)
   trace_circle(pen, Point {}, 1.33)
   fill(pen, "#16181a")
   outline(pen, "#3d4447", 0.05)
-  paint_loaf(pen, loaf)
+  paint_contents()
   trace_circle(pen, Point {}, 1.0)
   outline(pen, "rgb(255 255 255 / 0.75)", 0.018, dash: 0.06)
+}
+
+pub fn paint_griddle(pen: Pen, loaf: Loaf) { on_griddle(pen, () => paint_loaf(pen, loaf)) }
+
+pub fn paint_portrait(pen: Pen, portrait: Portrait) {
+  on_griddle(pen, () => {
+    for rim in portrait.tries {
+      trace_rim(pen, rim)
+      outline(pen, "rgb(246 231 200 / 0.4)", 0.022)
+    }
+
+    if portrait.habit is some(loaf) { paint_loaf(pen, loaf) }
+  })
 }
 
 pub fn paint_thumbnail(pen: Pen, loaf: Loaf) {

@@ -1,19 +1,13 @@
 import test_tabs { BrowserTab, css, open_tab, wait }
-import ../player { board_reaches, caption, open_page, roll, score }
+import ../player { board_reaches, caption, dough_reaches, open_page, roll, score }
 import ../rules/hand { Hand, Wave }
-import ../rules/point { polar }
 
 with test_tabs
 
 fn diagnosis(tab: BrowserTab) -> Text { tab.texts(css(".diagnosis span")).join("") }
 
-// Whether the bread on a griddle reaches this many radii, so many degrees past three o'clock.
 fn reaches(tab: BrowserTab, griddle: Int, degrees: F64, radii: F64) -> Bool {
-  target = css(".bread:nth-child({griddle}) canvas")
-  middle = tab.bounding_box(target).width / 2.0
-  point = polar(degrees.to_radians(), radii * middle / 1.36) + middle
-  color = tab.color_at(target, point.x, point.y)
-  color.r > color.b + 25
+  dough_reaches(tab, css(".bread:nth-child({griddle}) canvas"), degrees, radii)
 }
 
 test "before any roti, the breads are samples that name their faults" {

@@ -1,11 +1,11 @@
 // A square canvas that's painted again whenever its picture changes.
 import browser
 import ../paint/bread { Loaf }
-import ../paint/griddle { paint_griddle, paint_thumbnail }
+import ../paint/griddle { Portrait, paint_griddle, paint_portrait, paint_thumbnail }
 import ../paint/scene { Scene, paint_scene }
 import ../paint/wood { paint_wood, side }
 
-pub type Picture = wood | scene(Scene) | griddle(Loaf) | thumbnail(Loaf)
+pub type Picture = wood | scene(Scene) | griddle(Loaf) | thumbnail(Loaf) | portrait(Portrait)
 
 // `pixels` should be about twice the width that it's shown at, to be sharp on any screen.
 pub view Painting(picture: Picture, pixels: Int, ...canvas) {
@@ -22,6 +22,7 @@ pub view Painting(picture: Picture, pixels: Int, ...canvas) {
       :scene(scene) => paint_scene(pen, scene)
       :griddle(loaf) => paint_griddle(pen, loaf)
       :thumbnail(loaf) => paint_thumbnail(pen, loaf)
+      :portrait(portrait) => paint_portrait(pen, portrait)
     }
   }
 

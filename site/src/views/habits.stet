@@ -1,0 +1,73 @@
+// What the stack says about the player's hand.
+import ../paint/bread { Loaf, rim_of }
+import ../paint/griddle { Portrait }
+import ../pantry
+import ../rules/habit { Tendency, habitual_errors }
+import ../rules/parts { scaled }
+import ../rules/vote { stack_size, votes_needed }
+import ../words { describe_pull, name_of }
+import ./painting { Painting }
+
+// A habit of a few percent is hard to see in a small picture.
+const exaggeration = 2.0
+
+live tries = pantry.contents.freehand.size
+
+live portrait = Portrait {
+  tries: pantry.contents.freehand.map(
+    roti => rim_of(roti.edge.course, scaled(roti.edge.errors, exaggeration))
+  ),
+  habit: if @tries == stack_size { some(@habitual_loaf) } else { none },
+}
+
+live habitual_loaf = Loaf {
+  bread: :roti,
+  rim: rim_of(
+    pantry.course,
+    scaled(habitual_errors(pantry.tendencies, pantry.course), exaggeration),
+  ),
+  seed: 3,
+}
+
+live headline = if @tries < stack_size {
+  "Roll {stack_size - @tries}{if @tries > 0 { " more" } else { "" }} to meet your habit"
+} else if pantry.has_habit {
+  "Your hand has a habit"
+} else {
+  "No habit, only luck"
+}
+
+pub view Habits() {
+  <section class="habits" aria-labelledby="habit-title">
+    <header><h2 id="habit-title" aria-live="polite">{@headline}</h2></header>
+    <div class="pictures">
+      <figure>
+        <Painting id="portrait" picture={:portrait(@portrait)} pixels={280} aria-hidden="true"/>
+        <figcaption>
+          if @tries < stack_size { "Your tries, ×2" } else { "Your habit, ×2" }
+        </figcaption>
+      </figure>
+    </div>
+    <ul>
+      for tendency in pantry.tendencies key tendency.part { <Finding tendency={tendency}/> }
+    </ul>
+    <p class="advice">
+      "A fault is a habit if it points the same way in {votes_needed} of your last {stack_size} rotis."
+    </p>
+  </section>
+}
+
+view Finding(tendency: Tendency) {
+  <li class.habit={tendency.habit is not none}>
+    <b>{name_of(tendency.part)}</b>
+    <span class="pips" aria-hidden="true">
+      for place in 0..stack_size { <i class.agrees={place < tendency.votes}></i> }
+    </span>
+    <span class="tally">
+      if @tries > 1 { "{tendency.votes} of {@tries} alike" }
+    </span>
+    if tendency.habit is some(pull) {
+      <span class="how">{describe_pull(tendency.part, pull)}</span>
+    }
+  </li>
+}
