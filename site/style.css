@@ -20,6 +20,7 @@ html, body { background: var(--cloth) }
 .kitchen {
   display: grid;
   grid-template-columns: minmax(0, max(26rem, 100dvh - 10.5rem)) minmax(32rem, 38rem);
+  grid-template-rows: auto 1fr;
   justify-content: center;
   align-items: start;
   gap: 1rem 2rem;
@@ -29,15 +30,15 @@ html, body { background: var(--cloth) }
 }
 
 .kitchen > header {
-  grid-column: 1 / -1;
   display: flex;
   justify-content: space-between;
   align-items: center;
   gap: 1rem;
 }
 
-.counter { display: grid; grid-template-columns: minmax(0, 1fr); gap: 1rem }
+.counter { grid-area: 1 / 2 / 3; display: grid; grid-template-columns: minmax(0, 1fr); gap: 1.1rem }
 
+h1, h2, p { margin: 0 }
 h1, h2 { font-family: var(--font-heading); letter-spacing: 0 }
 h1 { font-size: 2rem; line-height: 1.15; color: var(--saffron) }
 hgroup p { margin: 0; color: var(--faded) }
@@ -45,6 +46,7 @@ canvas { display: block; width: 100%; height: auto }
 
 @media (max-width: 62rem) {
   .kitchen { grid-template-columns: minmax(0, 38rem); padding: 0.9rem; gap: 0.75rem }
-  h1 { font-size: 1.5rem }
+  .counter { grid-area: auto }
+  h1 { font-size: 1.4rem }
   hgroup p { display: none }
 }

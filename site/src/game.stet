@@ -9,13 +9,14 @@ import ./rules/point { Point }
 import ./rules/stroke { Spot }
 import ./serving
 
-// A roti that's brought back from the stack is put here.
-const middle = Circle { center: Point { x: 50_000.0, y: 50_000.0 }, radius: 30_000.0 }
+// The guide is drawn here, and so is a roti that's brought back from the stack.
+pub const middle = Circle { center: Point { x: 50_000.0, y: 50_000.0 }, radius: 30_000.0 }
 
 pub type Phase = waiting | rolling | refused(Refusal) | served
 
 pub var phase = Phase.waiting
 pub var spots: List<Spot> = []
+pub var is_guided = false
 
 // Only the pointer that began a stroke can go on with it, so a stray finger does no harm.
 var pointer: Int? = none
@@ -42,7 +43,7 @@ pub fn end_stroke(by: Int, at: Spot) {
   }
 
   @phase = :served
-  serving.serve(fitted, pantry.keep(fitted.edge).number)
+  serving.serve(fitted, pantry.keep(fitted.edge, @is_guided).number)
   serving.bake()
 }
 
@@ -67,9 +68,22 @@ pub fn look_back_at(roti: Roti) {
   serving.serve(Fit { circle: middle, edge: roti.edge }, roti.number)
 }
 
-pub fn start_over() {
+// This clears the board, so that no stroke is partly guided, and no roti hides the guide.
+pub fn set_guided(is_on: Bool) {
   cancel_stroke()
   @phase = :waiting
+  @is_guided = is_on
   serving.clear()
+}
+
+// Another tab can roll the habit away, and then there's no guide to follow.
+task drop_guide_with_habit {
+  run while @is_guided and not pantry.has_habit
+
+  set_guided(false)
+}
+
+pub fn start_over() {
+  set_guided(false)
   pantry.empty()
 }

@@ -1,7 +1,7 @@
 // The player's rotis, which are kept in this browser.
 import storage
 import ./rules/edge { Edge }
-import ./rules/habit { tendency_of, usual_course }
+import ./rules/habit { guide_errors, tendency_of, usual_course }
 import ./rules/kitchen { Kitchen, Roti }
 import ./rules/parts { Part, split }
 
@@ -17,7 +17,8 @@ pub live tendencies =
 
 pub live has_habit = @tendencies.any(tendency => tendency.habit is not none)
 pub live course = usual_course(@freehand_parts)
+pub live guide = guide_errors(@tendencies, @course)
 
-pub fn keep(edge: Edge) -> Roti { @saved.change(it => it.add(edge, false)) }
+pub fn keep(edge: Edge, is_guided: Bool) -> Roti { @saved.change(it => it.add(edge, is_guided)) }
 
 pub fn empty() { @saved.set(Kitchen()) }

@@ -2,6 +2,7 @@
 import browser
 import ../rules/point { Point }
 import ./bread { Loaf, paint_loaf }
+import ./guide { paint_guide }
 import ./marks { Pen, fill, outline, trace_circle, trace_rim }
 import ./wood { side }
 
@@ -26,6 +27,10 @@ fn on_griddle(pen: Pen, paint_contents: fn()) {
 }
 
 pub fn paint_griddle(pen: Pen, loaf: Loaf) { on_griddle(pen, () => paint_loaf(pen, loaf)) }
+
+pub fn paint_guide_on_griddle(pen: Pen, rim: [Point]) {
+  on_griddle(pen, () => paint_guide(pen, rim, 0.04))
+}
 
 pub fn paint_portrait(pen: Pen, portrait: Portrait) {
   on_griddle(pen, () => {

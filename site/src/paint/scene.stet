@@ -4,6 +4,7 @@ import ../rules/fit { Circle }
 import ../rules/point { Point }
 import ../rules/stroke { Spot, board_width }
 import ./bread { Loaf, paint_loaf }
+import ./guide { paint_guide }
 import ./marks { Pen, fill, outline, trace, trace_circle }
 import ./wood { side }
 
@@ -32,10 +33,7 @@ pub fn paint_scene(pen: Pen, scene: Scene) {
 // The best-fitting circle fades in as the bread browns. It shows as mint where the dough fell
 // short of it, and the dough that went past it is stained with chili.
 fn paint_bake(pen: Pen, bake: Bake) {
-  radius = bake.circle.radius * board_scale
-  pen.save()
-  pen.translate(bake.circle.center.x * board_scale, bake.circle.center.y * board_scale)
-  pen.scale(radius, radius)
+  radius = center_on(pen, bake.circle)
   trace_circle(pen, Point {}, 1.0)
   fill(pen, "rgb(80 214 180 / {0.7 * bake.doneness})")
   paint_loaf(pen, bake.loaf, doneness: bake.doneness)
@@ -44,7 +42,19 @@ fn paint_bake(pen: Pen, bake: Bake) {
   trace_circle(pen, Point {}, 1.0)
   outline(pen, "rgb(30 14 4 / 0.55)", 6.0 / radius)
   outline(pen, "white", 3.0 / radius, dash: 10.0 / radius)
-  pen.restore()
+}
+
+pub fn paint_guide_on_board(pen: Pen, rim: [Point], circle: Circle) {
+  radius = center_on(pen, circle)
+  paint_guide(pen, rim, 5.5 / radius)
+}
+
+// Makes this the pen's unit circle, and returns its radius in the units that the pen had before.
+fn center_on(pen: Pen, circle: Circle) -> F64 {
+  radius = circle.radius * board_scale
+  pen.translate(circle.center.x * board_scale, circle.center.y * board_scale)
+  pen.scale(radius, radius)
+  radius
 }
 
 fn stain_overhang(pen: Pen, rim: [Point]) {

@@ -2,6 +2,7 @@
 .workbench { width: min(100%, max(16rem, 100dvh - 5rem)); justify-self: center }
 
 .board {
+  container-type: inline-size;
   display: grid;
   overflow: hidden;
   border-radius: 18px;
@@ -14,10 +15,12 @@
 
 .board > :global(*) { grid-area: 1 / 1 }
 
+.board > :global(#guide) { pointer-events: none }
+
 .invitation {
   place-self: center;
   text-align: center;
-  font: italic clamp(2rem, 4vw, 3.2rem) / 1.15 var(--font-heading);
+  font: italic 6.8cqw / 1.15 var(--font-heading);
   pointer-events: none;
 }
 

@@ -4,6 +4,7 @@ import ../game
 import ../paint/bread { Loaf, rim_of }
 import ../paint/recipes { bread_for }
 import ../paint/scene { Bake, Scene }
+import ../pantry
 import ../rules/fit { Fit }
 import ../rules/stroke { Spot, board_width, farthest }
 import ../serving
@@ -74,12 +75,21 @@ pub view Board() {
         role="img"
         aria-label="The board"
       />
-      if game.phase == :waiting {
-        <p class="invitation">"Draw a circle" <small>"in one quick stroke"</small></p>
+      if game.is_guided {
+        <Painting
+          id="guide"
+          picture={:guide(rim_of(pantry.course, pantry.guide), game.middle)}
+          pixels={board_pixels}
+          role="img"
+          aria-label="The bent guide"
+        />
       }
+      if game.phase == :waiting { <Invitation/> }
     </div>
     <p class="caption" role="status">
       match game.phase {
+        :waiting | :rolling
+          if game.is_guided => "Aim for the guide, and let your habit bend it back to round."
         :waiting | :rolling => "Press, go around once, and let go."
         :refused(why) => <strong class="refusal">{advice_for(why)}</strong>
         :served => match serving.spotlight {
@@ -91,6 +101,16 @@ pub view Board() {
       }
     </p>
   </section>
+}
+
+view Invitation() {
+  <p class="invitation">
+    if game.is_guided {
+      "Start at the dot" <small>"and keep your usual speed"</small>
+    } else {
+      "Draw a circle" <small>"in one quick stroke"</small>
+    }
+  </p>
 }
 
 view Legend() {

@@ -1,4 +1,5 @@
 // What the stack says about the player's hand.
+import ../game
 import ../paint/bread { Loaf, rim_of }
 import ../paint/griddle { Portrait }
 import ../pantry
@@ -17,7 +18,7 @@ live portrait = Portrait {
   tries: pantry.contents.freehand.map(
     roti => rim_of(roti.edge.course, scaled(roti.edge.errors, exaggeration))
   ),
-  habit: if @tries == stack_size { some(@habitual_loaf) } else { none },
+  habit: if pantry.has_habit { some(@habitual_loaf) } else { none },
 }
 
 live habitual_loaf = Loaf {
@@ -34,25 +35,53 @@ live headline = if @tries < stack_size {
 } else if pantry.has_habit {
   "Your hand has a habit"
 } else {
-  "No habit, only luck"
+  "No habit so far. Keep rolling."
+}
+
+// On a phone, the board is out of sight from here.
+fn switch_guide() {
+  game.set_guided(not game.is_guided)
+  Window.scroll_into_view("dough")
 }
 
 pub view Habits() {
   <section class="habits" aria-labelledby="habit-title">
-    <header><h2 id="habit-title" aria-live="polite">{@headline}</h2></header>
+    <header>
+      <h2 id="habit-title" aria-live="polite">{@headline}</h2>
+      if pantry.has_habit {
+        <button class="primary" on.click={switch_guide()}>
+          if game.is_guided { "Back to freehand" } else { "Try the bent guide" }
+        </button>
+      }
+    </header>
     <div class="pictures">
       <figure>
         <Painting id="portrait" picture={:portrait(@portrait)} pixels={280} aria-hidden="true"/>
         <figcaption>
-          if @tries < stack_size { "Your tries, ×2" } else { "Your habit, ×2" }
+          if pantry.has_habit { "Your habit, ×2" } else { "Your tries, ×2" }
         </figcaption>
       </figure>
+      if pantry.has_habit {
+        <figure>
+          <Painting
+            id="antidote"
+            picture={:small_guide(rim_of(pantry.course, scaled(pantry.guide, exaggeration)))}
+            pixels={280}
+            aria-hidden="true"
+          />
+          <figcaption>"Its cure, ×2"</figcaption>
+        </figure>
+      }
     </div>
     <ul>
       for tendency in pantry.tendencies key tendency.part { <Finding tendency={tendency}/> }
     </ul>
     <p class="advice">
-      "A fault is a habit if it points the same way in {votes_needed} of your last {stack_size} rotis."
+      if game.is_guided {
+        "You’re still scored against a true circle, so tracing the guide slowly won’t help."
+      } else {
+        "A fault is a habit if it points the same way in {votes_needed} of your last {stack_size} freehand rotis."
+      }
     </p>
   </section>
 }

@@ -1,6 +1,7 @@
 import test_tabs { BrowserTab, css }
-import ../player { dough_reaches, open_page, open_with, roll }
+import ../player { color_on_griddle, dough_reaches, pixel_scale, open_page, open_with, roll }
 import ../rules/hand { Hand, wavy }
+import ../rules/point { Point, polar }
 
 with test_tabs
 
@@ -27,5 +28,43 @@ test "a habit is dropped when too few of the latest rotis have it" {
   tab = open_with(List.filled(6, Hand { drift: 0.1 }) + List.filled(2, Hand { drift: -0.1 }))
   expect tab.texts(css(".how")) == ["winds outward by 10.0%"]
   roll(tab, Hand {}, steps: 12)
-  expect title_of(tab) == "No habit, only luck" and tab.count(css(".how")) == 0
+  expect title_of(tab) == "No habit so far. Keep rolling." and tab.count(css(".how")) == 0
+}
+
+fn has_guide_at(tab: BrowserTab, degrees: F64, radii: F64) -> Bool {
+  point = (polar(degrees.to_radians(), 30_000.0 * radii) + 50_000.0) * pixel_scale(tab)
+  tab.color_at(css("#guide"), point.x, point.y).a == 255
+}
+
+test "the guide is bent against the habit, and starts where the player does" {
+  tab = open_with(List.filled(8, Hand { ..wavy(2, 0.1), start: 180.0 }))
+  expect tab.count(css("#guide")) == 0
+  tab.click("Try the bent guide")
+  expect has_guide_at(tab, 0.0, 0.9) and has_guide_at(tab, 90.0, 1.1)
+  expect not has_guide_at(tab, 0.0, 1.1) and not has_guide_at(tab, 0.0, 1.0)
+
+  // Only the dot is this wide.
+  expect has_guide_at(tab, 181.0, 0.935) and not has_guide_at(tab, 1.0, 0.935)
+  expect color_on_griddle(tab, css("#antidote"), 90.0, 1.2).b > 200
+}
+
+test "guided rotis are scored against a circle, and leave the habit as it was" {
+  tab = open_with(List.filled(6, wavy(2, 0.1)) + List.filled(2, Hand {}))
+  tab.click("Try the bent guide")
+  expect tab.texts(css(".roti")) == []
+  roll(tab, wavy(2, -0.1), steps: 24)
+  roll(tab, wavy(2, 0.02), steps: 24)
+  expect tab.texts(css(".roti")) == ["65", "93"]
+  expect tab.texts(css(".figures span")) == ["Average 79", "Freehand 74", "Best ever 100"]
+  expect tab.texts(css(".tally"))[0] == "6 of 8 alike"
+  tab.click("Back to freehand")
+  expect tab.count(css(".roti")) == 8 and tab.count(css("#guide")) == 0
+}
+
+test "the guide goes when the habit does, even in another tab" {
+  tab = open_with(List.filled(6, wavy(2, 0.1)) + List.filled(2, Hand {}))
+  tab.click("Try the bent guide")
+  roll(open_page(), Hand {}, steps: 12)
+  expect tab.count(css("#guide")) == 0 and tab.count(css(".habits button")) == 0
+  expect tab.texts(css("#stack-title")) == ["Your stack"]
 }

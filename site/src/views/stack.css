@@ -1,6 +1,6 @@
 header { display: flex; flex-wrap: wrap; align-items: baseline; justify-content: space-between; gap: 0 1rem }
 h2 { font-size: 1.2rem }
-.figures { color: var(--faded) }
+.figures { display: flex; gap: 0.9rem; color: var(--faded) }
 .figures b { color: var(--cream) }
 
 .rotis { display: grid; grid-template-columns: repeat(8, minmax(0, 1fr)); gap: 0.2rem; margin-top: 0.3rem }

@@ -9,16 +9,20 @@ import ../serving
 import ./painting { Painting }
 
 pub view Stack() {
-  live rotis = pantry.contents.freehand
+  live rotis = if game.is_guided { pantry.contents.guided } else { pantry.contents.freehand }
 
   <section aria-labelledby="stack-title">
     <header>
-      <h2 id="stack-title">"Your stack"</h2>
-      if average_score(@rotis) is some(average) {
-        <p class="figures">
-          "Average " <b>"{average}"</b> " · Best ever " <b>"{pantry.contents.best}"</b>
-        </p>
-      }
+      <h2 id="stack-title">
+        if game.is_guided { "With the guide" } else { "Your stack" }
+      </h2>
+      <p class="figures">
+        if average_score(@rotis) is some(average) { <span>"Average " <b>"{average}"</b></span> }
+        if game.is_guided and average_score(pantry.contents.freehand) is some(average) {
+          <span>"Freehand " <b>"{average}"</b></span>
+        }
+        if pantry.contents.made > 0 { <span>"Best ever " <b>"{pantry.contents.best}"</b></span> }
+      </p>
     </header>
     <div class="rotis">
       for roti in @rotis { <Thumbnail roti={roti}/> }

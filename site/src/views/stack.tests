@@ -14,14 +14,14 @@ test "rotis that count are stacked, and are still there after a reload" {
   roll(tab, wavy(2, 0.1), steps: 24)
   tab.reload()
   expect scores(tab) == ["93", "65"] and tab.count(css(".vacant")) == 6
-  expect tab.texts(css(".figures")) == ["Average 79 · Best ever 93"]
+  expect tab.texts(css(".figures span")) == ["Average 79", "Best ever 93"]
 }
 
 test "a ninth roti pushes out the first" {
   tab = open_with([wavy(2, 0.02)] + List.filled(7, wavy(2, 0.1)))
   roll(tab, wavy(2, 0.04), steps: 24)
   expect scores(tab) == ["65", "65", "65", "65", "65", "65", "65", "86"]
-  expect tab.texts(css(".figures")) == ["Average 68 · Best ever 93"]
+  expect tab.texts(css(".figures span")) == ["Average 68", "Best ever 93"]
 }
 
 test "pressing a roti brings it back, and doesn't stack it again" {
