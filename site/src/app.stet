@@ -25,13 +25,11 @@ view Page() {
         <h1>"A Perfectly Round Roti"</h1>
         <p>"Nobody has rolled one yet. Find out what your hand does instead."</p>
       </hgroup>
-      <button
-        class="ghost"
-        disabled={pantry.contents.made == 0}
-        on.click={await ask_to_start_over()}
-      >
-        "Start over"
-      </button>
+      if pantry.contents.made == 0 {
+        <button on.click={game.demonstrate()}>"Show me"</button>
+      } else {
+        <button class="ghost" on.click={await ask_to_start_over()}>"Start over"</button>
+      }
     </header>
     <Board/>
     <div class="counter"><Verdict/><Breads/><Stack/><Habits/></div>

@@ -1,6 +1,9 @@
 import test_tabs { css, open_tab, wait }
-import ./player { board, caption, color_on_board, drag_along, open_page, pixel_scale, roll, score }
-import ./rules/hand { Hand, wavy }
+import ./player {
+  board, board_reaches, caption, color_on_board, drag_along, open_page, open_with, pixel_scale,
+  roll, score,
+}
+import ./rules/hand { Hand, clumsy, wavy }
 import ./rules/point { Point }
 
 with test_tabs
@@ -118,4 +121,38 @@ test "the dough is raw at first, and browns within a second" {
   raw = color_on_board(tab, Point { x: 50_000.0, y: 76_000.0 })
   wait(1s)
   expect color_on_board(tab, Point { x: 50_000.0, y: 76_000.0 }).b < raw.b - 30
+}
+
+test "the example is scored, but isn't stacked" {
+  tab = open_page()
+  tab.click(each("Show me", css(".bread", showing: "Oval")))
+  expect tab.is_visible("That’s an example. Your turn.") and board_reaches(tab, 0.8)
+  expect tab.texts(css(".costliest b")) == ["Oval"] and tab.count(css(".roti")) == 0
+}
+
+test "drawing takes over from the example" {
+  set_time_limit(120s)
+  tab = open_tab("/")
+  tab.set_frame_rate(10)
+  tab.click("Show me")
+  wait(500ms)
+  roll(tab, Hand {}, steps: 12)
+  wait(2s)
+  expect score(tab) == "100" and tab.texts(css(".roti")) == ["100"]
+}
+
+test "the page fits a phone, and a finger's circle is as round there" {
+  tab = open_with(List.filled(8, clumsy()))
+  tab.resize(each(320, 390), 700, pixel_ratio: 3.0)
+  tab.click("Try the bent guide")
+  frame = tab.bounding_box(board)
+  expect frame.y >= -1.0 and frame.y + frame.height <= 701.0
+  roll(tab, Hand {}, steps: 12)
+  expect score(tab) == "100" and not tab.overflows_horizontally(css("html"))
+  expect not tab.overflows_horizontally(css(".bread"))
+}
+
+test "nothing that a person presses breaks the page" {
+  set_time_limit(120s)
+  open_with(List.filled(8, clumsy())).run_random_steps(40)
 }

@@ -1,5 +1,7 @@
 // A made-up stroke with some of every fault, to show before the player has drawn one.
 import math { tau }
+import ./rules/fit { Fit }
+import ./rules/judge { judge }
 import ./rules/point { Point, polar }
 import ./rules/stroke { Spot }
 
@@ -17,4 +19,8 @@ pub fn example_stroke() -> List<Spot> {
     point = Point { x: 50_000.0, y: 50_000.0 } + polar(angle, radius)
     Spot { x: point.x.to_int_clamped(), y: point.y.to_int_clamped() }
   })
+}
+
+pub fn example_fit() -> Fit {
+  judge(example_stroke()) catch _ { panic("the example goes around once") }
 }

@@ -1,4 +1,6 @@
 // The state of play, from the pointer going down to a roti on the board.
+import ./example { example_fit, example_stroke }
+import ./motion { animate }
 import ./pantry
 import ./rules/fit { Circle, Fit }
 import ./rules/judge { judge }
@@ -12,6 +14,8 @@ import ./serving
 // The guide is drawn here, and so is a roti that's brought back from the stack.
 pub const middle = Circle { center: Point { x: 50_000.0, y: 50_000.0 }, radius: 30_000.0 }
 
+const demonstration_time = 1400ms
+
 pub type Phase = waiting | rolling | refused(Refusal) | served
 
 pub var phase = Phase.waiting
@@ -23,6 +27,7 @@ var pointer: Int? = none
 
 pub fn begin_stroke(by: Int, at: Spot) {
   if @pointer is some(other) and other != by { return }
+  demonstrate.stop()
   @pointer = by
   @spots = [at]
   @phase = :rolling
@@ -49,15 +54,32 @@ pub fn end_stroke(by: Int, at: Spot) {
 
 // A stroke that's interrupted is thrown away, and not judged. With no pointer, this is any stroke.
 pub fn cancel_stroke(by: Int? = none) {
-  if @pointer is none or (by is not none and @pointer != by) { return }
+  if @phase != :rolling or (by is not none and @pointer != by) { return }
+  demonstrate.stop()
   @pointer = none
   @phase = :waiting
 }
 
-// Puts one fault of the served roti on the board, or takes it off again.
+// Rolls the example as a player would.
+pub action demonstrate() {
+  restart if running
+
+  whole = example_stroke()
+  serving.clear()
+  (@pointer, @spots, @phase) = (none, [], :rolling)
+  await animate(demonstration_time, share => {
+    @spots = whole[..(share * F64(whole.size)).to_int_clamped(0, whole.size)]
+  })
+
+  @phase = :served
+  serving.serve(example_fit(), none)
+  serving.bake()
+}
+
+// Puts one fault on the board, or takes it off again. With no roti served, it's the example's.
 pub fn toggle_spotlight(part: Part) {
-  if serving.served is none { return }
   cancel_stroke()
+  if serving.served is none { serving.serve(example_fit(), none) }
   @phase = :served
   serving.shine_on(if serving.spotlight == part { none } else { some(part) })
 }

@@ -7,6 +7,8 @@ const baking_time = 900ms
 const morphing_time = 350ms
 
 pub var served: Fit? = none
+
+// This is none for the example, which is in no stack.
 pub var number: Int? = none
 pub var doneness = 1.0
 pub var spotlight: Part? = none
@@ -29,7 +31,7 @@ pub live shown_errors = if @morph == 1.0 {
   plus(scaled(@errors_before, 1.0 - @morph), scaled(@errors_after, @morph))
 }
 
-pub fn serve(fit: Fit, roti_number: Int) {
+pub fn serve(fit: Fit, roti_number: Int?) {
   settle()
   (@served, @number) = (fit, roti_number)
 }

@@ -1,9 +1,8 @@
 // The five faults of a roti, each baked as its own bread.
-import ../example { example_stroke }
+import ../example { example_fit }
 import ../game
 import ../paint/bread { Loaf, rim_of }
 import ../paint/recipes { bread_for }
-import ../rules/judge { judge }
 import ../rules/parts { Part, Parts, scaled, split }
 import ../rules/score { costs_of, score_of }
 import ../serving
@@ -32,7 +31,7 @@ fn loaf_of(parts: Parts, part: Part) -> Loaf {
   }
 }
 
-live example = split((judge(example_stroke()) catch _ { panic("the example counts") }).edge)
+live example = split(example_fit().edge)
 
 live costs: List<Int>? = match (serving.served, serving.parts) {
   (some(fit), some(parts)) => costs_of(parts, score_of(fit.edge))

@@ -44,7 +44,7 @@ test "starting over asks first" {
   tab.click("Eat them all")
   expect scores(tab) == [] and score(tab) == "?" and tab.is_visible(css(".invitation"))
   tab.reload()
-  expect scores(tab) == [] and tab.is_disabled("Start over")
+  expect scores(tab) == [] and tab.is_visible("Show me") and not tab.is_visible("Start over")
 }
 
 test "two tabs that are drawn on at once share one stack" {

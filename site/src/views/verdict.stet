@@ -11,7 +11,13 @@ pub view Verdict() {
       score = score_of(fit.edge)
       <p class="score"><b>"{score}"</b> <small>"out of 100"</small></p>
       <div>
-        <h2>{verdict_for(score)}</h2>
+        <h2>
+          if serving.number is none {
+            "That’s an example. Your turn."
+          } else {
+            {verdict_for(score)}
+          }
+        </h2>
         <p>
           "Its edge typically misses the circle by {percent(size_of(fit.edge.errors))} of the radius."
         </p>
