@@ -51,10 +51,15 @@ fn spot_of(event: prelude.PointerEvent) -> Spot { spot_at(event.client_x, event.
 
 // A browser sends one move a frame, and packs the others into it. A quick loop needs them all.
 fn spots_of(event: prelude.PointerEvent) -> List<Spot> {
-  packed =
-    browser.event_of(event.handle)?.as<browser.PointerEvent>()?.get_coalesced_events() else []
+  packed = packed_moves(event)
   if packed.is_empty() { return [spot_of(event)] }
   packed.map(move => spot_at(move.client_x, move.client_y, event))
+}
+
+// An older Safari can't unpack them, and nor can any browser on a page that isn't secure.
+fn packed_moves(event: prelude.PointerEvent) -> List<browser.PointerEvent> {
+  original = browser.event_of(event.handle)?.as<browser.PointerEvent>() else return []
+  original.get_coalesced_events() catch _ { [] }
 }
 
 pub view Board() {

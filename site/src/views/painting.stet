@@ -39,9 +39,11 @@ pub view Painting(picture: Picture, pixels: Int, ...canvas) {
     restart on picture, @surface
 
     pen = @surface?.get_context("2d") else return
-    pen.reset()
+    pen.clear_rect(0, 0, pixels, pixels)
+    pen.save()
     pen.scale(F64(pixels) / side, F64(pixels) / side)
     paint(pen, picture)
+    pen.restore()
   }
 
   <canvas width={pixels} height={pixels} on.mount={@surface = element} ...></canvas>
