@@ -19,7 +19,7 @@ html, body { background: var(--cloth) }
 
 .kitchen {
   display: grid;
-  grid-template-columns: minmax(0, max(26rem, 100dvh - 10.5rem)) minmax(32rem, 38rem);
+  grid-template-columns: minmax(26rem, max(26rem, 100dvh - 10.5rem)) minmax(28rem, 38rem);
   grid-template-rows: auto 1fr;
   justify-content: center;
   align-items: start;
@@ -36,11 +36,21 @@ html, body { background: var(--cloth) }
   gap: 1rem;
 }
 
-.counter { grid-area: 1 / 2 / 3; display: grid; grid-template-columns: minmax(0, 1fr); gap: 1.1rem }
+.counter {
+  container-type: inline-size;
+  grid-area: 1 / 2 / 3;
+  display: grid;
+  grid-template-columns: minmax(0, 1fr);
+  gap: 1.1rem;
+}
+
+.kitchen > header button { flex: none }
+button:not(.ghost, .plain, .primary, .danger) { background: var(--line) }
+.kitchen dialog { background: var(--panel) }
 
 h1, h2, p { margin: 0 }
 h1, h2 { font-family: var(--font-heading); letter-spacing: 0 }
-h1 { font-size: 2rem; line-height: 1.15; color: var(--saffron) }
+h1 { font-size: clamp(1.6rem, 2.5vw, 2rem); line-height: 1.15; color: var(--saffron) }
 hgroup p { margin: 0; color: var(--faded) }
 canvas { display: block; width: 100%; height: auto }
 

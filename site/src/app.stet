@@ -7,7 +7,9 @@ import ./views/habits { Habits }
 import ./views/stack { Stack }
 import ./views/verdict { Verdict }
 
-fn ask_to_start_over() {
+action ask_to_start_over() {
+  skip if running
+
   is_sure = await dialog.confirm(
     "Start over?",
     detail: "Your rotis, your habit and your best score will be gone.",
@@ -28,7 +30,7 @@ view Page() {
       if pantry.contents.made == 0 {
         <button on.click={game.demonstrate()}>"Show me"</button>
       } else {
-        <button class="ghost" on.click={await ask_to_start_over()}>"Start over"</button>
+        <button class="ghost" on.click={ask_to_start_over()}>"Start over"</button>
       }
     </header>
     <Board/>

@@ -14,7 +14,7 @@ pub fn example_stroke() -> List<Spot> {
     lumps = 0.062 * (2.0 * angle + 1.4).cos()
       + 0.036 * (3.0 * angle - 1.6).cos()
       - 0.022 * (4.0 * angle).cos()
-    shake = 0.008 * (13.0 * angle).sin() + 0.005 * (21.0 * angle).cos()
+    shake = 0.013 * (13.0 * angle).sin() + 0.008 * (21.0 * angle).cos()
     radius = 33_000.0 * (1.0 + lumps + shake + 0.1 * (share - 0.5))
     point = Point { x: 50_000.0, y: 50_000.0 } + polar(angle, radius)
     Spot { x: point.x.to_int_clamped(), y: point.y.to_int_clamped() }

@@ -73,11 +73,14 @@ fn fold_corners(pen: Pen, rim: [Point]) {
   }
 }
 
-// The coil follows the rim, and winds out to whichever of its ends is farther from the center.
+// The coil winds out to whichever end of the rim is farther from the center.
 fn coil_layers(pen: Pen, rim: [Point]) {
   turns = 5
   outward = if rim[0].length() < rim[rim.size - 1].length() { rim.list() } else { rim.reversed() }
   steps = turns * rim.size
-  trace(pen, List.filled_by(steps, i => outward[i % rim.size] * (F64(i) / F64(steps) * 0.98)))
+  trace(
+    pen,
+    List.filled_by(steps, i => polar(outward[i % rim.size].angle(), 0.95 * F64(i) / F64(steps))),
+  )
   crease(pen)
 }

@@ -1,6 +1,8 @@
 /* The whole board has to fit in the window, since a finger on it can't scroll. */
 .workbench { width: min(100%, max(16rem, 100dvh - 5rem)); justify-self: center }
 
+@media (min-width: 62.01rem) { .workbench { position: sticky; top: 1rem } }
+
 .board {
   container-type: inline-size;
   display: grid;
@@ -15,7 +17,8 @@
 
 .board > :global(*) { grid-area: 1 / 1 }
 
-.board > :global(#guide) { pointer-events: none }
+.board > :global(#guide) { pointer-events: none; transition: opacity 200ms }
+.served > :global(#guide) { opacity: 0.45 }
 
 .invitation {
   place-self: center;

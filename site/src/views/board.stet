@@ -66,6 +66,7 @@ pub view Board() {
   <section class="workbench" aria-label="Rolling board">
     <div
       class="board"
+      class.served={game.phase == :served}
       on.pointerdown={if event.button == 0 { game.begin_stroke(event.id, spot_of(event)) }}
       on.pointermove={if game.phase == :rolling { game.extend_stroke(event.id, spots_of(event)) }}
       on.pointerup={game.end_stroke(event.id, spot_of(event))}

@@ -33,7 +33,7 @@
 .diagnosis { margin-top: 0.3rem; text-align: center }
 .diagnosis small { display: block; color: var(--faded) }
 
-@media (max-width: 34rem) {
+@container (max-width: 28rem) {
   .breads { gap: 0 }
   .bread { padding-inline: 0.1rem }
   .cost { padding-inline: 0.3rem; font-size: 0.68rem }

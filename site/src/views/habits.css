@@ -9,12 +9,19 @@
 }
 
 header, .advice { grid-column: 1 / -1 }
-header { display: flex; flex-wrap: wrap; align-items: center; justify-content: space-between; gap: 0.4rem 1rem }
+header {
+  display: flex;
+  flex-wrap: wrap;
+  align-items: center;
+  justify-content: space-between;
+  gap: 0.4rem 1rem;
+}
+
 h2 { font-size: 1.2rem }
 .advice { color: var(--faded); font-size: 0.82rem }
 
 .pictures { display: flex; justify-content: center; gap: 0.7rem }
-figure { width: 7.2rem; margin: 0 }
+figure { width: 7.6rem; margin: 0 }
 figcaption { margin-top: 0.2rem; color: var(--faded); font-size: 0.8rem; text-align: center }
 
 ul { display: grid; gap: 0.2rem; margin: 0; padding: 0; list-style: none }
@@ -36,7 +43,7 @@ li {
 .habit { color: var(--saffron) }
 .how { grid-column: 1 / -1; color: var(--cream) }
 
-@media (max-width: 34rem) {
+@container (max-width: 32rem) {
   .habits { grid-template-columns: minmax(0, 1fr) }
   figure { width: 8.5rem }
 }

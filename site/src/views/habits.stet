@@ -58,7 +58,7 @@ pub view Habits() {
       <figure>
         <Painting id="portrait" picture={:portrait(@portrait)} pixels={280} aria-hidden="true"/>
         <figcaption>
-          if pantry.has_habit { "Your habit, ×2" } else { "Your tries, ×2" }
+          if pantry.has_habit { "Your habit, doubled" } else { "Wobbles, doubled" }
         </figcaption>
       </figure>
       if pantry.has_habit {
@@ -69,7 +69,7 @@ pub view Habits() {
             pixels={280}
             aria-hidden="true"
           />
-          <figcaption>"Its cure, ×2"</figcaption>
+          <figcaption>"The guide, doubled"</figcaption>
         </figure>
       }
     </div>

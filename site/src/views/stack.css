@@ -1,9 +1,21 @@
-header { display: flex; flex-wrap: wrap; align-items: baseline; justify-content: space-between; gap: 0 1rem }
+header {
+  display: flex;
+  flex-wrap: wrap;
+  align-items: baseline;
+  justify-content: space-between;
+  gap: 0 1rem;
+}
+
 h2 { font-size: 1.2rem }
 .figures { display: flex; gap: 0.9rem; color: var(--faded) }
 .figures b { color: var(--cream) }
 
-.rotis { display: grid; grid-template-columns: repeat(8, minmax(0, 1fr)); gap: 0.2rem; margin-top: 0.3rem }
+.rotis {
+  display: grid;
+  grid-template-columns: repeat(8, minmax(0, 1fr));
+  gap: 0.2rem;
+  margin-top: 0.3rem;
+}
 
 .roti {
   display: grid;
@@ -16,7 +28,12 @@ h2 { font-size: 1.2rem }
 }
 
 .roti > :global(*) { grid-area: 1 / 1 }
-.roti span { font: 700 clamp(0.85rem, 3vw, 1.25rem) / 1 var(--font-sans); color: #3a1c08; text-shadow: 0 0 6px #f1d9a4, 0 0 3px #f1d9a4 }
+.roti span {
+  font: 700 clamp(0.85rem, 3vw, 1.25rem) / 1 var(--font-sans);
+  color: #3a1c08;
+  text-shadow: 0 0 6px #f1d9a4, 0 0 3px #f1d9a4;
+}
+
 .roti:hover { background: var(--line) }
 .roti[aria-current="true"] { box-shadow: inset 0 0 0 2px var(--saffron) }
 
