@@ -33,6 +33,12 @@ pub fn Kitchen.add(edit self, edge: Edge, is_guided: Bool) -> Roti {
     identical(@guided, old @guided)
   }
 
+  claim if is_guided {
+    is_topped(old @guided, result, @guided)
+  } else {
+    is_topped(old @freehand, result, @freehand)
+  }
+
   @made += 1
   @best = max(@best, score_of(edge))
   roti = Roti { number: @made, edge, is_guided }
@@ -40,6 +46,11 @@ pub fn Kitchen.add(edit self, edge: Edge, is_guided: Bool) -> Roti {
   if stack.size == stack_size { _ = stack.remove(0) }
   stack.push(roti)
   roti
+}
+
+// The new roti goes on top, and only a full stack loses one, from the bottom.
+spec fn is_topped(before: [Roti], roti: Roti, after: [Roti]) -> Bool {
+  identical(after, before[if before.size == stack_size { 1 } else { 0 }..] + [roti])
 }
 
 // To the nearest point, or none for an empty stack.

@@ -1,7 +1,8 @@
+import math
 import ./hand { Hand, Wave, clumsy, spot_at, wavy }
 import ./judge { judge }
 import ./parts { split }
-import ./point { Point }
+import ./point { Point, polar }
 import ./stroke { Spot }
 
 fn score(stroke: [Spot]) -> Int { score_of(judge(stroke).edge) }
@@ -59,4 +60,27 @@ test "points are shared in proportion" {
   expect share_out(10, [50, 0, 30, 20]) == [5, 0, 3, 2]
   expect share_out(1, [1, 2, 1]) == [0, 1, 0]
   expect share_out(0, [0, 0]) == [0, 0]
+}
+
+test "a quick loop with a 10 Hz tremor scores the same at 60 samples a second as at 1000" {
+  tremor = Wave { crests: 10, height: 0.02, toward: 5.0 }
+  hand = Hand { ..clumsy(), waves: clumsy().waves + [tremor] }
+  slow = exact_score(Hand { ..hand, steps: each(60, 125) }.stroke())
+  expect slow.is_near(exact_score(Hand { ..hand, steps: 1000 }.stroke()), 0.1)
+}
+
+fn polygon(corners: Int) -> List<Spot> {
+  corner = List.filled_by(corners + 1, i => polar(F64(i) / F64(corners) * math.tau + 0.3, 30_000.0))
+  List.filled_by(corners * 30, step => {
+    spot_at(corner[step / 30] + (corner[step / 30 + 1] - corner[step / 30]) * F64(step % 30) / 30.0)
+  })
+}
+
+test "a real ellipse, triangle and square are blamed on their own faults" {
+  ellipse = Hand {}.points().map(point => spot_at(Point { x: point.x, y: point.y * 0.7 }))
+  (stroke, part) =
+    each((ellipse, Part.oval), (polygon(3), Part.triangle), (polygon(4), Part.square))
+  edge = judge(stroke).edge
+  expect score_of(edge) < 50
+  expect 10 * costs_of(split(edge), score_of(edge))[Int(part)] > 8 * (100 - score_of(edge))
 }
