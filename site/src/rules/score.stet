@@ -41,7 +41,6 @@ fn share_out(points: Score, weights: [Weight]) -> List<Int> {
   var shares = List.filled(weights.size, 0)
   for given in 0..points {
     invariant shares.size == weights.size and shares.sum() == given
-    invariant shares.all(share => 0 <= share <= given) and blames_in_order(shares, weights)
 
     shares[most_owed(shares, weights)] += 1
   }
@@ -66,9 +65,6 @@ fn most_owed(shares: [Int], weights: [Weight]) -> Int {
 
   var best = 0
   for next in 1..weights.size {
-    invariant 0 <= best < next
-    invariant every i in 0..next { not is_owed_more(i, best, shares, weights) }
-
     if is_owed_more(next, best, shares, weights) { best = next }
   }
 

@@ -98,5 +98,6 @@ proof fn same_ratio(offset: Int, width: Int, new_offset: Int, new_width: Int, mo
   require new_width * move.over == width * move.times
   claim new_offset * shape_width / new_width == offset * shape_width / width
 
+  // The two fractions are equal, so they round down alike.
   prove new_offset * width == offset * new_width
 }

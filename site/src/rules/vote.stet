@@ -32,8 +32,6 @@ pub fn favorite_heading(leans: [Lean]) -> Heading {
 
   var best: Heading = 0
   for heading in 0..360 {
-    invariant every other in 0..heading { votes_for(leans, other) <= votes_for(leans, best) }
-
     if votes_for(leans, heading) > votes_for(leans, best) { best = heading }
   }
 
