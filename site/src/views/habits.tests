@@ -68,3 +68,9 @@ test "the guide goes when the habit does, even in another tab" {
   expect tab.count(css("#guide")) == 0 and tab.count(css(".habits button")) == 0
   expect tab.texts(css("#stack-title")) == ["Your stack"]
 }
+
+test "until there's a habit, the tries are laid over each other with their wobbles doubled" {
+  tab = open_with(List.filled(5, wavy(2, 0.1)))
+  expect color_on_griddle(tab, css("#portrait"), 0.0, 1.2).r > 100
+  expect color_on_griddle(tab, css("#portrait"), 0.0, 0.8).r < 40
+}

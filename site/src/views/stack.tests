@@ -64,3 +64,11 @@ test "the game goes on if what was saved is damaged, or nothing can be saved" {
   roll(tab, wavy(2, 0.1), steps: 24)
   expect scores(tab) == ["100", "65"]
 }
+
+test "a roti in the stack has its own shape" {
+  tab = open_with([wavy(2, 0.2)])
+  picture = css(".roti canvas")
+  width = tab.bounding_box(picture).width
+  expect tab.color_at(picture, width * 0.94, width * 0.5).a == 255
+  expect tab.color_at(picture, width * 0.5, width * 0.1).a == 0
+}
