@@ -13,13 +13,13 @@ pub const smallest_width = board_width / 5
 // Fails with a Refusal if the stroke doesn't count. The circle is in the board's units.
 pub fn judge(stroke: [Spot]) -> Fit {
   claim if succeeds { goes_around_once(shape_of(stroke)) }
-  claim if succeeds { 2.0 * result.circle.radius > F64(smallest_width) }
+  claim if succeeds { 2.0 * result.circle.radius > F64(board_width / 5) }
   claim if fails { not is_large_lap(stroke) }
 
   // No dot or flick of the wrist is ever scored.
   claim if succeeds {
     any a in stroke {
-      any b in stroke { b.x - a.x > smallest_width or b.y - a.y > smallest_width }
+      any b in stroke { b.x - a.x > board_width / 5 or b.y - a.y > board_width / 5 }
     }
   }
 
@@ -36,9 +36,9 @@ pub fn judge(stroke: [Spot]) -> Fit {
 
 spec fn is_large_lap(stroke: [Spot]) -> Bool {
   not stroke.is_empty()
-    and frame_of(stroke).width > smallest_width
+    and frame_of(stroke).width > board_width / 5
     and fit_shape(shape_of(stroke)) returns fitted
-    and 2.0 * on_board(fitted.circle, frame_of(stroke)).radius > F64(smallest_width)
+    and 2.0 * on_board(fitted.circle, frame_of(stroke)).radius > F64(board_width / 5)
 }
 
 fn on_board(circle: Circle, frame: Frame) -> Circle {

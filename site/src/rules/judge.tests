@@ -43,6 +43,47 @@ test "the corners of a hexagon aren't a circle" {
   expect judge(Hand { steps: 6 }.stroke()) fails Refusal.skipped
 }
 
+// A true circle, through these stops in turn. It goes five degrees at a time, or else in one jump.
+data Stop { degrees: Int, is_jump: Bool = false }
+
+fn circle_through(stops: [Stop], start: Int, is_clockwise: Bool) -> List<Spot> {
+  var angles: List<Int> = [0], at = 0
+  for stop in stops {
+    while at != stop.degrees {
+      at = if stop.is_jump { stop.degrees } else { at + (stop.degrees - at).clamp(-5, 5) }
+      angles.push(at)
+    }
+  }
+
+  angles.map(angle => {
+    spot_at(polar(F64(start + if is_clockwise { angle } else { -angle }).to_radians(), 30_000.0))
+  })
+}
+
+type Degrees = Int where 0 <= it < 360
+
+test "a drawn stroke meets each limit to the degree" (start: Degrees, is_clockwise: Bool) {
+  (lap, halfway) = (Stop { degrees: 360 }, Stop { degrees: 180 })
+  _ = judge(circle_through([Stop { degrees: 420 }], start, is_clockwise))
+  expect judge(circle_through([Stop { degrees: 421 }], start, is_clockwise)) fails Refusal.overshot
+
+  _ = judge(circle_through([halfway, Stop { degrees: 150 }, lap], start, is_clockwise))
+  turning = circle_through([halfway, Stop { degrees: 149 }, lap], start, is_clockwise)
+  expect judge(turning) fails Refusal.doubled_back
+
+  _ = judge(
+    circle_through([halfway, Stop { degrees: 220, is_jump: true }, lap], start, is_clockwise)
+  )
+  jumping =
+    circle_through([halfway, Stop { degrees: 221, is_jump: true }, lap], start, is_clockwise)
+  expect judge(jumping) fails Refusal.skipped
+
+  _ = judge(circle_through([Stop { degrees: 330 }], start, is_clockwise))
+  expect judge(
+    circle_through([Stop { degrees: 329 }], start, is_clockwise)
+  ) fails Refusal.unfinished
+}
+
 test "any scribble is judged without a panic" (stroke: List<Spot>) {
   _ = judge(stroke) catch _ { return }
 }

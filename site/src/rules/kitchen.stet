@@ -50,7 +50,7 @@ pub fn Kitchen.add(edit self, edge: Edge, is_guided: Bool) -> Roti {
 
 // The new roti goes on top, and only a full stack loses one, from the bottom.
 spec fn is_topped(before: [Roti], roti: Roti, after: [Roti]) -> Bool {
-  identical(after, before[if before.size == stack_size { 1 } else { 0 }..] + [roti])
+  identical(after, before[if before.size == 8 { 1 } else { 0 }..] + [roti])
 }
 
 // To the nearest point, or none for an empty stack.

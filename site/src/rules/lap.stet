@@ -14,19 +14,20 @@ const longest_step = 40
 // The reasons why a stroke may not count.
 pub type Refusal = too_small | doubled_back | unfinished | overshot | skipped
 
+// The rule spells out its own numbers, so that a slip in a constant above can't change it too.
 spec fn never_doubles_back(progress: [Int]) -> Bool {
   every later in 0..progress.size {
-    every earlier in 0..later { progress[earlier] - progress[later] <= longest_retreat }
+    every earlier in 0..later { progress[earlier] - progress[later] <= 30 }
   }
 }
 
 spec fn never_skips(progress: [Int]) -> Bool {
-  every i in 1..progress.size { progress[i] - progress[i - 1] <= longest_step }
+  every i in 1..progress.size { progress[i] - progress[i - 1] <= 40 }
 }
 
 pub spec fn is_one_lap(progress: [Int]) -> Bool {
-  progress.any(degrees => degrees >= shortest_lap)
-    and progress.all(degrees => degrees <= longest_lap)
+  progress.any(degrees => degrees >= 330)
+    and progress.all(degrees => degrees <= 420)
     and never_doubles_back(progress)
     and never_skips(progress)
 }

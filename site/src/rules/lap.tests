@@ -36,3 +36,9 @@ test "four corners aren't a lap, but nine steps are" {
   expect check_lap([0, 90, 180, 270, 360]) fails Refusal.skipped
   check_lap([0, 40, 80, 120, 160, 200, 240, 280, 320, 360])
 }
+
+test "one jump of 41 degrees spoils a lap, wherever it comes" {
+  jump = each(1..=9)
+  progress = List.filled_by(10, i => 40 * i + if i >= jump { 1 } else { 0 })
+  expect check_lap(progress) fails Refusal.skipped
+}

@@ -14,7 +14,12 @@ pub fn stray_of(fraction: F64) -> Stray { (fraction * 10_000.0).round().to_int_c
 pub fn score_of(edge: Edge) -> Score { score_for(stray_of(size_of(edge.errors))) }
 
 // Each 1% that the edge typically strays from the circle costs five points.
-fn score_for(stray: Stray) -> Score { max(0, 100 - (stray + 10) / 20) }
+fn score_for(stray: Stray) -> Score {
+  // That's to the nearest point, until there are none left to lose.
+  claim if stray <= 2000 { (100 * (100 - result) - 5 * stray).abs() <= 50 } else { result == 0 }
+
+  max(0, 100 - (stray + 10) / 20)
+}
 
 pub proof fn rounder_never_scores_less(rounder: Stray, other: Stray) {
   require rounder <= other

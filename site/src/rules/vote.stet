@@ -19,6 +19,9 @@ pub data Lean { heading: Heading, strength: Stray }
 fn degrees_apart(a: Heading, b: Heading) -> Int { min((a - b).abs(), 360 - (a - b).abs()) }
 
 pub fn Lean.points_toward(self, heading: Heading) -> Bool {
+  // The claims spell out their own numbers, so that a slip in a constant can't change them too.
+  claim result == (@strength >= 50 and (@heading - heading + 45).floor_mod(360) <= 90)
+
   @strength >= faintest and degrees_apart(@heading, heading) <= widest_spread
 }
 
@@ -39,8 +42,8 @@ pub fn favorite_heading(leans: [Lean]) -> Heading {
 }
 
 pub fn is_habit(votes: Size, attempts: Size) -> Bool {
-  claim if result { 2 * votes > attempts and attempts >= stack_size }
-  claim if attempts == stack_size { result == (votes >= votes_needed) }
+  claim if result { 2 * votes > attempts and attempts >= 8 }
+  claim if attempts == 8 { result == (votes >= 6) }
 
   attempts >= stack_size and votes * stack_size >= attempts * votes_needed
 }
