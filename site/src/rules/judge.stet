@@ -2,9 +2,10 @@
 import ./fit { Circle, Fit, fit_shape, goes_around_once }
 import ./lap { Refusal }
 import ./point { Point }
+import ./score { score_of }
 import ./stroke {
-  Frame, Move, Spot, board_width, frame_of, is_moved_copy, shape_ignores_position_and_size,
-  shape_of, shape_width,
+  Frame, Move, Spot, board_width, farthest, frame_of, is_moved_copy,
+  shape_ignores_position_and_size, shape_of, shape_width,
 }
 
 // A roti has to be wider than this.
@@ -51,6 +52,40 @@ fn on_board(circle: Circle, frame: Frame) -> Circle {
 pub proof fn edge_ignores_position_and_size(stroke: [Spot], other: [Spot], move: Move) {
   require is_moved_copy(stroke, other, move), judge(stroke) succeeds, judge(other) succeeds
   claim identical(judge(other).edge, judge(stroke).edge)
+  claim score_of(judge(other).edge) == score_of(judge(stroke).edge)
+
+  shape_ignores_position_and_size(stroke, other, move)
+}
+
+// A stroke that counts would count anywhere else, and at any larger size.
+pub proof fn a_moved_or_enlarged_copy_counts(stroke: [Spot], other: [Spot], move: Move) {
+  require is_moved_copy(stroke, other, move), move.times >= move.over, judge(stroke) succeeds
+  claim judge(other) succeeds
+
+  shape_ignores_position_and_size(stroke, other, move)
+  prove frame_of(other).width >= frame_of(stroke).width
+  a_wider_frame_keeps_a_circle_large(
+    fit_shape(shape_of(stroke)).circle,
+    frame_of(stroke),
+    frame_of(other),
+  )
+}
+
+proof fn a_wider_frame_keeps_a_circle_large(circle: Circle, frame: Frame, wider: Frame) {
+  require 0 < frame.width <= wider.width <= 2 * farthest
+  require 2.0 * on_board(circle, frame).radius > F64(smallest_width)
+  claim 2.0 * on_board(circle, wider).radius > F64(smallest_width)
+
+  (a, b) = (F64(frame.width) / F64(shape_width), F64(wider.width) / F64(shape_width))
+  prove 0.0 < a <= b
+  prove circle.radius > 0.0
+  prove circle.radius * a <= circle.radius * b
+}
+
+// All that can be wrong with any other copy is its size.
+pub proof fn any_copy_is_at_worst_too_small(stroke: [Spot], other: [Spot], move: Move) {
+  require is_moved_copy(stroke, other, move), judge(stroke) succeeds
+  claim judge(other) succeeds or judge(other) fails Refusal.too_small
 
   shape_ignores_position_and_size(stroke, other, move)
 }

@@ -84,6 +84,20 @@ test "a drawn stroke meets each limit to the degree" (start: Degrees, is_clockwi
   ) fails Refusal.unfinished
 }
 
+type Shift = Int where -1_000_000 <= it <= 1_000_000
+type Factor = Int where 1 <= it <= 50
+
+// The proofs say nothing of a call that panics, so this makes the calls.
+test "a stroke that only just counts has the same edge when it's moved and enlarged" (
+  right: Shift,
+  down: Shift,
+  times: Factor,
+) {
+  stroke = Hand { ..clumsy(), radius: 10_020.0 }.stroke()
+  other = stroke.map(spot => Spot { x: spot.x * times + right, y: spot.y * times + down })
+  expect judge(other).edge == judge(stroke).edge
+}
+
 test "any scribble is judged without a panic" (stroke: List<Spot>) {
   _ = judge(stroke) catch _ { return }
 }

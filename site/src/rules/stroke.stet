@@ -74,6 +74,7 @@ pub spec fn is_moved_copy(stroke: [Spot], other: [Spot], move: Move) -> Bool {
 pub proof fn shape_ignores_position_and_size(stroke: [Spot], other: [Spot], move: Move) {
   require not stroke.is_empty(), frame_of(stroke).width > 0, is_moved_copy(stroke, other, move)
   claim frame_of(other).width > 0 and shape_of(other) == shape_of(stroke)
+  claim frame_of(other).width * move.over == frame_of(stroke).width * move.times
 
   (a, b) = (frame_of(stroke), frame_of(other))
   extremes_move(xs_of(stroke), xs_of(other), move.times, move.over, move.right)
