@@ -1,6 +1,6 @@
 // A pretend hand for tests, which draws loops whose faults are known.
 import math { tau }
-import ./point { Point, polar }
+import ./point { Point, mix, polar }
 import ./stroke { Spot }
 
 // A wave of `height` times the radius, with a crest `toward` so many degrees past three o'clock.
@@ -16,6 +16,10 @@ pub data Hand {
   start: F64 = -90.0,
   sweep: F64 = 360.0,
   steps: Int = 120,
+  // At 0 the hand keeps one speed, and at 1 it starts from rest and slows to a stop.
+  ease: F64 = 0.0,
+  // The pointer reports whole multiples of this.
+  pixel: F64 = 1.0,
 }
 
 pub fn Hand.point_at(self, share: F64) -> Point {
@@ -27,10 +31,19 @@ pub fn Hand.point_at(self, share: F64) -> Point {
 }
 
 pub fn Hand.points(self) -> List<Point> {
-  List.filled_by(@steps + 1, step => @point_at(F64(step) / F64(@steps)))
+  List.filled_by(@steps + 1, step => {
+    time = F64(step) / F64(@steps)
+    @point_at(mix(time, time * time * (3.0 - 2.0 * time), @ease))
+  })
 }
 
-pub fn Hand.stroke(self) -> List<Spot> { @points().map(spot_at) }
+pub fn Hand.stroke(self) -> List<Spot> {
+  @points().map(point => spot_at(nearest_pixel(point, @pixel)))
+}
+
+pub fn nearest_pixel(point: Point, pixel: F64) -> Point {
+  Point { x: (point.x / pixel).round(), y: (point.y / pixel).round() } * pixel
+}
 
 pub fn spot_at(point: Point) -> Spot {
   Spot { x: point.x.round().to_int_clamped(), y: point.y.round().to_int_clamped() }
@@ -51,5 +64,37 @@ pub fn clumsy() -> Hand {
     ],
     drift: 0.08,
     sweep: 372.0,
+  }
+}
+
+pub type Percent = Int where 0 <= it <= 100
+pub type Degrees = Int where 0 <= it < 360
+pub type Ripples = Int where 5 <= it <= 9
+
+// What a test generates to get any believable hand, from a perfect one to one that scores about 50.
+pub data Quirks {
+  lumps: [(Percent, Degrees); 4],
+  ripples: Ripples,
+  drift: Percent,
+  start: Degrees,
+  overrun: Percent,
+  is_clockwise: Bool,
+  ease: Percent,
+  place: (Degrees, Degrees),
+}
+
+pub fn Quirks.hand(self) -> Hand {
+  tallest = [(2, 0.1), (3, 0.06), (4, 0.04), (Int(@ripples), 0.01)]
+  Hand {
+    center: Point { x: 50_000.0 + F64(@place.0), y: 50_000.0 + F64(@place.1) },
+    waves: List.filled_by(4, i => Wave {
+      crests: tallest[i].0,
+      height: tallest[i].1 * F64(@lumps[i].0) / 100.0,
+      toward: F64(@lumps[i].1),
+    }),
+    drift: mix(-0.15, 0.15, F64(@drift) / 100.0),
+    start: F64(@start),
+    sweep: mix(345.0, 395.0, F64(@overrun) / 100.0) * if @is_clockwise { 1.0 } else { -1.0 },
+    ease: F64(@ease) / 100.0,
   }
 }

@@ -1,5 +1,5 @@
 import math { tau }
-import ./hand { Hand, clumsy, spot_at, wavy }
+import ./hand { Degrees, Hand, clumsy, spot_at, wavy }
 import ./point { polar }
 
 fn traced(steps: Int, point_at: fn(F64) -> Point) -> List<Spot> {
@@ -59,8 +59,6 @@ fn circle_through(stops: [Stop], start: Int, is_clockwise: Bool) -> List<Spot> {
     spot_at(polar(F64(start + if is_clockwise { angle } else { -angle }).to_radians(), 30_000.0))
   })
 }
-
-type Degrees = Int where 0 <= it < 360
 
 test "a drawn stroke meets each limit to the degree" (start: Degrees, is_clockwise: Bool) {
   (lap, halfway) = (Stop { degrees: 360 }, Stop { degrees: 180 })

@@ -1,5 +1,5 @@
 import math
-import ./hand { Hand, Wave, clumsy, spot_at, wavy }
+import ./hand { Hand, Quirks, Wave, clumsy, nearest_pixel, spot_at, wavy }
 import ./judge { judge }
 import ./parts { split }
 import ./point { Point, polar }
@@ -41,12 +41,95 @@ test "nor does a change of speed, or a rest on the way" {
 }
 
 test "a mouse's whole pixels hardly affect it, even on a small roti" {
-  pixel = 160.0
-  hand = Hand { ..clumsy(), radius: each(11_000.0, 45_000.0), steps: each(60, 2000) }
-  coarse = hand.points().map(
-    point => spot_at(Point { x: (point.x / pixel).round(), y: (point.y / pixel).round() } * pixel)
-  )
-  expect exact_score(coarse).is_near(exact_score(clumsy().stroke()), 0.5)
+  hand = Hand { ..clumsy(), radius: each(11_000.0, 45_000.0), steps: each(60, 2000), pixel: 160.0 }
+  expect exact_score(hand.stroke()).is_near(exact_score(clumsy().stroke()), 0.5)
+}
+
+// These are the limits that README.md gives, in points. They're for the worst hand, so the tests of
+// single shapes are much tighter.
+table leeway_at(steps: Int) -> F64 {
+  15..=23 => 6.0
+  24..=59 => 2.0
+  else    => 0.2
+}
+
+fn pixel_leeway(hand: Hand) -> F64 { 200.0 * hand.pixel / hand.radius }
+
+type FewSteps = Int where 15 <= it <= 80
+type Radius = Int where 11_000 <= it <= 45_000
+type BoardPixels = Int where 288 <= it <= 1000
+
+test "few samples, a changing speed and whole pixels stay within their limits together" (
+  quirks: Quirks,
+  steps: FewSteps,
+  radius: Radius,
+  board_pixels: BoardPixels,
+) {
+  truth = exact_score(Hand { ..quirks.hand(), steps: 500, ease: 0.0 }.stroke())
+  sparse = Hand { ..quirks.hand(), steps, radius: F64(radius) }
+  coarse = Hand { ..sparse, pixel: 100_000.0 / F64(board_pixels) }
+  (unrounded, rounded) = (exact_score(sparse.stroke()), exact_score(coarse.stroke())) catch why {
+    // At full speed, so few samples can be more than 40 degrees apart.
+    if why == :skipped and steps <= 16 { return }
+    fail why
+  }
+
+  expect unrounded.is_near(truth, leeway_at(steps))
+  expect rounded.is_near(unrounded, pixel_leeway(coarse))
+}
+
+test "a fast pointer stays within them too, however often it repeats a pixel" (quirks: Quirks) {
+  truth = exact_score(Hand { ..quirks.hand(), ease: 0.0 }.stroke())
+  dense = Hand { ..quirks.hand(), steps: 1000, radius: 11_000.0 }
+  coarse = Hand { ..dense, pixel: phone_pixel }
+  expect exact_score(dense.stroke()).is_near(truth, leeway_at(1000))
+  expect exact_score(coarse.stroke()).is_near(truth, pixel_leeway(coarse))
+}
+
+const phone_pixel = 100_000.0 / 358.0
+
+// This is 39 pixels in radius, and has been seen to score 74, 73 and 70 at three rates.
+fn small_clumsy(steps: Int) -> Hand {
+  Hand { ..clumsy(), radius: 11_000.0, steps, ease: 1.0, pixel: phone_pixel }
+}
+
+test "on a small roti, whole pixels scatter the score, but favor no rate" {
+  (steps, typical, worst) = each((15, 1.0, 3.5), (30, 0.7, 2.5), (60, 0.5, 1.5), (500, 0.35, 1.0))
+  truth = exact_score(clumsy().stroke())
+
+  // The loop is drawn at 64 places within one pixel.
+  misses = List.filled_by(64, place => {
+    center = Point { x: F64(place % 8), y: F64(place / 8) } * phone_pixel / 8.0
+    exact_score(Hand { ..small_clumsy(steps), center }.stroke()) - truth
+  })
+
+  expect (misses.sum() / 64.0).abs() < 0.35
+  expect misses.sum(miss => miss.abs()) / 64.0 < typical and misses.all(miss => miss.abs() < worst)
+}
+
+// So no way of scoring could be rid of that scatter.
+test "loops that are eight points apart can reach the page as the very same pixels" {
+  hand = small_clumsy(15)
+  pixels = hand.points().map(point => nearest_pixel(point, phone_pixel))
+  nudges = pixels.map(pixel => {
+    offset = pixel - hand.center
+    polar(
+      offset.angle(),
+      (offset.length() - hand.radius).clamp(-0.49 * phone_pixel, 0.49 * phone_pixel),
+    )
+  })
+
+  rounder = List.filled_by(pixels.size, i => pixels[i] - nudges[i])
+  lumpier = List.filled_by(pixels.size, i => pixels[i] + nudges[i])
+  expect rounder.map(point => nearest_pixel(point, phone_pixel)) == pixels
+  expect lumpier.map(point => nearest_pixel(point, phone_pixel)) == pixels
+  expect score(rounder.map(spot_at)) - score(lumpier.map(spot_at)) >= 8
+}
+
+test "whole pixels cost a large true circle up to a point, and a small one two to four" {
+  hand = Hand { steps: each(15, 60, 500), ease: 1.0, pixel: phone_pixel }
+  expect 96 <= score(Hand { ..hand, radius: 11_000.0 }.stroke()) <= 98
+  expect score(Hand { ..hand, radius: 45_000.0 }.stroke()) >= 99
 }
 
 test "the blame goes by the square of each fault" {
