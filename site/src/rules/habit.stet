@@ -1,7 +1,7 @@
 // Reads a stack of tries for habits, and bends a guide to cancel them.
 import ./edge { Course, sample_count }
 import ./parts { Part, Parts, coil_of, plus, scaled, size_of, wave_along }
-import ./point { Point, mean_point, polar }
+import ./point { Point, a_mean_lies_among_its_points, along, is_within, mean_point, polar }
 import ./score { stray_of }
 import ./vote { Heading, Lean, favorite_heading, is_habit, stack_size, votes_for }
 
@@ -49,7 +49,14 @@ pub fn tendency_of(stack: [Parts], part: Part) -> Tendency {
   claim (result.habit is not none) == is_habit(result.votes, stack.size)
 
   // Nobody is told of a habit on the strength of a few tries, or of half of them.
-  claim if result.habit is not none { stack.size >= stack_size and 2 * result.votes > stack.size }
+  claim if result.habit is not none { stack.size >= 8 and 2 * result.votes > stack.size }
+
+  // A habit is the mean of the very tries that voted for it, so no other try has a say in it.
+  spec voters = voters_for(stack, part)
+  claim voters.size == result.votes
+  claim if result.habit is some(pull) {
+    identical(pull, mean_point(voters.map(parts => pull_of(parts, part))))
+  }
 
   heading = favorite_heading(leans_of(stack, part))
   votes = votes_for(leans_of(stack, part), heading)
@@ -57,9 +64,32 @@ pub fn tendency_of(stack: [Parts], part: Part) -> Tendency {
   Tendency { part, votes, habit }
 }
 
+spec fn voters_for(stack: [Parts], part: Part) -> [Parts] {
+  heading = favorite_heading(leans_of(stack, part))
+  stack.filter(parts => lean_of(parts, part).points_toward(heading))
+}
+
 fn mean_pull(stack: [Parts], part: Part, heading: Heading) -> Point {
   agreeing = stack.filter(parts => lean_of(parts, part).points_toward(heading))
   mean_point(agreeing.map(parts => pull_of(parts, part)))
+}
+
+// If all of its voters pull at least so far in some direction, then so does a habit. The limit of
+// 1,000 radii only keeps the rounding small.
+pub proof fn a_habit_pulls_as_its_voters_do(
+  stack: [Parts],
+  part: Part,
+  direction: Point,
+  least: F64,
+) {
+  spec pulls = voters_for(stack, part).map(parts => pull_of(parts, part))
+
+  require stack.size <= stack_size, is_within(direction, 1.0), least.abs() <= 1000.0
+  require every pull in pulls { is_within(pull, 1000.0) and along(pull, direction) >= least }
+
+  claim if tendency_of(stack, part).habit is some(habit) { along(habit, direction) >= least - 1e-6 }
+
+  if not pulls.is_empty() { a_mean_lies_among_its_points(pulls, direction, least) }
 }
 
 // Where the player usually starts, and which way they usually go.
@@ -73,6 +103,9 @@ pub fn usual_course(stack: [Parts]) -> Course {
 
 // The habitual shape has every habit in it, and nothing else.
 pub fn habitual_errors(tendencies: [Tendency], course: Course) -> List<F64> {
+  claim result.size == sample_count
+  claim every i in 0..sample_count { identical(result[i], habits_at(tendencies, course, i)) }
+
   var errors = List.filled(sample_count, 0.0)
   for tendency in tendencies {
     pull = tendency.habit else continue
@@ -82,7 +115,49 @@ pub fn habitual_errors(tendencies: [Tendency], course: Course) -> List<F64> {
   errors
 }
 
+spec fn habits_at(tendencies: [Tendency], course: Course, sample: Int) -> F64 {
+  require 0 <= sample < sample_count
+
+  last = tendencies.last() else return 0.0
+  others = habits_at(tendencies[..tendencies.size - 1], course, sample)
+  if last.habit is some(pull) {
+    others + errors_for(last.part, pull, course)[sample]
+  } else {
+    others
+  }
+}
+
 // The guide goes in wherever the habit goes out, and by as much.
 pub fn guide_errors(tendencies: [Tendency], course: Course) -> List<F64> {
+  claim result.size == sample_count
+  claim every i, error in habitual_errors(tendencies, course) {
+    error.is_nan() or result[i] == -error
+  }
+
   scaled(habitual_errors(tendencies, course), -1.0)
+}
+
+// A fault that's no habit could be left out, however large it is and however many votes it has.
+pub proof fn only_habits_are_shown(tendencies: [Tendency], course: Course) {
+  spec habits = tendencies.filter(tendency => tendency.habit is not none)
+  claim identical(habitual_errors(tendencies, course), habitual_errors(habits, course))
+  claim identical(guide_errors(tendencies, course), guide_errors(habits, course))
+  claim if habits.is_empty() { guide_errors(tendencies, course).all(error => error == 0.0) }
+
+  prove every i in 0..sample_count {
+    identical(habits_at(tendencies, course, i), habits_at(habits, course, i))
+  } by {
+    only_habits_add(tendencies, course, i)
+  }
+}
+
+proof fn only_habits_add(tendencies: [Tendency], course: Course, sample: Int) {
+  require 0 <= sample < sample_count
+
+  spec habits = tendencies.filter(tendency => tendency.habit is not none)
+  claim identical(habits_at(tendencies, course, sample), habits_at(habits, course, sample))
+
+  if not tendencies.is_empty() {
+    only_habits_add(tendencies[..tendencies.size - 1], course, sample)
+  }
 }

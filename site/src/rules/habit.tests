@@ -1,9 +1,10 @@
 import math
 import random
 import ./edge { travel_to }
-import ./hand { Hand, clumsy, spot_at, wavy }
+import ./hand { Degrees, Hand, Percent, Wave, clumsy, spot_at, wavy }
 import ./judge { judge }
 import ./parts { split }
+import ./point { turn_between }
 import ./score { score_of }
 
 fn stack_of(hands: [Hand]) -> List<Parts> { hands.map(hand => split(judge(hand.stroke()).edge)) }
@@ -26,6 +27,80 @@ test "an oval that keeps its direction is a habit, and the strays are left out o
 test "an oval that keeps changing direction is no habit" {
   expect habits_in(ovals([0.0, 90.0, 45.0, 135.0, 20.0, 110.0, 65.0, 155.0])) == []
   expect habits_in(ovals([0.0, 0.0, 0.0, 0.0, 0.0, 90.0, 90.0, 90.0])) == []
+}
+
+const lumps = [(Part.oval, 2), (Part.triangle, 3), (Part.square, 4)]
+
+test "lumps agree within 22.5, 15 and 11 degrees of one direction, and no farther" {
+  (part, crests, within) =
+    each((Part.oval, 2, 22.5), (Part.triangle, 3, 15.0), (Part.square, 4, 11.0))
+  (spread, votes) = each((within, 8), (within + 0.75, 4))
+  middle = each(0.0, 50.0)
+  hands =
+    [-spread, spread].flat_map(off => List.filled(4, wavy(crests, 0.05, toward: middle + off)))
+  expect tendency_of(stack_of(hands), part).votes == votes
+}
+
+test "a fault votes once it typically strays by 0.5%" {
+  // A wave strays by its height over √2, and a coil by its growth over √12.
+  (stray, votes) = each((0.0052, 1), (0.0048, 0))
+  for (part, crests) in lumps {
+    expect tendency_of(stack_of([wavy(crests, stray * 2.0.sqrt())]), part).votes == votes
+  }
+
+  expect tendency_of(stack_of([Hand { drift: stray * 12.0.sqrt() }]), :spiral).votes == votes
+}
+
+type Lump = Int where 0 <= it < 3
+type Place = Int where 0 <= it < 8
+
+test "a habit points where its six voters do, whatever the other two tries are" (
+  lump: Lump,
+  aim: Degrees,
+  tries: [(Percent, Percent, Degrees, Bool); 8],
+  first_stray: Place,
+) {
+  (part, crests) = lumps[lump]
+
+  // The voters are up to 40 degrees of heading from the aim, and the strays point away from it.
+  hands = List.filled_by(8, i => {
+    (height, scatter, start, is_clockwise) = tries[i]
+    is_stray = i == first_stray or i == (first_stray + 3) % 8
+    heading = F64(aim + if is_stray { 180 } else { 0 }) + 0.8 * F64(scatter - 50)
+    Hand {
+      ..wavy(
+        crests,
+        0.01 + F64(height) * if is_stray { 0.0015 } else { 0.0005 },
+        toward: heading / F64(crests),
+      ),
+      start: F64(start),
+      sweep: if is_clockwise { 360.0 } else { -360.0 },
+    }
+  })
+
+  tendency = tendency_of(stack_of(hands), part)
+  habit = tendency.habit else panic("six tries agree")
+  expect tendency.votes == 6 and habit.length() < 0.0601
+  expect turn_between(F64(aim).to_radians(), habit.angle()).abs().to_degrees() < 40.5
+}
+
+test "large faults that keep changing direction leave no mark on the shape or the guide" {
+  stack = stack_of(List.filled_by(8, i => Hand {
+    waves: [
+      Wave { crests: 2, height: 0.08, toward: if i < 5 { 0.0 } else { 90.0 } },
+      Wave { crests: 3, height: 0.03, toward: 20.0 },
+      Wave { crests: 4, height: 0.05, toward: F64(i) * 11.0 },
+      Wave { crests: 8, height: 0.02 },
+    ],
+    drift: if i % 2 == 0 { 0.1 } else { -0.1 },
+  }))
+
+  (tendencies, course) = (Part.all.map(part => tendency_of(stack, part)), usual_course(stack))
+  (shape, guide) = (habitual_errors(tendencies, course), guide_errors(tendencies, course))
+  for i in 0..sample_count {
+    triangle = 0.03 * (3.0 * (course.angle_of(i) - 20.0.to_radians())).cos()
+    expect shape[i].is_near(triangle, 0.002) and guide[i].is_near(-triangle, 0.002)
+  }
 }
 
 test "one wild try doesn't make a habit, and nor does a short stack" {

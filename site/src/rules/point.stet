@@ -21,3 +21,37 @@ pub fn mean_point(points: [Point]) -> Point {
 pub fn turn_between(from: F64, to: F64) -> F64 { (to - from + pi).floor_mod(tau) - pi }
 
 pub fn mix(from: F64, to: F64, share: F64) -> F64 { from + (to - from) * share }
+
+// How far a point lies in some direction.
+pub spec fn along(point: Point, direction: Point) -> F64 {
+  point.x * direction.x + point.y * direction.y
+}
+
+pub spec fn is_within(point: Point, limit: F64) -> Bool {
+  point.x.abs() <= limit and point.y.abs() <= limit
+}
+
+// If a few points all lie at least so far in some direction, then so does their mean.
+pub proof fn a_mean_lies_among_its_points(points: [Point], direction: Point, least: F64) {
+  require 1 <= points.size <= 8, is_within(direction, 1.0), least.abs() <= 1000.0
+  require every point in points {
+    is_within(point, 1000.0) and along(point, direction) >= least
+  }
+
+  claim along(mean_point(points), direction) >= least - 1e-6
+
+  sums_lie_along(points, direction, least)
+}
+
+proof fn sums_lie_along(points: [Point], direction: Point, least: F64) {
+  require points.size <= 8, is_within(direction, 1.0), least.abs() <= 1000.0
+  require every point in points {
+    is_within(point, 1000.0) and along(point, direction) >= least
+  }
+
+  spec total = Point { x: points.sum(point => point.x), y: points.sum(point => point.y) }
+  claim is_within(total, F64(points.size) * 1001.0)
+  claim along(total, direction) >= F64(points.size) * (least - 1e-8)
+
+  if not points.is_empty() { sums_lie_along(points[..points.size - 1], direction, least) }
+}
