@@ -128,6 +128,41 @@ test "random ovals are seldom called a habit" {
   expect found <= 9
 }
 
+test "a spiral that winds at random is called a habit in 74 of the 256 possible stacks" {
+  ways = stack_of([Hand { drift: 0.1 }, Hand { drift: -0.1 }])
+  var found = 0
+  for tosses in 0..256 {
+    stack = List.filled_by(8, i => ways[(tosses >> i) & 1])
+    if tendency_of(stack, :spiral).habit is not none { found += 1 }
+  }
+
+  // Six, seven or eight wind the same way in 2 × (28 + 8 + 1) of them, which is 29%.
+  expect found == 74
+}
+
+test "chance makes each lump a habit in 8% of stacks, and some fault one in 45%" {
+  set_time_limit(120s)
+
+  // Each lump has every heading once in these tries, and half of the spirals wind each way.
+  var rng = random.new(7)
+  var headings = List.filled(4, List.filled_by(360, heading => F64(heading)))
+  for edit order in headings { rng.shuffle(edit order) }
+
+  tries = stack_of(List.filled_by(360, i => Hand {
+    waves: lumps.map(((part, crests)) => {
+      Wave { crests, height: 0.03, toward: headings[Int(part)][i] / F64(crests) }
+    }),
+    drift: if headings[3][i] < 180.0 { 0.08 } else { -0.08 },
+    steps: 40,
+  }))
+
+  found = List.filled_by(2000, _ => habits_in(List.filled_by(8, _ => tries[rng.below(360)])))
+  percents = Part.all.map(part => F64(found.count(habits => habits.has(part))) / 20.0)
+  expect percents[..3].all(percent => percent.is_near(8.4, 1.5))
+  expect percents[3].is_near(29.0, 2.5) and percents[4] == 0.0
+  expect (F64(found.count(habits => not habits.is_empty())) / 20.0).is_near(45.0, 2.5)
+}
+
 test "the usual course averages the starts, across the top of the dial" {
   course = usual_course(stack_of([
     Hand { start: 170.0, sweep: -360.0 },

@@ -1,7 +1,8 @@
 // The rule for a habit: a distortion has to point the same way across most attempts.
 import ./score { Stray }
 
-// Random errors quite often agree in three tries of five, and seldom in six of eight.
+// Random lumps quite often agree in three tries of five, and seldom in six of eight. A spiral has
+// only two ways to point, so chance agrees on one far more often, as README.md says.
 pub const stack_size = 8
 pub const votes_needed = 6
 
