@@ -1,11 +1,26 @@
 import widgets/dialog
 import ./game
 import ./pantry
+import ./rules/judge { judge }
+import ./rules/kitchen { Kitchen }
 import ./views/board { Board }
 import ./views/breads { Breads }
 import ./views/habits { Habits }
 import ./views/stack { Stack }
 import ./views/verdict { Verdict }
+
+// A roti is stacked only when a stroke ends, and with the edge of a stroke that has just counted.
+claim before Kitchen.add(_, edge, _) {
+  any judge(_) returned fitted { identical(fitted.edge, edge) }
+}
+
+claim never uses Kitchen.add except [game.end_stroke]
+
+// The stacks are emptied only after a yes.
+claim before pantry.empty() { dialog.confirm returned true }
+
+// There's no other way to change what's saved.
+claim never uses Storage.set except [pantry.keep, pantry.empty]
 
 action ask_to_start_over() {
   skip if running

@@ -39,6 +39,9 @@ pub fn extend_stroke(by: Int, more: [Spot]) {
 }
 
 pub fn end_stroke(by: Int, at: Spot) {
+  // The example counts too, but it isn't the player's.
+  claim never uses example_stroke
+
   if @pointer != by { return }
   @pointer = none
   @spots.push(at)
