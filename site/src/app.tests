@@ -80,6 +80,26 @@ test "Escape throws a stroke away" {
   expect tab.is_visible(css(".invitation"))
 }
 
+test "a stroke is dropped each time that the window loses focus, and the next one counts" {
+  tab = open_page()
+  for _ in 0..2 {
+    drag_along(tab, Hand { steps: 12 }.points())
+    expect not tab.is_visible(css(".invitation"))
+    tab.hide()
+    tab.show()
+    tab.pointer_up()
+    expect tab.is_visible(css(".invitation")) and tab.count(css(".roti")) == 0
+  }
+
+  roll(tab, Hand {}, steps: 12)
+  expect tab.texts(css(".roti")) == ["100"]
+
+  // With no stroke under way, there's nothing to drop.
+  tab.hide()
+  tab.show()
+  expect score(tab) == "100" and not tab.is_visible(css(".invitation"))
+}
+
 test "a second finger neither joins a stroke nor ends it" {
   tab = open_page()
   points = Hand { steps: 24 }.points().map(point => point * pixel_scale(tab))
