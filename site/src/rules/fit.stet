@@ -5,8 +5,11 @@ import ./lap { check_lap, is_one_lap }
 import ./orbit { Orbit }
 import ./point { Point, mix }
 
-// A fairly round loop settles in three or four rounds, and a triangle in about ten.
-const fitting_rounds = 16
+// A fairly round loop settles in a few rounds, and a flat and lumpy one can take dozens.
+const fitting_rounds = 100
+
+// The center has settled once it moves by less than this, in a shape that's a million across.
+const settled = 0.1
 
 pub data Circle { center: Point, radius: F64 }
 pub data Fit { circle: Circle, edge: Edge }
@@ -53,7 +56,9 @@ fn best_center(points: [Point]) -> Point {
     // This is far from a loop, and will be refused.
     if orbit.sweep() < 0.75 * tau { break }
     outline = outline_of(orbit)
-    center += outline.course.wave_in(outline.radii, 1)
+    shift = outline.course.wave_in(outline.radii, 1)
+    center += shift
+    if shift.length() < settled { break }
   }
 
   center

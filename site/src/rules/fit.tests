@@ -1,6 +1,6 @@
-import ./hand { Hand, clumsy, wavy }
+import ./hand { Hand, Quirks, Wave, clumsy, spot_at, wavy }
 import ./point { polar }
-import ./stroke { shape_of }
+import ./stroke { Spot, shape_of }
 
 fn fit_of(hand: Hand) -> Fit { fit_shape(shape_of(hand.stroke())) }
 
@@ -20,6 +20,36 @@ test "no other circle nearby fits the edge better" {
     > points.sum(point => (point.length() - 1.0).powi(2))
 }
 
+fn squashed(hand: Hand) -> List<Spot> {
+  hand.points().map(point => spot_at(Point { ..point, y: point.y * 0.3 }))
+}
+
+// Whether moving the circle by a ten-thousandth of its radius makes it fit worse, whichever way.
+fn is_centered(stroke: [Spot]) -> Bool {
+  edge = fit_shape(shape_of(stroke)).edge
+  points = List.filled_by(sample_count, i => polar(edge.course.angle_of(i), 1.0 + edge.errors[i]))
+  best = points.sum(point => (point.length() - 1.0).powi(2))
+  nudges = List.filled_by(8, way => polar(F64(way) / 8.0 * tau, 0.0001))
+  nudges.all(nudge => points.sum(point => ((point - nudge).length() - 1.0).powi(2)) > best)
+}
+
+test "nor does one fit any believable hand better, even squashed flat" (quirks: Quirks) {
+  expect is_centered(quirks.hand().stroke())
+
+  // Squashing would widen a gap or an overlap until the loop didn't count.
+  expect is_centered(squashed(Hand { ..quirks.hand(), sweep: 360.0, drift: 0.0 }))
+}
+
+test "a flat, lumpy loop is given the many rounds that it takes to settle" {
+  waves: List<Wave> = [
+    Wave { crests: 2, height: 0.079 },
+    Wave { crests: 3, height: 0.0504 },
+    Wave { crests: 4, height: 0.0288, toward: 303.0 },
+  ]
+
+  expect is_centered(squashed(Hand { waves, start: 0.0 }))
+}
+
 test "an overlap is trimmed from both ends" {
   edge = fit_of(Hand { start: 40.0, sweep: -400.0 }).edge
   expect edge.course.start.to_degrees().is_near(20.0, 0.01) and not edge.course.is_clockwise
@@ -32,6 +62,18 @@ test "a gap is closed with a straight cut" {
 
   // A chord across 24 degrees dips by 1 - cos 12°, or 2.2%, and the circle moves to meet it.
   expect edge.errors[174].is_near(-0.019, 0.001)
+}
+
+test "a spiral's gap is cut from where it ends to where it began" {
+  hand = Hand { drift: each(0.15, -0.15), sweep: each(340.0, -340.0) }
+  edge = fit_of(hand).edge
+  points = List.filled_by(sample_count, i => polar(edge.course.angle_of(i), 1.0 + edge.errors[i]))
+  first_cut = sample_count - (edge.gap / tau * F64(sample_count)).to_int_clamped()
+  (end, start) = (points[first_cut - 2], points[0])
+  for point in points[first_cut..] {
+    detour = (point - end).length() + (start - point).length() - (start - end).length()
+    expect detour < 0.005
+  }
 }
 
 test "the miss is how much farther out the stroke ends" {

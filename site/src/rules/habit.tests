@@ -1,7 +1,7 @@
 import math
 import random
 import ./edge { travel_to }
-import ./hand { Degrees, Hand, Percent, Wave, clumsy, spot_at, wavy }
+import ./hand { Degrees, Hand, Percent, Quirks, Wave, clumsy, spot_at, wavy }
 import ./judge { judge }
 import ./parts { split }
 import ./point { turn_between }
@@ -172,9 +172,15 @@ test "the usual course averages the starts, across the top of the dial" {
   expect course.start.to_degrees().abs().is_near(180.0, 0.1) and not course.is_clockwise
 }
 
-test "a hand that aims for the guide, and keeps its habit, draws a circle" {
-  hand = Hand { ..clumsy(), waves: clumsy().waves[..3], sweep: each(360.0, -360.0) }
-  stack = stack_of(List.filled(8, hand))
+test "the usual course goes the way that most tries do" {
+  (usual, other) = each((360.0, -360.0), (-360.0, 360.0))
+  stack = stack_of([other, usual, usual, usual, other].map(sweep => Hand { sweep }))
+  expect usual_course(stack).is_clockwise == (usual > 0.0)
+}
+
+// The score of a hand that has had eight tries, and now adds its habit to the guide.
+fn guided_score(hand: Hand) -> Int {
+  stack = List.filled(8, split(judge(hand.stroke()).edge))
   course = usual_course(stack)
   guide = guide_errors(Part.all.map(part => tendency_of(stack, part)), course)
   guided = List.filled_by(sample_count, i => {
@@ -182,5 +188,28 @@ test "a hand that aims for the guide, and keeps its habit, draws a circle" {
     spot_at(hand.point_at(travel_to(i) / math.tau) + aim)
   })
 
-  expect score_of(judge(hand.stroke()).edge) <= 80 and score_of(judge(guided).edge) >= 98
+  score_of(judge(guided).edge)
+}
+
+test "a hand that aims for the guide, and keeps its habit, draws a circle" {
+  hand = Hand { ..clumsy(), waves: clumsy().waves[..3], sweep: each(360.0, -360.0) }
+  expect score_of(judge(hand.stroke()).edge) <= 80 and guided_score(hand) >= 98
+}
+
+test "the guide cancels a spiral that winds either way" {
+  hand = Hand { drift: each(0.15, -0.15), sweep: each(360.0, -360.0) }
+  expect score_of(judge(hand.stroke()).edge) <= 87 and guided_score(hand) >= 98
+}
+
+test "the guide cancels any mixture of habits" (quirks: Quirks) {
+  sweep = if quirks.is_clockwise { 360.0 } else { -360.0 }
+  hand = Hand { ..quirks.hand(), waves: quirks.hand().waves[..3], sweep }
+
+  // Three lumps that are too faint to vote can cost 4 points, and a faint spiral makes that 5.
+  expect guided_score(Hand { ..hand, drift: 0.0 }) >= 96
+
+  // A spiral shifts the center that the lumps are measured from, which turns them a little. So some
+  // is left of them, in proportion to both the spiral and their steepness.
+  steepness = hand.waves.sum(wave => F64(wave.crests) * wave.height)
+  expect F64(100 - guided_score(hand)) <= 5.0 + 140.0 * hand.drift.abs() * steepness
 }

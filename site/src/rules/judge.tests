@@ -1,6 +1,10 @@
+import json
 import math { tau }
-import ./hand { Degrees, Hand, clumsy, spot_at, wavy }
+import ./edge { Edge }
+import ./hand { Degrees, Hand, Percent, clumsy, spot_at, wavy }
+import ./parts { split }
 import ./point { polar }
+import ./score { costs_of }
 
 fn traced(steps: Int, point_at: fn(F64) -> Point) -> List<Spot> {
   List.filled_by(steps + 1, step => spot_at(point_at(F64(step) / F64(steps) * tau)))
@@ -105,4 +109,42 @@ type Reach = Int where 1 <= it <= 90_000
 test "any jagged loop is judged without a panic" (radii: [Reach; 24]) {
   stroke = List.filled_by(25, i => spot_at(polar(F64(i) / 24.0 * tau, F64(radii[i % 24]))))
   _ = judge(stroke) catch _ { return }
+}
+
+// How many times a stroke goes around a point once it's closed. This counts its crossings of one
+// ray, so it shares no angles with the code.
+fn windings(stroke: [Spot], center: Point) -> Int {
+  points = stroke.map(spot => Point { x: F64(spot.x), y: F64(spot.y) } - center)
+  var count = 0
+  for i, from in points {
+    to = points[(i + 1) % points.size]
+    side = from.x * to.y - from.y * to.x
+    if from.y <= 0.0 < to.y and side > 0.0 { count += 1 }
+    if to.y <= 0.0 < from.y and side < 0.0 { count -= 1 }
+  }
+
+  count
+}
+
+type Turns = Int where -3 <= it <= 3
+
+// Circles that ride on each other make loops, kinks, knots and figures of eight.
+test "a tangle that counts goes around its center once, and can be split and saved" (
+  main_turns: Turns,
+  riders: [(Turns, Percent, Degrees); 3],
+) {
+  stroke = traced(120, t => {
+    var point = polar(F64(main_turns) * t, 30_000.0)
+    for (turns, size, phase) in riders {
+      point += polar(F64(turns) * t + F64(phase).to_radians(), F64(size) * 300.0)
+    }
+
+    point
+  })
+
+  Fit { circle, edge } = judge(stroke) catch _ { return }
+  expect windings(stroke, circle.center) == if edge.course.is_clockwise { 1 } else { -1 }
+  expect edge.errors.all(error => error >= -1.0)
+  expect score_of(edge) + costs_of(split(edge), score_of(edge)).sum() == 100
+  expect json.decode<Edge>(json.encode(edge)) == edge
 }

@@ -42,6 +42,11 @@ test "a gap is a failure to close" {
   expect size_of(parts.spiral) > 0.004 and is_alone(parts, :spiral, 0.0005)
 }
 
+test "so is a spiral with a gap" {
+  parts = parts_of(Hand { drift: each(0.15, -0.15), sweep: each(340.0, -340.0) })
+  expect is_alone(parts, :spiral, 0.002)
+}
+
 test "a shaky loop that closes has no spiral" {
   expect size_of(parts_of(wavy(5, 0.04, toward: F64(each(0..6)) * 12.0)).spiral) < 0.0002
 }
