@@ -1,6 +1,8 @@
 import test_tabs { BrowserTab, css }
-import ../player { color_on_griddle, dough_reaches, pixel_scale, open_page, open_with, roll }
-import ../rules/hand { Hand, wavy }
+import ../player {
+  color_on_griddle, dough_reaches, drag_along, pixel_scale, open_page, open_with, roll,
+}
+import ../rules/hand { Hand, Wave, wavy }
 import ../rules/point { Point, polar }
 
 with test_tabs
@@ -48,6 +50,26 @@ test "the guide is bent against the habit, and starts where the player does" {
   expect color_on_griddle(tab, css("#antidote"), 90.0, 1.2).b > 200
 }
 
+test "the portrait and the guide have every habit, and not a larger fault that isn't one" {
+  tab = open_with(List.filled_by(8, i => Hand {
+    waves: [
+      Wave { crests: 2, height: 0.06, toward: if i < 5 { 0.0 } else { 90.0 } },
+      Wave { crests: 3, height: 0.04 },
+      Wave { crests: 4, height: 0.04 },
+    ],
+  }))
+
+  expect tab.texts(css(".habit b")) == ["Triangle", "Square"]
+
+  // Together the habits reach 1.08 radii at three o'clock, and cancel at nine. The portrait doubles
+  // that.
+  picture = css("#portrait")
+  expect dough_reaches(tab, picture, 0.0, 1.11) and not dough_reaches(tab, picture, 0.0, 1.22)
+  expect dough_reaches(tab, picture, 180.0, 0.94) and not dough_reaches(tab, picture, 180.0, 1.07)
+  tab.click("Try the bent guide")
+  expect has_guide_at(tab, 0.0, 0.92) and has_guide_at(tab, 180.0, 1.0)
+}
+
 test "guided rotis are scored against a circle, and leave the habit as it was" {
   tab = open_with(List.filled(6, wavy(2, 0.1)) + List.filled(2, Hand {}))
   tab.click("Try the bent guide")
@@ -67,6 +89,15 @@ test "the guide goes when the habit does, even in another tab" {
   roll(open_page(), Hand {}, steps: 12)
   expect tab.count(css("#guide")) == 0 and tab.count(css(".habits button")) == 0
   expect tab.texts(css("#stack-title")) == ["Your stack"]
+}
+
+test "a stroke that began with the guide isn't stacked as freehand when the guide goes" {
+  tab = open_with(List.filled(6, wavy(2, 0.1)) + List.filled(2, Hand {}))
+  tab.click("Try the bent guide")
+  drag_along(tab, Hand { ..wavy(2, 0.02), steps: 24 }.points())
+  roll(open_page(), Hand {}, steps: 12)
+  tab.pointer_up()
+  expect tab.texts(css(".roti")) == ["65", "65", "65", "65", "65", "100", "100", "100"]
 }
 
 test "until there's a habit, the tries are laid over each other with their wobbles doubled" {

@@ -34,11 +34,22 @@ test "pressing a roti brings it back, and doesn't stack it again" {
   expect tab.texts(css("[aria-current=true]")) == ["86"] and scores(tab) == ["29", "86"]
 }
 
+test "choosing a roti or a bread by keyboard drops the stroke that's under way" {
+  tab = open_with([wavy(2, 0.1)])
+  drag_along(tab, Hand { steps: 12 }.points())
+  tab.press_in(each("Roti 1, which scored 65", css(".bread", showing: "Oval")), "enter")
+  tab.pointer_up()
+  expect scores(tab) == ["65"] and not tab.is_visible(css(".invitation"))
+}
+
 test "starting over asks first" {
   tab = open_with([wavy(2, 0.1)])
   tab.click("Roti 1, which scored 65")
   tab.click("Start over")
   tab.click("Keep them")
+  expect scores(tab) == ["65"]
+  tab.click("Start over")
+  tab.press("escape")
   expect scores(tab) == ["65"]
   tab.click("Start over")
   tab.click("Eat them all")
