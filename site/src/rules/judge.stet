@@ -63,7 +63,6 @@ pub proof fn a_moved_or_enlarged_copy_counts(stroke: [Spot], other: [Spot], move
   claim judge(other) succeeds
 
   shape_ignores_position_and_size(stroke, other, move)
-  prove frame_of(other).width >= frame_of(stroke).width
   a_wider_frame_keeps_a_circle_large(
     fit_shape(shape_of(stroke)).circle,
     frame_of(stroke),
