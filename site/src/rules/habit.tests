@@ -114,8 +114,8 @@ test "a spiral is a habit only if it keeps winding the same way" {
   expect habits_in(stack_of(List.filled(5, inward) + List.filled(3, outward))) == []
 }
 
-test "a tremor is never a habit" {
-  expect habits_in(stack_of(List.filled(8, wavy(9, 0.04)))) == []
+test "a tremor is never a habit, and nor is a gap" {
+  expect habits_in(stack_of(List.filled(8, each(wavy(9, 0.04), Hand { sweep: 334.0 })))) == []
 }
 
 test "random ovals are seldom called a habit" {

@@ -28,6 +28,13 @@ test "a kitchen reads back as it was saved" {
   expect json.decode<Kitchen>(json.encode(kitchen)) == kitchen
 }
 
+test "a saved stack of nine isn't read, and nor is a guided roti in the freehand stack" {
+  (count, is_guided, is_read) = each((8, false, true), (9, false, false), (1, true, false))
+  rotis = List.filled_by(count, i => Roti { number: i + 1, edge: oval(0.04), is_guided })
+  saved = `{"freehand":` + json.encode(rotis) + `,"guided":[],"made":9,"best":86}`
+  expect (json.try_decode<Kitchen>(saved) is not none) == is_read
+}
+
 test "a saved roti with too few samples isn't read" {
   saved = `{"course":{"start":0,"is_clockwise":true},"errors":[0.1],"gap":0,"miss":0}`
   expect json.try_decode<Edge>(saved) is none
