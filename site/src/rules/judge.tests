@@ -86,6 +86,20 @@ test "a drawn stroke meets each limit to the degree" (start: Degrees, is_clockwi
   ) fails Refusal.unfinished
 }
 
+fn hooked_circle(from: Int, to: Int) -> List<Spot> {
+  circle_through([Stop { degrees: from }, Stop { degrees: to }], 0, true)
+}
+
+test "a closed circle has no gap, though the pen hooked backward as it landed" {
+  edge = judge(hooked_circle(-25, 335)).edge
+  expect edge.gap.to_degrees() < 0.1 and score_of(edge) == 100
+}
+
+test "what's drawn behind the landing spot counts toward the lap" {
+  expect judge(hooked_circle(-20, 325)) succeeds
+  expect judge(hooked_circle(-29, 419)) fails Refusal.overshot
+}
+
 type Shift = Int where -1_000_000 <= it <= 1_000_000
 type Factor = Int where 1 <= it <= 50
 
