@@ -100,6 +100,28 @@ test "what's drawn behind the landing spot counts toward the lap" {
   expect judge(hooked_circle(-29, 419)) fails Refusal.overshot
 }
 
+type Hook = Int where 0 <= it <= 28
+type Span = Int where 310 <= it <= 440
+
+test "a circle is judged by how much of it was drawn, whatever hooks it has" (
+  span: Span,
+  hooks: (Hook, Hook),
+  start: Degrees,
+  is_clockwise: Bool,
+) {
+  // The limits themselves are tried above.
+  if (span - 330).abs() <= 1 or (span - 420).abs() <= 1 { return }
+  stops = [-hooks.0, span - hooks.0, span - hooks.0 - hooks.1].map(degrees => Stop { degrees })
+  stroke = circle_through(stops, start, is_clockwise)
+  if span < 330 {
+    expect judge(stroke) fails Refusal.unfinished
+  } else if span > 420 {
+    expect judge(stroke) fails Refusal.overshot
+  } else {
+    expect judge(stroke).edge.gap.to_degrees().is_near(F64(max(0, 360 - span)), 0.3)
+  }
+}
+
 type Shift = Int where -1_000_000 <= it <= 1_000_000
 type Factor = Int where 1 <= it <= 50
 

@@ -25,9 +25,15 @@ spec fn never_skips(progress: [Int]) -> Bool {
   every i in 1..progress.size { progress[i] - progress[i - 1] <= 40 }
 }
 
+spec fn spans(progress: [Int], degrees: Int) -> Bool {
+  any a in progress {
+    any b in progress { a - b >= degrees }
+  }
+}
+
 pub spec fn is_one_lap(progress: [Int]) -> Bool {
-  progress.any(degrees => degrees >= 330)
-    and progress.all(degrees => degrees <= 420)
+  spans(progress, 330)
+    and not spans(progress, 421)
     and never_doubles_back(progress)
     and never_skips(progress)
 }
@@ -55,9 +61,9 @@ pub fn check_lap(progress: [Int]) {
 // Nobody can earn a score by leaving out a side, or by going over the same ground again.
 pub proof fn a_lap_covers_the_circle_once(progress: [Int], direction: Int) {
   require progress.first() == 0, is_one_lap(progress), 0 <= direction < 360
-  claim progress.any(degrees => (degrees - direction).abs() <= 30)
+  claim progress.any(degrees => (degrees - direction + 30).floor_mod(360) <= 60)
   claim every a in progress {
-    every b in progress { a - b <= 450 }
+    every b in progress { a - b <= 420 }
   }
 
   // The first spot to come near the direction can't have jumped past it.
