@@ -1,7 +1,7 @@
 // The rule that a stroke goes around exactly once. It's stated on the stroke's progress, which is
 // how many degrees each of its spots has come around the center since the first.
 
-// No hand stops on the very spot where it began, so one lap is anything in this range.
+// No hand stops on the very spot where it began, so one lap may span anything in this range.
 pub const shortest_lap = 330
 pub const longest_lap = 420
 
@@ -43,18 +43,19 @@ pub fn check_lap(progress: [Int]) {
   require progress.first() == 0
   claim succeeds == is_one_lap(progress)
 
-  var furthest = 0, has_skipped = false
+  var rearmost = 0, furthest = 0, has_skipped = false
   for i, degrees in progress {
-    invariant progress[..max(i, 1)].has(furthest) and every j in 0..i { progress[j] <= furthest }
+    invariant progress[..max(i, 1)].has(rearmost) and progress[..max(i, 1)].has(furthest)
+    invariant every j in 0..i { rearmost <= progress[j] <= furthest }
     invariant never_doubles_back(progress[..i]) and has_skipped != never_skips(progress[..i])
 
     if furthest - degrees > longest_retreat { fail Refusal.doubled_back }
     if i > 0 and degrees - progress[i - 1] > longest_step { has_skipped = true }
-    furthest = max(furthest, degrees)
+    (rearmost, furthest) = (min(rearmost, degrees), max(furthest, degrees))
   }
 
-  if furthest < shortest_lap { fail Refusal.unfinished }
-  if furthest > longest_lap { fail Refusal.overshot }
+  if furthest - rearmost < shortest_lap { fail Refusal.unfinished }
+  if furthest - rearmost > longest_lap { fail Refusal.overshot }
   if has_skipped { fail Refusal.skipped }
 }
 

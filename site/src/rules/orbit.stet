@@ -2,13 +2,14 @@
 // pointer's sampling rate and the hand's speed out of the score.
 import ./point { Point, mix, turn_between }
 
-// `angle` is how far the stroke has come around since it began, in its own direction.
+// `angle` is how far the stroke has come around from its start, in its own direction.
 data Sighting { angle: F64, radius: F64 }
 
 pub type Orbit {
+  // This is the direction of the rearmost spot, which isn't the first if the pen hooked backward.
   pub readonly start: F64,
   pub readonly is_clockwise: Bool,
-  // There's one of these for each spot, in whole degrees.
+  // There's one of these for each spot, in whole degrees from the first.
   pub readonly progress: List<Int>,
   // These are only the spots that went farther around than any before them.
   advances: List<Sighting>,
@@ -19,19 +20,24 @@ pub fn Orbit.new(points: [Point], center: Point) -> Orbit {
   require not points.is_empty()
 
   offsets = points.map(point => point - center)
-  angles = unwound(offsets.map(offset => offset.angle()))
-  is_clockwise = angles[angles.size - 1] >= 0.0
-  var progress: List<Int> = [0]
-  var advances: List<Sighting> = [Sighting { angle: 0.0, radius: offsets[0].length() }]
-  for i in 1..offsets.size {
-    angle = if is_clockwise { angles[i] } else { -angles[i] }
-    progress.push(angle.to_degrees().round().to_int_clamped())
+  turned = unwound(offsets.map(offset => offset.angle()))
+  is_clockwise = turned[turned.size - 1] >= 0.0
+  angles = turned.map(angle => if is_clockwise { angle } else { -angle })
+  var progress: List<Int> = [0], rearmost = 0
+  for i in 1..angles.size {
+    progress.push(angles[i].to_degrees().round().to_int_clamped())
+    if angles[i] <= angles[rearmost] { rearmost = i }
+  }
+
+  var advances: List<Sighting> = [Sighting { angle: 0.0, radius: offsets[rearmost].length() }]
+  for i in rearmost + 1..angles.size {
+    angle = angles[i] - angles[rearmost]
     if angle > advances[advances.size - 1].angle {
       advances.push(Sighting { angle, radius: offsets[i].length() })
     }
   }
 
-  Orbit { start: offsets[0].angle(), is_clockwise, progress, advances }
+  Orbit { start: offsets[rearmost].angle(), is_clockwise, progress, advances }
 }
 
 // How far each angle has turned from the first, counting whole turns too.
