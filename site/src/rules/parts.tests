@@ -47,6 +47,11 @@ test "so is a spiral with a gap" {
   expect is_alone(parts, :spiral, 0.002)
 }
 
+test "an oval doesn't hide a spiral that stops short" {
+  hand = Hand { ..wavy(2, 0.1, toward: 120.0), drift: 0.08, sweep: 340.0 }
+  expect parts_of(hand).drift.is_near(0.08 * 340.0 / 360.0, 0.005)
+}
+
 test "a shaky loop that closes has no spiral" {
   expect size_of(parts_of(wavy(5, 0.04, toward: F64(each(0..6)) * 12.0)).spiral) < 0.0002
 }
