@@ -1,4 +1,4 @@
-import ./hand { Hand, Wave, clumsy, spot_at, wavy }
+import ./hand { Hand, Quirks, Wave, clumsy, spot_at, wavy }
 import ./judge { judge }
 import ./point { polar }
 
@@ -70,6 +70,28 @@ test "a mixture is taken apart" {
   expect parts.square.length().is_near(0.015, 0.003)
   expect parts.drift.is_near(0.08, 0.015)
   expect size_of(parts.tremor).is_near(0.008 / 2.0.sqrt(), 0.001)
+}
+
+test "each fault is found at its true size, whatever the others are and wherever the loop ends" (
+  quirks: Quirks,
+) {
+  degrees = each(340.0, 350.0, 360.0, 400.0)
+  waves = quirks.hand().waves[..3]
+  hand = Hand {
+    ..quirks.hand(),
+    waves,
+    sweep: if quirks.is_clockwise { degrees } else { -degrees },
+  }
+
+  parts = parts_of(hand)
+
+  // A spiral moves the center that it's measured from, and the cut takes the top off any lump
+  // there.
+  leeway = 0.02 + 0.001 * max(0.0, 360.0 - degrees)
+  expect parts.drift.is_near(hand.drift * min(degrees, 360.0) / 360.0, leeway)
+  for i, found in [parts.oval, parts.triangle, parts.square] {
+    expect found.length().is_near(waves[i].height, 0.012)
+  }
 }
 
 type Permille = Int where -60 <= it <= 60
