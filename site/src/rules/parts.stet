@@ -49,10 +49,12 @@ pub fn Parts.errors_of(self, part: Part) -> List<F64> {
 }
 
 pub fn wave_along(course: Course, wave: Point, crests: Int) -> List<F64> {
-  List.filled_by(sample_count, sample => {
-    phase = F64(crests) * course.angle_of(sample)
-    wave.x * phase.cos() + wave.y * phase.sin()
-  })
+  List.filled_by(sample_count, sample => height_at(course.angle_of(sample), wave, crests))
+}
+
+fn height_at(angle: F64, wave: Point, crests: Int) -> F64 {
+  phase = F64(crests) * angle
+  wave.x * phase.cos() + wave.y * phase.sin()
 }
 
 // A radius that grows steadily by 1 along the stroke, and falls back across its gap.
@@ -65,11 +67,21 @@ pub fn coil_of(gap: F64) -> List<F64> {
 }
 
 // The drift is the amount of coil that best explains what no lumps can. It's never more than the
-// ends really miss by, so a loop that closes has no spiral, however shaky it is.
+// ends would miss by if they met, so a loop that closes has no spiral, however shaky it is.
 fn drift_in(errors: [F64], coil: [F64], edge: Edge) -> F64 {
   step = without_waves(coil, edge.course, 4)
   best = math.dot(errors, step) / math.dot(step, step)
-  best.clamp(min(edge.miss, 0.0), max(edge.miss, 0.0))
+  miss = edge.miss + rise_across_gap(minus(errors, scaled(coil, best)), edge)
+  best.clamp(min(miss, 0.0), max(miss, 0.0))
+}
+
+// How much farther out its lumps would have carried the stroke, had it gone on across its gap.
+fn rise_across_gap(errors: [F64], edge: Edge) -> F64 {
+  course = edge.course
+  [1, 2, 3, 4].sum(crests => {
+    wave = course.wave_in(errors, crests)
+    height_at(course.start, wave, crests) - height_at(course.angle_after(-edge.gap), wave, crests)
+  })
 }
 
 // Takes away the mean, and every wave that has up to this many crests. Those of one crest only move
