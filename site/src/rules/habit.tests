@@ -51,6 +51,18 @@ test "a fault votes once it typically strays by 0.5%" {
   expect tendency_of(stack_of([Hand { drift: stray * 12.0.sqrt() }]), :spiral).votes == votes
 }
 
+test "a spiral that strays by only 0.3% is no habit" {
+  stack = stack_of(List.filled(8, Hand { drift: 0.018 }))
+  expect size_of(stack[0].spiral) < 0.0035 and habits_in(stack) == []
+}
+
+test "the habitual shape of eight identical spirals is that spiral" {
+  edge = judge(Hand { drift: 0.15 }.stroke()).edge
+  stack = List.filled(8, split(edge))
+  shape = habitual_errors([tendency_of(stack, :spiral)], usual_course(stack))
+  for i, error in edge.errors { expect shape[i].is_near(error, 0.005) }
+}
+
 type Lump = Int where 0 <= it < 3
 type Place = Int where 0 <= it < 8
 
