@@ -63,6 +63,23 @@ test "the habitual shape of eight identical spirals is that spiral" {
   for i, error in edge.errors { expect shape[i].is_near(error, 0.005) }
 }
 
+test "a hand that repeats itself is shown each fault that its rotis have, unless that's faint" (
+  quirks: Quirks,
+) {
+  // This leaves no gap, which is never a habit.
+  hand = Hand { ..quirks.hand(), sweep: if quirks.is_clockwise { 380.0 } else { -380.0 } }
+  parts = split(judge(hand.stroke()).edge)
+  stack = List.filled(8, parts)
+  for part in [Part.oval, Part.triangle, Part.square, Part.spiral] {
+    drawn = parts.errors_of(part)
+    shown = habitual_errors([tendency_of(stack, part)], usual_course(stack))
+    is_faint = size_of(drawn) < 0.00495
+    for i, error in drawn {
+      expect shown[i].is_near(if is_faint { 0.0 } else { error }, 1e-9)
+    }
+  }
+}
+
 type Lump = Int where 0 <= it < 3
 type Place = Int where 0 <= it < 8
 
