@@ -42,13 +42,14 @@ test "lumps agree within 22.5, 15 and 11 degrees of one direction, and no farthe
 }
 
 test "a fault votes once it typically strays by 0.5%" {
-  // A wave strays by its height over √2, and a coil by its growth over √12.
+  // A wave strays by its height over √2, and a spiral strays from its own best circle by 0.1807 of
+  // its growth, which is √(1/12 − 1/2π²).
   (stray, votes) = each((0.0052, 1), (0.0048, 0))
   for (part, crests) in lumps {
     expect tendency_of(stack_of([wavy(crests, stray * 2.0.sqrt())]), part).votes == votes
   }
 
-  expect tendency_of(stack_of([Hand { drift: stray * 12.0.sqrt() }]), :spiral).votes == votes
+  expect tendency_of(stack_of([Hand { drift: stray / 0.1807 }]), :spiral).votes == votes
 }
 
 test "a spiral that strays by only 0.3% is no habit" {

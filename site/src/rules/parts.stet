@@ -21,10 +21,8 @@ pub data Parts {
 // The tremor is whatever is left at the end.
 pub fn split(edge: Edge) -> Parts {
   course = edge.course
-  cut = List.filled_by(sample_count, sample => -cut_depth(travel_to(sample), edge.gap))
-  coil = coil_of(edge.gap)
-  drift = drift_in(minus(edge.errors, cut), coil, edge)
-  spiral = without_waves(plus(cut, scaled(coil, drift)), course, 1)
+  drift = drift_in(edge)
+  spiral = spiral_along(course, drift, edge.gap)
   closed = minus(edge.errors, spiral)
   Parts {
     oval: course.wave_in(closed, 2),
@@ -57,8 +55,17 @@ fn height_at(angle: F64, wave: Point, crests: Int) -> F64 {
   wave.x * phase.cos() + wave.y * phase.sin()
 }
 
+// Like every other part, a spiral is measured from the circle that fits it best.
+pub fn spiral_along(course: Course, drift: F64, gap: F64) -> List<F64> {
+  without_waves(plus(cut_of(gap), scaled(coil_of(gap), drift)), course, 1)
+}
+
+fn cut_of(gap: F64) -> List<F64> {
+  List.filled_by(sample_count, sample => -cut_depth(travel_to(sample), gap))
+}
+
 // A radius that grows steadily by 1 along the stroke, and falls back across its gap.
-pub fn coil_of(gap: F64) -> List<F64> {
+fn coil_of(gap: F64) -> List<F64> {
   drawn = tau - gap
   List.filled_by(sample_count, sample => {
     travel = travel_to(sample)
@@ -68,7 +75,9 @@ pub fn coil_of(gap: F64) -> List<F64> {
 
 // The drift is the amount of coil that best explains what no lumps can. It's never more than the
 // ends would miss by if they met, so a loop that closes has no spiral, however shaky it is.
-fn drift_in(errors: [F64], coil: [F64], edge: Edge) -> F64 {
+fn drift_in(edge: Edge) -> F64 {
+  errors = minus(edge.errors, cut_of(edge.gap))
+  coil = coil_of(edge.gap)
   step = without_waves(coil, edge.course, 4)
   best = math.dot(errors, step) / math.dot(step, step)
   miss = edge.miss + rise_across_gap(minus(errors, scaled(coil, best)), edge)
@@ -87,9 +96,13 @@ fn rise_across_gap(errors: [F64], edge: Edge) -> F64 {
 // Takes away the mean, and every wave that has up to this many crests. Those of one crest only move
 // the circle.
 fn without_waves(samples: [F64], course: Course, most_crests: Int) -> List<F64> {
+  require samples.size == sample_count
+
   level = mean(samples)
   var rest = samples.map(sample => sample - level)
   for crests in 1..=most_crests {
+    invariant rest.size == sample_count
+
     rest = minus(rest, wave_along(course, course.wave_in(samples, crests), crests))
   }
 
