@@ -132,6 +132,25 @@ test "whole pixels cost a large true circle up to a point, and a small one two t
   expect score(Hand { ..hand, radius: 45_000.0 }.stroke()) >= 99
 }
 
+// The pen leaves the loop's end in a straight flick of this many radii, which takes a tenth as long
+// as the loop did. It leans so many degrees from straight outward.
+fn flicked(hand: Hand, length: F64, lean: F64) -> List<Spot> {
+  end = hand.point_at(1.0)
+  flick = polar((end - hand.center).angle() + lean.to_radians(), length * hand.radius)
+  steps = hand.steps / 10
+  tail = List.filled_by(steps, step => end + flick * F64(step + 1) / F64(steps))
+  hand.stroke() + tail.map(point => spot_at(nearest_pixel(point, hand.pixel)))
+}
+
+test "a loop that ends in a flick scores the same when it's moved by part of a pixel" {
+  scores = List.filled_by(8, place => {
+    center = Point { x: 20.0, y: 7.0 } * F64(place)
+    score(flicked(Hand { center, sweep: 340.0, pixel: 160.0 }, 0.2, 0.0))
+  })
+
+  expect scores.all(other => (other - scores[0]).abs() <= 1)
+}
+
 test "the blame goes by the square of each fault" {
   // These stray by 5.66% and 2.83%, which is 6.32% together. That costs 32 points, shared 4 to 1.
   waves: List<Wave> = [Wave { crests: 2, height: 0.08 }, Wave { crests: 4, height: 0.04 }]
