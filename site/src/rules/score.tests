@@ -1,5 +1,5 @@
 import math
-import ./hand { Hand, Quirks, Wave, clumsy, nearest_pixel, spot_at, wavy }
+import ./hand { Degrees, Hand, Quirks, Wave, clumsy, nearest_pixel, spot_at, wavy }
 import ./judge { judge }
 import ./parts { split }
 import ./point { Point, polar }
@@ -149,6 +149,29 @@ test "a loop that ends in a flick scores the same when it's moved by part of a p
   })
 
   expect scores.all(other => (other - scores[0]).abs() <= 1)
+}
+
+type FlickPercent = Int where -20 <= it <= 20
+type Lean = Int where -30 <= it <= 30
+type Sweep = Int where 338 <= it <= 365
+
+test "however a pen flicks as it lands or lifts, pixels and rates stay within their limits" (
+  percent: FlickPercent,
+  lean: Lean,
+  sweep: Sweep,
+  start: Degrees,
+  is_landing: Bool,
+) {
+  // With 60 samples, the turn into the flick can fall well between two of them.
+  (steps, leeway) = each((60, 5.0), (125, 2.5), (500, 2.5))
+  hand = Hand { start: F64(start), sweep: F64(sweep), steps: 500 }
+  coarse = Hand { ..hand, steps, pixel: 160.0 }
+  scores = [hand, coarse].map(sampled => {
+    stroke = flicked(sampled, F64(percent) / 100.0, F64(lean))
+    exact_score(if is_landing { stroke.reversed() } else { stroke })
+  })
+
+  expect scores[1].is_near(scores[0], leeway)
 }
 
 test "the blame goes by the square of each fault" {
