@@ -2,6 +2,12 @@
 // pointer's sampling rate and the hand's speed out of the score.
 import ./point { Point, mix, turn_between }
 
+// A tip is the last four degrees at either end of a stroke.
+const tip_length = 4.0.to_radians()
+
+// How far a tip may go in or out, for each step that it takes around.
+const steepest_tip = 0.4
+
 // `angle` is how far the stroke has come around from its start, in its own direction.
 data Sighting { angle: F64, radius: F64 }
 
@@ -53,10 +59,22 @@ fn unwound(angles: [F64]) -> List<F64> {
 // The farthest that the stroke got around.
 pub fn Orbit.sweep(self) -> F64 { @advances[@advances.size - 1].angle }
 
-// The stroke's distance from the center when it had come this far around. Joining the spots with
-// straight lines would turn a slow pointer's circle into a polygon, so this joins their radii with
-// a cubic curve.
+// The stroke's distance from the center when it had come this far around.
+//
+// A pen often flicks in or out as it lands or lifts, and then a single pixel decides whether the
+// flick's tip is the farthest spot around. So a tip is read as no steeper than a tall lump.
 pub fn Orbit.radius_at(self, angle: F64) -> F64 {
+  short_of_tips = min(max(angle, tip_length), @sweep() - tip_length)
+  radius = @curve_at(short_of_tips)
+  if short_of_tips == angle { return radius }
+
+  leeway = radius * steepest_tip * (angle - short_of_tips).abs()
+  @curve_at(angle).clamp(radius - leeway, radius + leeway)
+}
+
+// Joining the spots with straight lines would turn a slow pointer's circle into a polygon, so this
+// joins their radii with a cubic curve.
+fn Orbit.curve_at(self, angle: F64) -> F64 {
   next = @advances.partition_point(sighting => sighting.angle <= angle)
   if next == 0 { return @advances[0].radius }
   if next == @advances.size { return @advances[next - 1].radius }
