@@ -83,3 +83,12 @@ test "a roti in the stack has its own shape" {
   expect tab.color_at(picture, width * 0.94, width * 0.5).a == 255
   expect tab.color_at(picture, width * 0.5, width * 0.1).a == 0
 }
+
+test "a new roti isn't marked as the one on the board after another tab starts over" {
+  (tab, other) = (open_with([wavy(2, 0.1)]), open_page())
+  tab.click("Roti 1, which scored 65")
+  other.click("Start over")
+  other.click("Eat them all")
+  roll(other, Hand {}, steps: 12)
+  expect scores(tab) == ["100"] and tab.texts(css("[aria-current=true]")) == []
+}
