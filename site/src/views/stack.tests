@@ -92,3 +92,23 @@ test "a new roti isn't marked as the one on the board after another tab starts o
   roll(other, Hand {}, steps: 12)
   expect scores(tab) == ["100"] and tab.texts(css("[aria-current=true]")) == []
 }
+
+type Elsewhere = rolls_one | rolls_it_off | starts_over
+
+test "whatever another tab does, the roti on the board is marked while it's stacked, and no other" {
+  set_time_limit(120s)
+  elsewhere = each(Elsewhere.all)
+  tab = open_with(
+    [wavy(2, 0.1)] + List.filled(if elsewhere == :rolls_it_off { 7 } else { 0 }, Hand {})
+  )
+  tab.click("Roti 1, which scored 65")
+  other = open_page()
+  if elsewhere == :starts_over {
+    other.click("Start over")
+    other.click("Eat them all")
+  }
+
+  roll(other, Hand {}, steps: 12)
+  expect score(tab) == "65" and scores(tab).has("65") == (elsewhere == :rolls_one)
+  expect tab.texts(css("[aria-current=true]")) == scores(tab).filter(shown => shown == "65")
+}
