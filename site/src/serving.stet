@@ -1,6 +1,7 @@
 // The roti that's being looked at, and which of its faults the board is showing.
 import ./motion { animate }
 import ./rules/fit { Fit }
+import ./rules/kitchen { Roti }
 import ./rules/parts { Part, plus, scaled, split }
 
 const baking_time = 900ms
@@ -30,6 +31,9 @@ pub live shown_errors = if @morph == 1.0 {
 } else {
   plus(scaled(@errors_before, 1.0 - @morph), scaled(@errors_after, @morph))
 }
+
+// Its number isn't enough, since another tab can start over and use that again.
+pub fn is_served(roti: Roti) -> Bool { @number == roti.number and @served?.edge == roti.edge }
 
 pub fn serve(fit: Fit, roti_number: Int?) {
   settle()

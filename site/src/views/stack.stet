@@ -44,7 +44,7 @@ view Thumbnail(roti: Roti) {
   <button
     class="roti plain"
     aria-label="Roti {roti.number}, which scored {@score}"
-    aria-current={serving.number == roti.number}
+    aria-current={serving.is_served(roti)}
     on.click={game.look_back_at(roti)}
   >
     <Painting picture={:thumbnail(@loaf)} pixels={160} aria-hidden="true"/>

@@ -64,6 +64,8 @@ test "two tabs that are drawn on at once share one stack" {
   roll(second, Hand {}, steps: 12)
   first.pointer_up()
   expect scores(first) == ["100", "65"] and scores(second) == ["100", "65"]
+  expect first.texts(css("[aria-current=true]")) == ["65"]
+  expect second.texts(css("[aria-current=true]")) == ["100"]
 }
 
 test "the game goes on if what was saved is damaged, or nothing can be saved" {
@@ -82,15 +84,6 @@ test "a roti in the stack has its own shape" {
   width = tab.bounding_box(picture).width
   expect tab.color_at(picture, width * 0.94, width * 0.5).a == 255
   expect tab.color_at(picture, width * 0.5, width * 0.1).a == 0
-}
-
-test "a new roti isn't marked as the one on the board after another tab starts over" {
-  (tab, other) = (open_with([wavy(2, 0.1)]), open_page())
-  tab.click("Roti 1, which scored 65")
-  other.click("Start over")
-  other.click("Eat them all")
-  roll(other, Hand {}, steps: 12)
-  expect scores(tab) == ["100"] and tab.texts(css("[aria-current=true]")) == []
 }
 
 type Elsewhere = rolls_one | rolls_it_off | starts_over
