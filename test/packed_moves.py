@@ -1,8 +1,8 @@
 #!/usr/bin/env python3
 """Draws on the built page in Chromium, with and without a way to unpack pointer moves.
 
-A page test can neither pack several moves into one event nor take a method away from the browser,
-so this drives Chromium itself, through its DevTools pipe.
+A page test can't pack several moves into one event, take a method away from the browser, or let go
+of a pointer somewhere that it hasn't moved to, so this drives Chromium through its DevTools pipe.
 """
 import contextlib
 import functools
@@ -81,7 +81,7 @@ class Chromium:
         self.call("Input.dispatchMouseEvent", type=kind, x=point[0], y=point[1], button="left")
 
 
-def roll_oval(browser, moves_in_each):
+def roll_oval(browser, moves_in_each, last_move):
     """Draws an oval of 10% in 24 steps, and returns its score or else why it was refused."""
     board = browser.wait_for('document.querySelector("#dough")?.getBoundingClientRect().toJSON()')
     points = []
@@ -92,7 +92,7 @@ def roll_oval(browser, moves_in_each):
                        board["y"] + board["width"] * (0.5 + radius * math.sin(angle))))
 
     browser.mouse("mousePressed", points[0])
-    for at in range(1, 25, moves_in_each):
+    for at in range(1, last_move + 1, moves_in_each):
         if moves_in_each == 1:
             browser.mouse("mouseMoved", points[at])
         else:
@@ -115,14 +115,15 @@ def main():
     threading.Thread(target=server.serve_forever, daemon=True).start()
     with tempfile.TemporaryDirectory(ignore_cleanup_errors=True) as profile:
         with contextlib.closing(Chromium(program, profile)) as browser:
-            for title, first_script, moves_in_each, expected in [
-                ("a loop that comes in four packed events is followed", "", 6, "65"),
-                ("without unpacking, those four are too few", NO_METHOD, 6, "That jumped too far"),
-                ("a browser that can't unpack moves scores a loop alike", NO_METHOD, 1, "65"),
-                ("so does one that finds none packed", NO_MOVES, 1, "65"),
+            for title, first_script, moves_in_each, last_move, expected in [
+                ("a loop that comes in four packed events is followed", "", 6, 24, "65"),
+                ("without unpacking, those four are too few", NO_METHOD, 6, 24, "That jumped too far"),
+                ("a browser that can't unpack moves scores a loop alike", NO_METHOD, 1, 24, "65"),
+                ("so does one that finds none packed", NO_MOVES, 1, 24, "65"),
+                ("the spot where the pointer is let go closes the loop", "", 1, 22, "65"),
             ]:
                 browser.open_tab(f"http://127.0.0.1:{server.server_port}/", first_script)
-                shown = roll_oval(browser, moves_in_each)
+                shown = roll_oval(browser, moves_in_each, last_move)
                 assert shown.startswith(expected), f"{title}: the page shows {shown!r}"
                 print(f"ok: {title}")
 

@@ -129,6 +129,15 @@ test "a touch that's interrupted isn't judged, and the next stroke is" {
   expect score(tab) == "100"
 }
 
+test "another pointer's being interrupted doesn't drop a stroke" {
+  tab = open_page()
+  drag_along(tab, Hand { steps: 12 }.points())
+  tab.finger_down(board, 30.0, 30.0)
+  tab.cancel_touch()
+  tab.pointer_up()
+  expect tab.texts(css(".roti")) == ["100"]
+}
+
 test "the other mouse button draws nothing" {
   tab = open_page()
   tab.right_click(board)

@@ -18,6 +18,8 @@ test "a circle scores 100, and a wave costs five points for each 1% that it typi
   expect score(wavy(3, 0.3).stroke()) == 0
 }
 
+expect stray_of(0.02504) == 250 and stray_of(0.02506) == 251
+
 test "position and size don't affect the score" {
   center = each(Point { x: 12_345.0, y: 88_000.0 }, Point { x: -70_000.0, y: 300.0 })
   moved = Hand { ..clumsy(), center, radius: each(10_500.0, 23_456.0, 90_000.0) }
