@@ -176,6 +176,20 @@ test "however a pen flicks as it lands or lifts, pixels and rates stay within th
   expect scores[1].is_near(scores[0], leeway)
 }
 
+// A circle with a smaller one of this many radii riding on it, which curls the line if it's fast.
+fn curled(hand: Hand, turns: Int, size: F64) -> List<Spot> {
+  List.filled_by(hand.steps + 1, step => {
+    share = F64(step) / F64(hand.steps)
+    curl = polar(F64(turns) * share * math.tau, size * hand.radius)
+    spot_at(nearest_pixel(hand.point_at(share) + curl, hand.pixel))
+  })
+}
+
+test "a loop with curls in it scores the same at 120 samples as at 1000" {
+  slow = exact_score(curled(Hand { steps: 120 }, -12, 0.2))
+  expect slow.is_near(exact_score(curled(Hand { steps: 1000 }, -12, 0.2)), 3.0)
+}
+
 test "the blame goes by the square of each fault" {
   // These stray by 5.66% and 2.83%, which is 6.32% together. That costs 32 points, shared 4 to 1.
   waves: List<Wave> = [Wave { crests: 2, height: 0.08 }, Wave { crests: 4, height: 0.04 }]
