@@ -190,6 +190,25 @@ test "a loop with curls in it scores the same at 120 samples as at 1000" {
   expect slow.is_near(exact_score(curled(Hand { steps: 1000 }, -12, 0.2)), 3.0)
 }
 
+type CurlTurns = Int where -12 <= it <= 12
+type CurlPercent = Int where 0 <= it <= 20
+
+test "however a loop curls back on itself, pixels and rates stay within their limits" (
+  turns: CurlTurns,
+  percent: CurlPercent,
+  start: Degrees,
+  is_clockwise: Bool,
+) {
+  hand = Hand { start: F64(start), sweep: if is_clockwise { 375.0 } else { -375.0 }, steps: 1000 }
+  coarse = Hand { ..hand, steps: each(125, 250), pixel: 160.0 }
+  size = F64(percent) / 100.0
+  (slow, truth) = (exact_score(curled(coarse, turns, size)), exact_score(curled(hand, turns, size)))
+
+  // Ten turns make nine curls, which are a whole number of the edge's 180 directions apart. So one
+  // pixel can move all of them across a direction at once.
+  expect slow.is_near(truth, if turns.abs() == 10 { 10.0 } else { 5.0 })
+}
+
 test "the blame goes by the square of each fault" {
   // These stray by 5.66% and 2.83%, which is 6.32% together. That costs 32 points, shared 4 to 1.
   waves: List<Wave> = [Wave { crests: 2, height: 0.08 }, Wave { crests: 4, height: 0.04 }]
