@@ -17,7 +17,8 @@ pub type Orbit {
   pub readonly is_clockwise: Bool,
   // There's one of these for each spot, in whole degrees from the first.
   pub readonly progress: List<Int>,
-  // These are only the spots that went farther around than any before them.
+  // These are only the spots that went farther around than any before them. Where the stroke turned
+  // back, the edge has a step, which is two sightings at one angle.
   advances: List<Sighting>,
 }
   claim @progress.first() == 0 and not @advances.is_empty()
@@ -37,10 +38,19 @@ pub fn Orbit.new(points: [Point], center: Point) -> Orbit {
 
   var advances: List<Sighting> = [Sighting { angle: 0.0, radius: offsets[rearmost].length() }]
   for i in rearmost + 1..angles.size {
-    angle = angles[i] - angles[rearmost]
-    if angle > advances[advances.size - 1].angle {
-      advances.push(Sighting { angle, radius: offsets[i].length() })
+    (from, to) = (angles[i - 1] - angles[rearmost], angles[i] - angles[rearmost])
+    farthest = advances[advances.size - 1].angle
+    if to <= farthest { continue }
+    radius = offsets[i].length()
+
+    // After turning back, the stroke is picked up again just where it was left, and not at
+    // whichever spot happens to come next.
+    if from < farthest {
+      resumed = mix(offsets[i - 1].length(), radius, (farthest - from) / (to - from))
+      advances.push(Sighting { angle: farthest, radius: resumed })
     }
+
+    advances.push(Sighting { angle: to, radius })
   }
 
   Orbit { start: offsets[rearmost].angle(), is_clockwise, progress, advances }
@@ -88,7 +98,12 @@ fn Orbit.curve_at(self, angle: F64) -> F64 {
 }
 
 fn Orbit.slope_at(self, index: Int) -> F64 {
-  before = @advances[max(index - 1, 0)]
-  after = @advances[min(index + 1, @advances.size - 1)]
+  (before, after) = (@neighbor_of(index, -1), @neighbor_of(index, 1))
   (after.radius - before.radius) / (after.angle - before.angle)
+}
+
+// At an end or a step, a sighting stands in for its own neighbor.
+fn Orbit.neighbor_of(self, index: Int, side: Int) -> Sighting {
+  own = @advances[index]
+  if @advances.get(index + side) is some(other) and other.angle != own.angle { other } else { own }
 }
