@@ -190,6 +190,12 @@ test "a loop with curls in it scores the same at 120 samples as at 1000" {
   expect slow.is_near(exact_score(curled(Hand { steps: 1000 }, -12, 0.2)), 3.0)
 }
 
+test "one pixel can't move a loop's curls into the score or out of it" {
+  hand = Hand { start: 228.0, sweep: -375.0, steps: 1000 }
+  coarse = exact_score(curled(Hand { ..hand, steps: 250, pixel: 160.0 }, 10, 0.19))
+  expect coarse.is_near(exact_score(curled(hand, 10, 0.19)), 2.0)
+}
+
 type CurlTurns = Int where -12 <= it <= 12
 type CurlPercent = Int where 0 <= it <= 20
 
