@@ -199,7 +199,7 @@ test "one pixel can't move a loop's curls into the score or out of it" {
 type CurlTurns = Int where -12 <= it <= 12
 type CurlPercent = Int where 0 <= it <= 20
 
-test "however a loop curls back on itself, pixels and rates stay within their limits" (
+test "however a loop curls back on itself, its score is steady and its center settles" (
   turns: CurlTurns,
   percent: CurlPercent,
   start: Degrees,
@@ -208,11 +208,12 @@ test "however a loop curls back on itself, pixels and rates stay within their li
   hand = Hand { start: F64(start), sweep: if is_clockwise { 375.0 } else { -375.0 }, steps: 1000 }
   coarse = Hand { ..hand, steps: each(125, 250), pixel: 160.0 }
   size = F64(percent) / 100.0
-  (slow, truth) = (exact_score(curled(coarse, turns, size)), exact_score(curled(hand, turns, size)))
+  stroke = curled(coarse, turns, size)
+  expect exact_score(stroke).is_near(exact_score(curled(hand, turns, size)), 2.0)
 
-  // Ten turns make nine curls, which are a whole number of the edge's 180 directions apart. So one
-  // pixel can move all of them across a direction at once.
-  expect slow.is_near(truth, if turns.abs() == 10 { 10.0 } else { 5.0 })
+  // From any center but the best, the errors would rise and fall once around the loop.
+  edge = judge(stroke).edge
+  expect edge.course.wave_in(edge.errors, 1).length() < 0.00001
 }
 
 test "the blame goes by the square of each fault" {
