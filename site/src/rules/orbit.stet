@@ -1,12 +1,16 @@
 // A stroke as it's seen from a center. Reading it by angle, and not spot by spot, is what keeps the
 // pointer's sampling rate and the hand's speed out of the score.
+import math { tau }
+import ./edge { sample_count }
 import ./point { Point, mix, turn_between }
 
-// A tip is the last four degrees at either end of a stroke.
-const tip_length = 4.0.to_radians()
+const slice_width = tau / F64(sample_count)
+
+// A tip is the last three degrees at either end of a stroke.
+const tip_length = 3.0.to_radians()
 
 // How far a tip may go in or out, for each step that it takes around.
-const steepest_tip = 0.4
+const steepest_tip = 0.6
 
 // `angle` is how far the stroke has come around from its start, in its own direction.
 data Sighting { angle: F64, radius: F64 }
@@ -75,11 +79,28 @@ pub fn Orbit.sweep(self) -> F64 { @advances[@advances.size - 1].angle }
 // flick's tip is the farthest spot around. So a tip is read as no steeper than a tall lump.
 pub fn Orbit.radius_at(self, angle: F64) -> F64 {
   short_of_tips = min(max(angle, tip_length), @sweep() - tip_length)
-  radius = @curve_at(short_of_tips)
+  radius = @mean_near(short_of_tips)
   if short_of_tips == angle { return radius }
 
   leeway = radius * steepest_tip * (angle - short_of_tips).abs()
-  @curve_at(angle).clamp(radius - leeway, radius + leeway)
+  @mean_near(angle).clamp(radius - leeway, radius + leeway)
+}
+
+// Each direction stands for a slice of the loop. If it read a single point, a step in the edge
+// could be moved right across it by one pixel.
+fn Orbit.mean_near(self, angle: F64) -> F64 {
+  reach = min(slice_width / 2.0, min(angle, @sweep() - angle))
+  if reach <= 0.0 { return @curve_at(angle) }
+
+  var from = angle - reach, area = 0.0
+  for sighting in @advances[@advances.partition_point(sighting => sighting.angle <= from)..] {
+    to = min(sighting.angle, angle + reach)
+    area += (to - from) * @curve_at((from + to) / 2.0)
+    if to == angle + reach { break }
+    from = to
+  }
+
+  area / (2.0 * reach)
 }
 
 // Joining the spots with straight lines would turn a slow pointer's circle into a polygon, so this

@@ -52,6 +52,16 @@ test "an oval doesn't hide a spiral that stops short" {
   expect parts_of(hand).drift.is_near(0.08 * 340.0 / 360.0, 0.005)
 }
 
+test "steep lumps at the ends of a spiral aren't taken for a flick" {
+  waves: List<Wave> = [
+    Wave { crests: 2, height: 0.092, toward: 40.0 },
+    Wave { crests: 3, height: 0.0588, toward: 30.0 },
+    Wave { crests: 4, height: 0.0392, toward: 23.0 },
+  ]
+
+  expect parts_of(Hand { waves, drift: 0.084, start: 0.0 }).drift.is_near(0.084, 0.005)
+}
+
 test "a shaky loop that closes has no spiral" {
   expect size_of(parts_of(wavy(5, 0.04, toward: F64(each(0..6)) * 12.0)).spiral) < 0.0002
 }

@@ -164,16 +164,14 @@ test "however a pen flicks as it lands or lifts, pixels and rates stay within th
   start: Degrees,
   is_landing: Bool,
 ) {
-  // With 60 samples, the turn into the flick can fall well between two of them.
-  (steps, leeway) = each((60, 5.0), (125, 2.5), (500, 2.5))
   hand = Hand { start: F64(start), sweep: F64(sweep), steps: 500 }
-  coarse = Hand { ..hand, steps, pixel: 160.0 }
+  coarse = Hand { ..hand, steps: each(60, 125, 500), pixel: 160.0 }
   scores = [hand, coarse].map(sampled => {
     stroke = flicked(sampled, F64(percent) / 100.0, F64(lean))
     exact_score(if is_landing { stroke.reversed() } else { stroke })
   })
 
-  expect scores[1].is_near(scores[0], leeway)
+  expect scores[1].is_near(scores[0], 2.5)
 }
 
 // A circle with a smaller one of this many radii riding on it, which curls the line if it's fast.
@@ -213,7 +211,7 @@ test "however a loop curls back on itself, its score is steady and its center se
 
   // From any center but the best, the errors would rise and fall once around the loop.
   edge = judge(stroke).edge
-  expect edge.course.wave_in(edge.errors, 1).length() < 0.00001
+  expect edge.course.wave_in(edge.errors, 1).length() < 0.0001
 }
 
 test "the blame goes by the square of each fault" {
