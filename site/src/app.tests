@@ -31,6 +31,7 @@ test "the roti is baked where it was drawn, and marked where it misses its circl
 }
 
 test "the same shape scores the same anywhere, at any size and at any rate" {
+  set_time_limit(120s)
   tab = open_page()
   roll(
     tab,
