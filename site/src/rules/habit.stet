@@ -46,7 +46,7 @@ pub fn tendency_of(stack: [Parts], part: Part) -> Tendency {
   claim result.part == part
   claim any heading in 0..360 { votes_for(leans, heading) == result.votes }
   claim every heading in 0..360 { votes_for(leans, heading) <= result.votes }
-  claim (result.habit is not none) == is_habit(result.votes, stack.size)
+  claim (result.habit is not none) == is_habit(part, result.votes, stack.size)
 
   // Nobody is told of a habit on the strength of a few tries, or of half of them.
   claim if result.habit is not none { stack.size >= 8 and 2 * result.votes > stack.size }
@@ -60,7 +60,12 @@ pub fn tendency_of(stack: [Parts], part: Part) -> Tendency {
 
   heading = favorite_heading(leans_of(stack, part))
   votes = votes_for(leans_of(stack, part), heading)
-  habit = if is_habit(votes, stack.size) { some(mean_pull(stack, part, heading)) } else { none }
+  habit = if is_habit(part, votes, stack.size) {
+    some(mean_pull(stack, part, heading))
+  } else {
+    none
+  }
+
   Tendency { part, votes, habit }
 }
 

@@ -140,8 +140,8 @@ test "one wild try doesn't make a habit, and nor does a short stack" {
 
 test "a spiral is a habit only if it keeps winding the same way" {
   (outward, inward) = (Hand { drift: 0.1 }, Hand { drift: -0.1 })
-  expect habits_in(stack_of(List.filled(6, inward) + List.filled(2, outward))) == [:spiral]
-  expect habits_in(stack_of(List.filled(5, inward) + List.filled(3, outward))) == []
+  expect habits_in(stack_of(List.filled(7, inward) + [outward])) == [:spiral]
+  expect habits_in(stack_of(List.filled(6, inward) + List.filled(2, outward))) == []
 }
 
 test "a tremor is never a habit, and nor is a gap" {
@@ -158,7 +158,7 @@ test "random ovals are seldom called a habit" {
   expect found <= 9
 }
 
-test "a spiral that winds at random is called a habit in 74 of the 256 possible stacks" {
+test "a spiral that winds at random is called a habit in 18 of the 256 possible stacks" {
   ways = stack_of([Hand { drift: 0.1 }, Hand { drift: -0.1 }])
   var found = 0
   for tosses in 0..256 {
@@ -166,11 +166,11 @@ test "a spiral that winds at random is called a habit in 74 of the 256 possible 
     if tendency_of(stack, :spiral).habit is not none { found += 1 }
   }
 
-  // Six, seven or eight wind the same way in 2 × (28 + 8 + 1) of them, which is 29%.
-  expect found == 74
+  // Seven or eight wind the same way in 2 × (8 + 1) of them, which is 7%.
+  expect found == 18
 }
 
-test "chance makes each lump a habit in 8% of stacks, and some fault one in 45%" {
+test "chance makes each lump a habit in 8% of stacks, and some fault one in 29%" {
   set_time_limit(120s)
 
   // Each lump has every heading once in these tries, and half of the spirals wind each way.
@@ -189,8 +189,8 @@ test "chance makes each lump a habit in 8% of stacks, and some fault one in 45%"
   found = List.filled_by(2000, _ => habits_in(List.filled_by(8, _ => tries[rng.below(360)])))
   percents = Part.all.map(part => F64(found.count(habits => habits.has(part))) / 20.0)
   expect percents[..3].all(percent => percent.is_near(8.4, 1.5))
-  expect percents[3].is_near(29.0, 2.5) and percents[4] == 0.0
-  expect (F64(found.count(habits => not habits.is_empty())) / 20.0).is_near(45.0, 2.5)
+  expect percents[3].is_near(7.0, 1.5) and percents[4] == 0.0
+  expect (F64(found.count(habits => not habits.is_empty())) / 20.0).is_near(28.6, 2.5)
 }
 
 test "the usual course averages the starts, across the top of the dial" {

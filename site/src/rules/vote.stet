@@ -1,10 +1,15 @@
 // The rule for a habit: a distortion has to point the same way across most attempts.
+import ./parts { Part }
 import ./score { Stray }
 
-// Random lumps quite often agree in three tries of five, and seldom in six of eight. A spiral has
-// only two ways to point, so chance agrees on one far more often, as README.md says.
 pub const stack_size = 8
-pub const votes_needed = 6
+
+// Random lumps quite often agree in three tries of five, and seldom in six of eight. A spiral has
+// only two ways to point, so it takes one more vote to be as unlikely.
+pub table votes_needed(part: Part) -> Int {
+  :spiral => 7
+  else    => 6
+}
 
 // A distortion that's fainter than this doesn't point anywhere.
 const faintest = 50
@@ -42,11 +47,13 @@ pub fn favorite_heading(leans: [Lean]) -> Heading {
   best
 }
 
-pub fn is_habit(votes: Size, attempts: Size) -> Bool {
+pub fn is_habit(part: Part, votes: Size, attempts: Size) -> Bool {
   claim if result { 2 * votes > attempts and attempts >= 8 }
-  claim if attempts == 8 { result == (votes >= 6) }
+  claim if attempts == 8 {
+    result == (votes >= if part == :spiral { 7 } else { 6 })
+  }
 
-  attempts >= stack_size and votes * stack_size >= attempts * votes_needed
+  attempts >= stack_size and votes * stack_size >= attempts * votes_needed(part)
 }
 
 // Attempts that are said to agree never pull against each other, and none of them is too faint to

@@ -16,5 +16,10 @@ test "a faint distortion has no vote" {
 }
 
 test "a habit takes six votes from a full stack" {
-  expect is_habit(6, 8) and not is_habit(5, 8) and not is_habit(7, 7)
+  part = each(Part.oval, Part.triangle, Part.square)
+  expect is_habit(part, 6, 8) and not is_habit(part, 5, 8) and not is_habit(part, 7, 7)
+}
+
+test "a spiral takes seven" {
+  expect is_habit(:spiral, 7, 8) and not is_habit(:spiral, 6, 8) and not is_habit(:spiral, 7, 7)
 }

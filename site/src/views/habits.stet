@@ -80,7 +80,7 @@ pub view Habits() {
       if game.is_guided {
         "You’re still scored against a true circle, so tracing the guide slowly won’t help."
       } else {
-        "A fault is a habit if it points the same way in {votes_needed} of your last {stack_size} freehand rotis."
+        "A fault is a habit if it points the same way in {votes_needed(:oval)} of your last {stack_size} freehand rotis, or {votes_needed(:spiral)} for a spiral."
       }
     </p>
   </section>

@@ -26,8 +26,15 @@ test "the habit is named only once the stack is full" {
   expect not dough_reaches(tab, css("#portrait"), 0.0, 0.92)
 }
 
-test "a habit is dropped when too few of the latest rotis have it" {
+test "six spirals of eight are no habit, and the page says how many it takes" {
   tab = open_with(List.filled(6, Hand { drift: 0.1 }) + List.filled(2, Hand { drift: -0.1 }))
+  expect tab.texts(css(".tally"))[3] == "6 of 8 alike" and tab.count(css(".habit")) == 0
+  expect title_of(tab) == "No habit so far. Keep rolling." and tab.count(css(".habits button")) == 0
+  expect tab.has_text(css(".advice"), "in 6 of your last 8 freehand rotis, or 7 for a spiral.")
+}
+
+test "a habit is dropped when too few of the latest rotis have it" {
+  tab = open_with(List.filled(7, Hand { drift: 0.1 }) + [Hand { drift: -0.1 }])
   expect tab.texts(css(".how")) == ["winds outward by 10.0%"]
   roll(tab, Hand {}, steps: 12)
   expect title_of(tab) == "No habit so far. Keep rolling." and tab.count(css(".how")) == 0
