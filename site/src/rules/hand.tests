@@ -98,3 +98,23 @@ pub fn Quirks.hand(self) -> Hand {
     ease: F64(@ease) / 100.0,
   }
 }
+
+// A line through these stops in turn. Each is so many degrees from the hand's start, in its own
+// direction, and so many times as far out as the hand would be there.
+pub fn Hand.through(self, stops: [(F64, F64)]) -> List<Point> {
+  var passed = stops[..1].list()
+  for i in 1..stops.size {
+    (from, to) = (stops[i - 1], stops[i])
+    steps = max((to.0 - from.0).abs(), 40.0 * (to.1 - from.1).abs()).ceil()
+    for step in 1..=steps.to_int_clamped() {
+      passed.push((mix(from.0, to.0, F64(step) / steps), mix(from.1, to.1, F64(step) / steps)))
+    }
+  }
+
+  passed.map(((degrees, reach)) => @center + (@point_at(degrees / @sweep.abs()) - @center) * reach)
+}
+
+// A true circle with an ear at 90 degrees, which is drawn from one of its sides to the other.
+pub fn eared(from: F64, reach: F64, to: F64) -> List<Point> {
+  Hand {}.through([(0.0, 1.0), (from, 1.0), (90.0, reach), (to, 1.0), (360.0, 1.0)])
+}
