@@ -64,6 +64,16 @@ test "a stroke that doesn't count says why" {
   expect caption(tab).starts_with("That’s too small.")
 }
 
+test "a detour is refused, and changes nothing that's saved" {
+  tab = open_with([wavy(2, 0.1)])
+  saved = tab.stored(:local, "kitchen")
+  lap = Hand { steps: 18 }.points()
+  drag_along(tab, lap[..6] + [Point { x: 95_000.0, y: 50_000.0 }] + lap[4..])
+  tab.pointer_up()
+  expect caption(tab) == "That took a detour. Keep to the edge of your loop."
+  expect tab.texts(css(".roti")) == ["65"] and tab.stored(:local, "kitchen") == saved
+}
+
 test "the line is drawn under the pointer" {
   tab = open_page()
   drag_along(tab, Hand { start: 0.0, sweep: 90.0, steps: 9 }.points())

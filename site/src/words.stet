@@ -11,6 +11,7 @@ pub table advice_for(refusal: Refusal) -> Str {
   :overshot     => "That went around more than once. Stop where you began."
   :doubled_back => "That doubled back. Keep going the same way around."
   :skipped      => "That jumped too far to follow. Try a slower, rounder loop."
+  :detour       => "That took a detour. Keep to the edge of your loop."
 }
 
 pub table verdict_for(score: Score) -> Str {

@@ -2,7 +2,6 @@
 import browser
 import math { tau }
 import random { Rng }
-import ../rules/edge { Course }
 import ../rules/point { Point, polar }
 import ./marks { Pen, fill, outline, smudge, trace_rim }
 import ./recipes { Bread, anywhere, paint_finish }
@@ -11,10 +10,6 @@ import ./recipes { Bread, anywhere, paint_finish }
 pub data Loaf { bread: Bread, rim: List<Point>, seed: Int }
 
 const raw_dough = "246 231 200"
-
-pub fn rim_of(course: Course, errors: [F64]) -> List<Point> {
-  List.filled_by(errors.size, i => polar(course.angle_of(i), max(0.0, 1.0 + errors[i])))
-}
 
 // `doneness` goes from 0, for raw dough, to 1.
 pub fn paint_loaf(pen: Pen, loaf: Loaf, doneness: F64 = 1.0) {

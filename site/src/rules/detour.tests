@@ -1,7 +1,8 @@
-import ./fit { Fit, fit_shape }
+import ./fit { fit_shape }
 import ./hand { Degrees, Hand, Percent, Quirks, eared, spot_at }
 import ./judge { judge }
-import ./point { Point, mix, polar }
+import ./lap { Refusal }
+import ./point { mix, polar }
 import ./score { score_of }
 import ./stroke { shape_of }
 
@@ -9,7 +10,7 @@ fn score(points: [Point]) -> Int { score_of(judge(points.map(spot_at)).edge) }
 
 test "an ear that's drawn backward is refused, outward or inward, and so is a spike" {
   points = each(eared(100.0, 1.5, 80.0), eared(100.0, 0.5, 80.0), eared(90.0, 1.5, 90.0))
-  expect score(points) fails _
+  expect score(points) fails Refusal.detour
 }
 
 test "an ear that's drawn forward is scored" { expect 67 <= score(eared(80.0, 1.5, 100.0)) <= 69 }
@@ -17,6 +18,52 @@ test "an ear that's drawn forward is scored" { expect 67 <= score(eared(80.0, 1.
 test "a slight ear, a retraced stretch and a tail cost nothing" {
   tailed = Hand {}.through([(0.0, 1.0), (360.0, 1.0), (360.0, 1.5)])
   expect score(each(eared(100.0, 1.05, 80.0), eared(100.0, 1.0, 80.0), tailed)) == 100
+}
+
+// A true circle through these stops, which go on from its start.
+fn drawn(stops: [(F64, F64)], way: F64 = 1.0) -> List<Point> {
+  Hand { sweep: way * 360.0 }.through(stops)
+}
+
+fn spiked(at: F64, reach: F64, end: F64, way: F64) -> List<Point> {
+  drawn([(0.0, 1.0), (at, 1.0), (at, reach), (at, 1.0), (end, 1.0)], way: way)
+}
+
+test "the limit is a tenth of the radius, on either side of the edge" {
+  side = each(1.0, -1.0)
+  expect score(eared(100.0, 1.0 + side * 0.098, 80.0)) == 100
+  expect score(eared(100.0, 1.0 + side * 0.102, 80.0)) fails Refusal.detour
+}
+
+test "a spike is forgiven in the 3 degrees at either end, and in the overlap that's trimmed" {
+  way = each(1.0, -1.0)
+  (end, forgiven, refused) =
+    each((360.0, 2.8, 3.2), (360.0, 357.2, 356.8), (400.0, 19.8, 20.2), (400.0, 380.2, 379.8))
+  expect score(spiked(forgiven, 1.5, end, way)) == 100
+  expect score(spiked(refused, 1.5, end, way)) fails Refusal.detour
+}
+
+test "whatever comes before the rearmost spot or after the farthest is forgiven" {
+  landing = drawn([(25.0, 1.8), (0.0, 1.0), (360.0, 1.0)])
+  lifting = drawn([(0.0, 1.0), (360.0, 1.0), (335.0, 0.3)])
+  expect score(each(landing, lifting)) == 100
+}
+
+test "so is what comes between two visits to either of those spots" {
+  stops = [(0.0, 1.0), (360.0, 1.0), (350.0, 1.5), (360.0, 1.0)]
+  points = Hand { start: F64(each(0..24)) * 15.0 + 1.0 }.through(stops)
+  expect score(each(points, points.reversed())) == 100
+}
+
+test "any other refusal is shown before a detour" {
+  expect score(spiked(90.0, 1.5, 300.0, 1.0)) fails Refusal.unfinished
+  expect score(spiked(90.0, 1.5, 450.0, 1.0)) fails Refusal.overshot
+  expect score(eared(110.0, 1.5, 70.0)) fails Refusal.doubled_back
+  ear = eared(100.0, 1.5, 80.0)
+  expect score(ear[..200] + ear[250..]) fails Refusal.skipped
+
+  // The ear makes this wider than a fifth of the board, though its circle isn't.
+  expect score(ear.map(point => point * 0.3)) fails Refusal.too_small
 }
 
 // What follows measures a detour from the rule's words, and shares no geometry with the code.
@@ -38,8 +85,10 @@ fn worst_stray(shape: [(Int, Int)], fitted: Fit) -> F64 {
   for i in 1..points.size {
     turn = cross(points[i - 1], points[i]).atan2(dot(points[i - 1], points[i])).to_degrees()
     degrees.push(degrees[i - 1] + if edge.course.is_clockwise { turn } else { -turn })
-    if degrees[i] < degrees[rearmost] { rearmost = i }
-    if degrees[i] > degrees[farthest] { farthest = i }
+
+    // In a tie, the ends take in as much as they can.
+    if degrees[i] < degrees[rearmost] + 1e-7 { rearmost = i }
+    if degrees[i] > degrees[farthest] + 1e-7 { farthest = i }
   }
 
   forgiven = max(3.0, (degrees[farthest] - degrees[rearmost] - 360.0) / 2.0)
@@ -76,6 +125,6 @@ test "any lap counts just when it keeps within a tenth of the radius of its roti
   if worst_stray(shape_of(stroke), fitted) <= 0.1 {
     expect judge(stroke).edge == fitted.edge
   } else {
-    expect judge(stroke) fails _
+    expect judge(stroke) fails Refusal.detour
   }
 }

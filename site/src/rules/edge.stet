@@ -34,6 +34,11 @@ pub fn Course.angle_after(self, travel: F64) -> F64 {
 
 pub fn Course.angle_of(self, sample: Int) -> F64 { @angle_after(travel_to(sample)) }
 
+// The outline that has these errors, around a circle of radius 1 at the origin.
+pub fn rim_of(course: Course, errors: [F64]) -> List<Point> {
+  List.filled_by(errors.size, i => polar(course.angle_of(i), max(0.0, 1.0 + errors[i])))
+}
+
 // The wave with this many crests that best matches some samples. The answer's length is the wave's
 // height, and its angle is the direction of a crest, multiplied by the number of crests.
 pub fn Course.wave_in(self, samples: [F64], crests: Int) -> Point {

@@ -42,7 +42,7 @@ pub spec fn goes_around_once(shape: [(Int, Int)]) -> Bool {
   is_one_lap(Orbit(points_of(shape), best_center(points_of(shape))).progress)
 }
 
-fn points_of(shape: [(Int, Int)]) -> List<Point> {
+pub fn points_of(shape: [(Int, Int)]) -> List<Point> {
   shape.map(((x, y)) => Point { x: F64(x), y: F64(y) })
 }
 
@@ -78,7 +78,7 @@ fn middle_of(points: [Point]) -> Point {
 // straight across the gap.
 fn outline_of(orbit: Orbit) -> Outline {
   drawn = min(orbit.sweep(), tau)
-  trimmed = (orbit.sweep() - drawn) / 2.0
+  trimmed = orbit.trimmed()
   gap = tau - drawn
   (first, last) = (orbit.radius_at(trimmed), orbit.radius_at(trimmed + drawn))
   radii = List.filled_by(sample_count, sample => {

@@ -1,4 +1,5 @@
 // Decides whether a stroke counts. This is the only way from a stroke to a roti.
+import ./detour { keeps_to_edge, takes_detour }
 import ./fit { Circle, Fit, fit_shape, goes_around_once }
 import ./lap { Refusal }
 import ./point { Point }
@@ -15,7 +16,16 @@ pub const smallest_width = board_width / 5
 pub fn judge(stroke: [Spot]) -> Fit {
   claim if succeeds { goes_around_once(shape_of(stroke)) }
   claim if succeeds { 2.0 * result.circle.radius > F64(board_width / 5) }
-  claim if fails { not is_large_lap(stroke) }
+  claim if succeeds { keeps_to_edge(shape_of(stroke), fit_shape(shape_of(stroke))) }
+
+  // A large lap is refused only for a detour, and nothing else is.
+  claim if fails { is_large_lap(stroke) == (fails Refusal.detour) }
+  claim if fails Refusal.detour {
+    not keeps_to_edge(shape_of(stroke), fit_shape(shape_of(stroke)))
+  }
+
+  // The edge that's scored is the one that the stroke kept to.
+  claim if succeeds { identical(result.edge, fit_shape(shape_of(stroke)).edge) }
 
   // No dot or flick of the wrist is ever scored.
   claim if succeeds {
@@ -27,11 +37,13 @@ pub fn judge(stroke: [Spot]) -> Fit {
   if stroke.is_empty() { fail Refusal.too_small }
   frame = frame_of(stroke)
   if frame.width <= smallest_width { fail Refusal.too_small }
-  fitted = fit_shape(shape_of(stroke))
+  shape = shape_of(stroke)
+  fitted = fit_shape(shape)
   circle = on_board(fitted.circle, frame)
 
   // A long tail can give a wide frame to a small loop.
   if not (2.0 * circle.radius > F64(smallest_width)) { fail Refusal.too_small }
+  if takes_detour(shape, fitted) { fail Refusal.detour }
   Fit { circle, edge: fitted.edge }
 }
 

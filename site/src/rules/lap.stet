@@ -12,7 +12,7 @@ const longest_retreat = 30
 const longest_step = 40
 
 // The reasons why a stroke may not count.
-pub type Refusal = too_small | doubled_back | unfinished | overshot | skipped
+pub type Refusal = too_small | doubled_back | unfinished | overshot | skipped | detour
 
 // The rule spells out its own numbers, so that a slip in a constant above can't change it too.
 spec fn never_doubles_back(progress: [Int]) -> Bool {

@@ -12,6 +12,9 @@ const tip_length = 3.0.to_radians()
 // How far a tip may go in or out, for each step that it takes around.
 const steepest_tip = 0.6
 
+// Two visits to one pixel have the same angle, but for the rounding of the turns between them.
+const rounding = 1e-9
+
 // `angle` is how far the stroke has come around from its start, in its own direction.
 data Sighting { angle: F64, radius: F64 }
 
@@ -21,6 +24,8 @@ pub type Orbit {
   pub readonly is_clockwise: Bool,
   // There's one of these for each spot, in whole degrees from the first.
   pub readonly progress: List<Int>,
+  // These are the same in radians, and aren't rounded.
+  angles: List<F64>,
   // These are only the spots that went farther around than any before them. Where the stroke turned
   // back, the edge has a step, which is two sightings at one angle.
   advances: List<Sighting>,
@@ -57,7 +62,7 @@ pub fn Orbit.new(points: [Point], center: Point) -> Orbit {
     advances.push(Sighting { angle: to, radius })
   }
 
-  Orbit { start: offsets[rearmost].angle(), is_clockwise, progress, advances }
+  Orbit { start: offsets[rearmost].angle(), is_clockwise, progress, angles, advances }
 }
 
 // How far each angle has turned from the first, counting whole turns too.
@@ -72,6 +77,24 @@ fn unwound(angles: [F64]) -> List<F64> {
 
 // The farthest that the stroke got around.
 pub fn Orbit.sweep(self) -> F64 { @advances[@advances.size - 1].angle }
+
+// How much is cut from each end, to leave no more than one turn.
+pub fn Orbit.trimmed(self) -> F64 { (@sweep() - min(@sweep(), tau)) / 2.0 }
+
+// The places of the spots that aren't the pen's landing or its lifting. Those are whatever comes
+// before the rearmost spot or after the farthest, the two tips, and what's trimmed.
+pub fn Orbit.between_ends(self) -> List<Int> {
+  (rear, front) = (@angles.min() else never, @angles.max() else never)
+  rearmost = @angles.find_last_where(angle => angle <= rear + rounding) else never
+  farthest = @angles.find_where(angle => angle >= front - rounding) else never
+  margin = max(tip_length, @trimmed())
+  var places: List<Int> = []
+  for i in rearmost..farthest {
+    if rear + margin < @angles[i] < front - margin { places.push(i) }
+  }
+
+  places
+}
 
 // The stroke's distance from the center when it had come this far around.
 //

@@ -1,9 +1,10 @@
 import math
+import ./fit { fit_shape }
 import ./hand { Degrees, Hand, Quirks, Wave, clumsy, nearest_pixel, spot_at, wavy }
 import ./judge { judge }
 import ./parts { split }
 import ./point { Point, polar }
-import ./stroke { Spot }
+import ./stroke { Spot, shape_of }
 
 fn score(stroke: [Spot]) -> Int { score_of(judge(stroke).edge) }
 
@@ -183,15 +184,21 @@ fn curled(hand: Hand, turns: Int, size: F64) -> List<Spot> {
   })
 }
 
+// A large curl is a detour, but only its edge can show that. So this is the score that it would
+// get.
+fn fitted_score(stroke: [Spot]) -> F64 {
+  100.0 - 500.0 * size_of(fit_shape(shape_of(stroke)).edge.errors)
+}
+
 test "a loop with curls in it scores the same at 120 samples as at 1000" {
-  slow = exact_score(curled(Hand { steps: 120 }, -12, 0.2))
-  expect slow.is_near(exact_score(curled(Hand { steps: 1000 }, -12, 0.2)), 3.0)
+  slow = fitted_score(curled(Hand { steps: 120 }, -12, 0.2))
+  expect slow.is_near(fitted_score(curled(Hand { steps: 1000 }, -12, 0.2)), 3.0)
 }
 
 test "one pixel can't move a loop's curls into the score or out of it" {
   hand = Hand { start: 228.0, sweep: -375.0, steps: 1000 }
-  coarse = exact_score(curled(Hand { ..hand, steps: 250, pixel: 160.0 }, 10, 0.19))
-  expect coarse.is_near(exact_score(curled(hand, 10, 0.19)), 2.0)
+  coarse = fitted_score(curled(Hand { ..hand, steps: 250, pixel: 160.0 }, 10, 0.19))
+  expect coarse.is_near(fitted_score(curled(hand, 10, 0.19)), 2.0)
 }
 
 type CurlTurns = Int where -12 <= it <= 12
@@ -207,10 +214,10 @@ test "however a loop curls back on itself, its score is steady and its center se
   coarse = Hand { ..hand, steps: each(125, 250), pixel: 160.0 }
   size = F64(percent) / 100.0
   stroke = curled(coarse, turns, size)
-  expect exact_score(stroke).is_near(exact_score(curled(hand, turns, size)), 2.0)
+  expect fitted_score(stroke).is_near(fitted_score(curled(hand, turns, size)), 2.0)
 
   // From any center but the best, the errors would rise and fall once around the loop.
-  edge = judge(stroke).edge
+  edge = fit_shape(shape_of(stroke)).edge
   expect edge.course.wave_in(edge.errors, 1).length() < 0.0001
 }
 

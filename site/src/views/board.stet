@@ -1,10 +1,11 @@
 // The board that the player draws on, and the line of words below it.
 import browser
 import ../game
-import ../paint/bread { Loaf, rim_of }
+import ../paint/bread { Loaf }
 import ../paint/recipes { bread_for }
 import ../paint/scene { Bake, Scene }
 import ../pantry
+import ../rules/edge { rim_of }
 import ../rules/fit { Fit }
 import ../rules/stroke { Spot, board_width, farthest }
 import ../serving

@@ -1,8 +1,9 @@
 // The five faults of a roti, each baked as its own bread.
 import ../example { example_fit }
 import ../game
-import ../paint/bread { Loaf, rim_of }
+import ../paint/bread { Loaf }
 import ../paint/recipes { bread_for }
+import ../rules/edge { rim_of }
 import ../rules/parts { Part, Parts, scaled, split }
 import ../rules/score { costs_of, score_of }
 import ../serving

@@ -1,8 +1,9 @@
 // What the stack says about the player's hand.
 import ../game
-import ../paint/bread { Loaf, rim_of }
+import ../paint/bread { Loaf }
 import ../paint/griddle { Portrait }
 import ../pantry
+import ../rules/edge { rim_of }
 import ../rules/habit { Tendency, habitual_errors }
 import ../rules/parts { scaled }
 import ../rules/vote { stack_size, votes_needed }

@@ -1,7 +1,8 @@
 // The latest rotis, in a row.
 import ../game
-import ../paint/bread { Loaf, rim_of }
+import ../paint/bread { Loaf }
 import ../pantry
+import ../rules/edge { rim_of }
 import ../rules/kitchen { Roti, average_score }
 import ../rules/score { score_of }
 import ../rules/vote { stack_size }
