@@ -5,7 +5,7 @@ import ./hand { Degrees, Hand, Percent, Quirks, Wave, clumsy, spot_at, wavy }
 import ./judge { judge }
 import ./parts { split }
 import ./point { turn_between }
-import ./score { score_of }
+import ./score { costs_of, score_of }
 
 fn stack_of(hands: [Hand]) -> List<Parts> { hands.map(hand => split(judge(hand.stroke()).edge)) }
 
@@ -27,6 +27,26 @@ test "an oval that keeps its direction is a habit, and the strays are left out o
 test "an oval that keeps changing direction is no habit" {
   expect habits_in(ovals([0.0, 90.0, 45.0, 135.0, 20.0, 110.0, 65.0, 155.0])) == []
   expect habits_in(ovals([0.0, 0.0, 0.0, 0.0, 0.0, 90.0, 90.0, 90.0])) == []
+}
+
+fn tally(stack: [Parts]) -> List<Int> { Part.all.map(part => tendency_of(stack, part).votes) }
+
+test "eight true ellipses are an oval habit, and vote for nothing else" {
+  (stretch, tilt, least) = each((1.25, 0.0, 60), (1.6, 30.0, 16))
+  edge = judge(Hand { stretch, tilt, steps: 300 }.stroke()).edge
+  expect tally(List.filled(8, split(edge))) == [8, 0, 0, 0, 0]
+  score = score_of(edge)
+  expect least <= score <= least + 1 and costs_of(split(edge), score) == [100 - score, 0, 0, 0, 0]
+}
+
+test "four lumps on an ellipse are a square habit of their own height, on its axes or between" {
+  stack = stack_of(List.filled(8, Hand { ..wavy(4, 0.03, toward: each(0.0, 45.0)), stretch: 1.25 }))
+  expect habits_in(stack) == [:oval, :square]
+  expect tendency_of(stack, :square).habit is some(pull) and pull.length().is_near(0.03, 0.001)
+}
+
+test "six like ellipses and two circles are an oval habit" {
+  expect habits_in(stack_of(List.filled(6, Hand { stretch: 1.1 }) + [Hand {}, Hand {}])) == [:oval]
 }
 
 const lumps = [(Part.oval, 2), (Part.triangle, 3), (Part.square, 4)]

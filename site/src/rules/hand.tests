@@ -9,6 +9,10 @@ pub data Wave { crests: Int, height: F64, toward: F64 = 0.0 }
 pub data Hand {
   center: Point = Point { x: 50_000.0, y: 50_000.0 },
   radius: F64 = 30_000.0,
+  // The waves are drawn on an ellipse that's this many times as long as it's wide, and whose length
+  // lies so many degrees past three o'clock.
+  stretch: F64 = 1.0,
+  tilt: F64 = 0.0,
   waves: List<Wave> = [],
   // How much the radius grows in one turn.
   drift: F64 = 0.0,
@@ -27,7 +31,9 @@ pub fn Hand.point_at(self, share: F64) -> Point {
   bumps =
     @waves.sum(wave => wave.height * (F64(wave.crests) * (angle - wave.toward.to_radians())).cos())
   growth = @drift * (share - 0.5) * @sweep.abs().to_radians() / tau
-  @center + polar(angle, @radius * (1.0 + bumps + growth))
+  toward = polar(angle - @tilt.to_radians(), 1.0)
+  ellipse = 1.0 / (toward.x * toward.x / @stretch + toward.y * toward.y * @stretch).sqrt()
+  @center + polar(angle, @radius * (ellipse + bumps + growth))
 }
 
 pub fn Hand.points(self) -> List<Point> {
