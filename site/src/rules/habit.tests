@@ -1,6 +1,7 @@
 import math
 import random
 import ./edge { travel_to }
+import ./fit { Fit }
 import ./hand { Degrees, Hand, Percent, Quirks, Wave, clumsy, spot_at, wavy }
 import ./judge { judge }
 import ./parts { split }
@@ -47,6 +48,41 @@ test "four lumps on an ellipse are a square habit of their own height, on its ax
 
 test "six like ellipses and two circles are an oval habit" {
   expect habits_in(stack_of(List.filled(6, Hand { stretch: 1.1 }) + [Hand {}, Hand {}])) == [:oval]
+}
+
+// A hand that draws a true ellipse, up to 1.6 times as long as it's wide, and closes it.
+data Stretching { length: Percent, tilt: Degrees, start: Degrees, overrun: Percent, ease: Percent }
+
+fn Stretching.hand(self, way: F64) -> Hand {
+  Hand {
+    stretch: 1.0 + 0.006 * F64(@length),
+    tilt: F64(@tilt),
+    start: F64(@start),
+    sweep: way * (360.0 + 0.55 * F64(@overrun)),
+    steps: 300,
+    ease: F64(@ease) / 100.0,
+  }
+}
+
+test "any true ellipse loses all of its points to the oval, and gives no other fault a vote" (
+  stretching: Stretching,
+) {
+  edge = judge(stretching.hand(each(1.0, -1.0)).stroke()).edge
+  (parts, score) = (split(edge), score_of(edge))
+  expect tally([parts])[1..] == [0, 0, 0, 0]
+  expect costs_of(parts, score) == [100 - score, 0, 0, 0, 0]
+  for i, error in parts.errors_of(:oval) { expect error.is_near(edge.errors[i], 0.0005) }
+}
+
+test "four lumps on any ellipse are found as they were drawn" (
+  stretching: Stretching,
+  height: Percent,
+  toward: Degrees,
+) {
+  lump = Wave { crests: 4, height: 0.0005 * F64(height), toward: F64(toward) }
+  Fit { circle, edge } = judge(Hand { ..stretching.hand(1.0), waves: [lump] }.stroke())
+  drawn = polar(4.0 * lump.toward.to_radians(), lump.height * Hand {}.radius / circle.radius)
+  expect (split(edge).square - drawn).length() < 0.001
 }
 
 const lumps = [(Part.oval, 2), (Part.triangle, 3), (Part.square, 4)]
@@ -244,6 +280,11 @@ fn guided_score(hand: Hand) -> Int {
 test "a hand that aims for the guide, and keeps its habit, draws a circle" {
   hand = Hand { ..clumsy(), waves: clumsy().waves[..3], sweep: each(360.0, -360.0) }
   expect score_of(judge(hand.stroke()).edge) <= 80 and guided_score(hand) >= 98
+}
+
+test "the guide cancels any true ellipse" (stretching: Stretching) {
+  way = each(1.0, -1.0)
+  expect guided_score(Hand { ..stretching.hand(way), sweep: way * 360.0 }) >= 97
 }
 
 test "the guide cancels a spiral that winds either way" {
