@@ -1,6 +1,6 @@
 // Reads a stack of tries for habits, and bends a guide to cancel them.
 import ./edge { Course, sample_count }
-import ./parts { Part, Parts, plus, scaled, size_of, spiral_along, wave_along }
+import ./parts { Part, Parts, oval_along, plus, scaled, size_of, spiral_along, wave_along }
 import ./point { Point, a_mean_lies_among_its_points, along, is_within, mean_point, polar }
 import ./score { stray_of }
 import ./vote { Heading, Lean, favorite_heading, is_habit, stack_size, votes_for }
@@ -23,7 +23,7 @@ pub fn pull_of(parts: Parts, part: Part) -> Point {
 
 fn errors_for(part: Part, pull: Point, course: Course) -> List<F64> {
   match part {
-    :oval => wave_along(course, pull, 2)
+    :oval => oval_along(course, pull)
     :triangle => wave_along(course, pull, 3)
     :square => wave_along(course, pull, 4)
     :spiral => spiral_along(course, pull.x, 0.0)

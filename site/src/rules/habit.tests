@@ -284,7 +284,7 @@ test "a hand that aims for the guide, and keeps its habit, draws a circle" {
 
 test "the guide cancels any true ellipse" (stretching: Stretching) {
   way = each(1.0, -1.0)
-  expect guided_score(Hand { ..stretching.hand(way), sweep: way * 360.0 }) >= 97
+  expect guided_score(Hand { ..stretching.hand(way), sweep: way * 360.0 }) >= 98
 }
 
 test "the guide cancels a spiral that winds either way" {

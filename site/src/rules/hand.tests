@@ -59,6 +59,18 @@ pub fn wavy(crests: Int, height: F64, toward: F64 = 0.0) -> Hand {
   Hand { waves: [Wave { crests, height, toward }] }
 }
 
+// The same hand, but for drawing its first wave, which has two crests, as a true ellipse.
+pub fn Hand.with_true_oval(self) -> Hand {
+  require @waves[0].crests == 2
+
+  Hand {
+    ..self,
+    stretch: (2.0 * @waves[0].height).exp(),
+    tilt: @waves[0].toward,
+    waves: @waves[1..],
+  }
+}
+
 // A believable try, with a little of every fault.
 pub fn clumsy() -> Hand {
   Hand {

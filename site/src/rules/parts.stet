@@ -6,7 +6,8 @@ import ./point { Point }
 pub type Part = oval | triangle | square | spiral | tremor
 
 pub data Parts {
-  // These three are waves with two, three and four crests, as `Course.wave_in` gives them.
+  // These three are waves with two, three and four crests, as `Course.wave_in` gives them. The
+  // oval's stands for a whole ellipse, and the square's is what that ellipse doesn't explain.
   oval: Point,
   triangle: Point,
   square: Point,
@@ -24,13 +25,15 @@ pub fn split(edge: Edge) -> Parts {
   drift = drift_in(edge)
   spiral = spiral_along(course, drift, edge.gap)
   closed = minus(edge.errors, spiral)
+  oval = course.wave_in(closed, 2)
+  lumps = minus(closed, oval_along(course, oval))
   Parts {
-    oval: course.wave_in(closed, 2),
-    triangle: course.wave_in(closed, 3),
-    square: course.wave_in(closed, 4),
+    oval,
+    triangle: course.wave_in(lumps, 3),
+    square: course.wave_in(lumps, 4),
     drift,
     spiral,
-    tremor: without_waves(closed, course, 4),
+    tremor: without_waves(lumps, course, 4),
     course,
   }
 }
@@ -38,7 +41,7 @@ pub fn split(edge: Edge) -> Parts {
 // What one part adds to the edge at each sample.
 pub fn Parts.errors_of(self, part: Part) -> List<F64> {
   match part {
-    :oval => wave_along(@course, @oval, 2)
+    :oval => oval_along(@course, @oval)
     :triangle => wave_along(@course, @triangle, 3)
     :square => wave_along(@course, @square, 4)
     :spiral => @spiral
@@ -53,6 +56,23 @@ pub fn wave_along(course: Course, wave: Point, crests: Int) -> List<F64> {
 fn height_at(angle: F64, wave: Point, crests: Int) -> F64 {
   phase = F64(crests) * angle
   wave.x * phase.cos() + wave.y * phase.sin()
+}
+
+// The true ellipse that has this wave of two crests. It also has a little of four, six and so on.
+pub fn oval_along(course: Course, wave: Point) -> List<F64> {
+  // This is its length over its width, by the start of a series. It's right to a thousandth for an
+  // ellipse that's twice as long as it's wide.
+  height = wave.length()
+  stretch = (2.0 * height + 5.0 / 12.0 * height.powi(3)).exp()
+  tilt = wave.angle() / 2.0
+  radii = List.filled_by(sample_count, sample => {
+    angle = course.angle_of(sample) - tilt
+    1.0 / (angle.cos() / stretch).hypot(angle.sin())
+  })
+
+  // Only the finer waves are taken from it, so that the oval's own is exactly the one that's given.
+  finer = without_waves(scaled(radii, 1.0 / mean(radii)), course, 2)
+  plus(wave_along(course, wave, 2), finer)
 }
 
 // Like every other part, a spiral is measured from the circle that fits it best.

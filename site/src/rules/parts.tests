@@ -16,7 +16,7 @@ test "each lump is found at its height, and taken for nothing else" {
     sweep: each(360.0, -390.0),
   }
 
-  parts = parts_of(hand)
+  parts = parts_of(if part == :oval { hand.with_true_oval() } else { hand })
   expect size_of(parts.errors_of(part)).is_near(0.05 / 2.0.sqrt(), 0.0002)
   expect is_alone(parts, part, 0.0002)
 }
@@ -96,7 +96,7 @@ test "each fault is found at its true size, whatever the others are and wherever
     sweep: if quirks.is_clockwise { degrees } else { -degrees },
   }
 
-  parts = parts_of(hand)
+  parts = parts_of(hand.with_true_oval())
 
   // A spiral moves the center that it's measured from, and the cut takes the top off any lump
   // there.

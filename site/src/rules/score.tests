@@ -223,8 +223,11 @@ test "however a loop curls back on itself, its score is steady and its center se
 
 test "the blame goes by the square of each fault" {
   // These stray by 5.66% and 2.83%, which is 6.32% together. That costs 32 points, shared 4 to 1.
-  waves: List<Wave> = [Wave { crests: 2, height: 0.08 }, Wave { crests: 4, height: 0.04 }]
-  edge = judge(Hand { waves }.stroke()).edge
+  waves: List<Wave> = [
+    Wave { crests: 2, height: 0.08 },
+    Wave { crests: 4, height: 0.04, toward: 22.5 },
+  ]
+  edge = judge(Hand { waves }.with_true_oval().stroke()).edge
   expect score_of(edge) == 68 and costs_of(split(edge), 68) == [26, 0, 6, 0, 0]
 }
 
