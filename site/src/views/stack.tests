@@ -105,3 +105,18 @@ test "whatever another tab does, the roti on the board is marked while it's stac
   expect score(tab) == "65" and scores(tab).has("65") == (elsewhere == :rolls_one)
   expect tab.texts(css("[aria-current=true]")) == scores(tab).filter(shown => shown == "65")
 }
+
+test "a refused stroke shows no score, and leaves the stack, the habit and the guide" {
+  ellipse = Hand { stretch: 1.25 }
+  tab = open_with(List.filled(7, ellipse))
+  roll(tab, ellipse)
+  expect tab.texts(css(".tally"))
+    == ["8 of 8 alike", "0 of 8 alike", "0 of 8 alike", "0 of 8 alike"]
+  expect score(tab) == "61" and tab.texts(css(".cost"))[0] == "−39 points"
+  roll(tab, Hand { sweep: 270.0 }, steps: 9)
+  expect tab.is_visible(css(".refusal")) and score(tab) == "?"
+  expect tab.texts(css(".cost"))[0] == "a stretch" and tab.count(css("[aria-current=true]")) == 0
+  expect scores(tab) == List.filled(8, "61") and tab.is_visible("Try the bent guide")
+  tab.click("Roti 8, which scored 61")
+  expect score(tab) == "61" and not tab.is_visible(css(".refusal"))
+}
