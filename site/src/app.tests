@@ -1,4 +1,4 @@
-import test_tabs { css, open_tab, wait }
+import test_tabs { BrowserTab, css, open_tab, wait }
 import ./player {
   board, board_reaches, caption, color_on_board, drag_along, open_page, open_with, pixel_scale,
   roll, score,
@@ -62,6 +62,44 @@ test "a stroke that doesn't count says why" {
   expect caption(tab).starts_with("That doubled back.")
   tab.click(board)
   expect caption(tab).starts_with("That’s too small.")
+}
+
+// All that the page says of the roti that's being looked at, and whatever it marks.
+fn appraisal(tab: BrowserTab) -> List<Text> {
+  tab.texts(
+    css(".verdict, .bread, .diagnosis, .costliest, [aria-pressed=true], [aria-current=true]")
+  )
+}
+
+type Showing = new_roti | old_roti | one_fault | example | guided_roti
+
+test "whatever was being shown, a refusal leaves the score and the breads as they were at first" {
+  set_time_limit(120s)
+  tab = open_with(List.filled(8, clumsy()))
+  at_first = appraisal(tab)
+  for showing in Showing.all {
+    match showing {
+      :new_roti => roll(tab, wavy(3, 0.05), steps: 12)
+      :old_roti => tab.click(css(".roti:first-child"))
+      :one_fault => {
+        tab.click(css(".roti:first-child"))
+        tab.click(css(".bread", showing: "Spiral"))
+      }
+      :example => tab.click(css(".bread", showing: "Oval"))
+      :guided_roti => {
+        tab.click("Try the bent guide")
+        roll(tab, Hand {}, steps: 12)
+      }
+    }
+
+    expect appraisal(tab) != at_first
+    (saved, kept) = (tab.stored(:local, "kitchen"), tab.texts(css(".rotis, .figures, .habits")))
+    roll(tab, Hand { sweep: 270.0 }, steps: 3)
+    expect tab.is_visible(css(".refusal")) and appraisal(tab) == at_first
+    expect tab.stored(:local, "kitchen") == saved
+    expect tab.texts(css(".rotis, .figures, .habits")) == kept
+    expect tab.is_visible(css("#guide")) == (showing == :guided_roti)
+  }
 }
 
 test "a detour is refused, and changes nothing that's saved" {

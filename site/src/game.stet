@@ -22,6 +22,9 @@ pub var phase = Phase.waiting
 pub var spots: List<Spot> = []
 pub var is_guided = false
 
+// Whatever has happened, no roti's score is shown beside a refused stroke.
+tested claim if @phase is :refused(_) { serving.served is none }
+
 // Only the pointer that began a stroke can go on with it, so a stray finger does no harm.
 var pointer: Int? = none
 
