@@ -50,6 +50,7 @@ pub fn end_stroke(by: Int, at: Spot) {
   @spots.push(at)
   fitted = judge(@spots) catch why {
     @phase = :refused(why)
+    serving.clear()
     return
   }
 

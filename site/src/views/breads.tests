@@ -51,7 +51,7 @@ test "pressing a bread shows that fault alone on the board, until it's pressed a
   expect board_reaches(tab, 1.25) and diagnosis(tab).starts_with("Oval:")
 }
 
-test "a new roti is shown whole, and a bread brings it back after a spoiled stroke" {
+test "a new roti is shown whole, and after a spoiled stroke a bread is the example's" {
   tab = open_page()
   roll(tab, Hand {}, steps: 12)
   tab.click(css(".bread", showing: "Square"))
@@ -60,7 +60,8 @@ test "a new roti is shown whole, and a bread brings it back after a spoiled stro
   roll(tab, Hand { sweep: 90.0 }, steps: 4)
   expect not board_reaches(tab, 1.15)
   tab.click(css(".bread", showing: "Oval"))
-  expect board_reaches(tab, 1.15) and not board_reaches(tab, 1.25)
+  expect tab.is_visible("That’s an example. Your turn.") and caption(tab).starts_with("Oval alone")
+  expect board_reaches(tab, 1.0) and not board_reaches(tab, 1.18)
 }
 
 test "pressing breads in quick succession ends on the last" {

@@ -116,7 +116,7 @@ test "a refused stroke shows no score, and leaves the stack, the habit and the g
   roll(tab, Hand { sweep: 270.0 }, steps: 9)
   expect tab.is_visible(css(".refusal")) and score(tab) == "?"
   expect tab.texts(css(".cost"))[0] == "a stretch" and tab.count(css("[aria-current=true]")) == 0
-  expect scores(tab) == List.filled(8, "61") and tab.is_visible("Try the bent guide")
-  tab.click("Roti 8, which scored 61")
-  expect score(tab) == "61" and not tab.is_visible(css(".refusal"))
+  expect scores(tab) == List<Text>.filled(7, "60") + ["61"] and tab.is_visible("Try the bent guide")
+  tab.click("Roti 1, which scored 60")
+  expect score(tab) == "60" and not tab.is_visible(css(".refusal"))
 }
