@@ -8,6 +8,7 @@ import ./rules/kitchen { Roti }
 import ./rules/lap { Refusal }
 import ./rules/parts { Part }
 import ./rules/point { Point }
+import ./rules/pointers { Pointers }
 import ./rules/stroke { Spot }
 import ./serving
 
@@ -25,29 +26,33 @@ pub var is_guided = false
 // Whatever has happened, no roti's score is shown beside a refused stroke.
 tested claim if @phase is :refused(_) { serving.served is none }
 
-// Only the pointer that began a stroke can go on with it, so a stray finger does no harm.
-var pointer: Int? = none
+pub var pointers = Pointers()
 
-pub fn begin_stroke(by: Int, at: Spot) {
-  if @pointer is some(other) and other != by { return }
-  demonstrate.stop()
-  @pointer = by
-  @spots = [at]
-  @phase = :rolling
-  serving.settle()
+// No line shows until the pointer moves, since it may only be a thumb that has come to rest.
+pub fn land(by: Int, at: Spot) {
+  // If it's already down, it was let go unseen.
+  lose_pointer(by)
+  if demonstrate.running { cancel_stroke() }
+  @pointers.land(by, at)
 }
 
 pub fn extend_stroke(by: Int, more: [Spot]) {
-  if @pointer == by { @spots.extend(more) }
+  @pointers.move(by, more)
+  if @pointers.drawer == by and @pointers.trail_of(by) is some(trail) { show_stroke(trail) }
+}
+
+fn show_stroke(stroke: [Spot]) {
+  @spots = stroke
+  @phase = :rolling
+  serving.settle()
 }
 
 pub fn end_stroke(by: Int, at: Spot) {
   // The example counts too, but it isn't the player's.
   claim never uses example_stroke
 
-  if @pointer != by { return }
-  @pointer = none
-  @spots.push(at)
+  @pointers.move(by, [at])
+  show_stroke(@pointers.lift(by) else return)
   fitted = judge(@spots) catch why {
     @phase = :refused(why)
     serving.clear()
@@ -59,12 +64,23 @@ pub fn end_stroke(by: Int, at: Spot) {
   serving.bake()
 }
 
-// A stroke that's interrupted is thrown away, and not judged. With no pointer, this is any stroke.
-pub fn cancel_stroke(by: Int? = none) {
-  if @phase != :rolling or (by is not none and @pointer != by) { return }
+// A stroke that's interrupted is thrown away, and not judged.
+pub fn cancel_stroke() {
+  @pointers.ignore_all()
+  if @phase != :rolling { return }
   demonstrate.stop()
-  @pointer = none
   @phase = :waiting
+}
+
+// This pointer has gone without being let go.
+pub fn lose_pointer(by: Int) {
+  if @pointers.drawer == by { cancel_stroke() }
+  _ = @pointers.lift(by)
+}
+
+pub fn lose_all_pointers() {
+  cancel_stroke()
+  @pointers = Pointers()
 }
 
 // Rolls the example as a player would.
@@ -73,7 +89,8 @@ pub action demonstrate() {
 
   whole = example_stroke()
   serving.clear()
-  (@pointer, @spots, @phase) = (none, [], :rolling)
+  @pointers.ignore_all()
+  (@spots, @phase) = ([], :rolling)
   await animate(demonstration_time, share => {
     @spots = whole[..(share * F64(whole.size)).to_int_clamped(0, whole.size)]
   })

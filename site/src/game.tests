@@ -89,3 +89,26 @@ test "a palm that slides a twentieth of the board first does take it" {
   tab.finger_up(finger: thumb)
   expect caption(tab).starts_with("That’s too small.")
 }
+
+test "Escape drops a pointer that has yet to move, so it neither draws nor taps" {
+  tab = open_page()
+  tab.finger_down(board, 30.0, 30.0)
+  tab.press("escape")
+  tab.finger_move(board, 300.0, 30.0)
+  tab.finger_up()
+  expect tab.is_visible(css(".invitation")) and not tab.is_visible(css(".refusal"))
+}
+
+test "a thumb that's interrupted, or was down as the window lost focus, doesn't silence a tap" {
+  tab = open_page()
+  tab.finger_down(board, 30.0, 30.0, finger: thumb)
+  if each(true, false) {
+    tab.cancel_touch()
+  } else {
+    tab.hide()
+    tab.show()
+  }
+
+  tab.click(board)
+  expect caption(tab).starts_with("That’s too small.")
+}

@@ -36,7 +36,7 @@ fn bake_of(fit: Fit) -> Bake {
 task cancel_when_left {
   loop {
     await Window.wait_for(["blur"])
-    game.cancel_stroke()
+    game.lose_all_pointers()
   }
 }
 
@@ -68,10 +68,12 @@ pub view Board() {
     <div
       class="board"
       class.served={game.phase == :served}
-      on.pointerdown={if event.button == 0 { game.begin_stroke(event.id, spot_of(event)) }}
-      on.pointermove={if game.phase == :rolling { game.extend_stroke(event.id, spots_of(event)) }}
+      on.pointerdown={if event.button == 0 { game.land(event.id, spot_of(event)) }}
+      on.pointermove={
+        if game.pointers.is_following(event.id) { game.extend_stroke(event.id, spots_of(event)) }
+      }
       on.pointerup={game.end_stroke(event.id, spot_of(event))}
-      on.pointercancel={game.cancel_stroke(by: event.id)}
+      on.pointercancel={game.lose_pointer(event.id)}
       on.contextmenu.prevent={}
     >
       <Painting picture={:wood} pixels={board_pixels} aria-hidden="true"/>
