@@ -1,7 +1,7 @@
 // Finds the circle that best fits a shape, by least squares over evenly spaced directions.
 import math { tau }
 import ./edge { Course, Edge, cut_depth, mean, sample_count, travel_to }
-import ./lap { check_lap, is_one_lap }
+import ./lap { Refusal, check_lap, is_one_lap }
 import ./orbit { Orbit }
 import ./point { Point, mix }
 
@@ -21,6 +21,7 @@ data Outline { course: Course, radii: List<F64>, gap: F64, miss: F64 }
 pub fn fit_shape(shape: [(Int, Int)]) -> Fit {
   require not shape.is_empty()
   claim succeeds == goes_around_once(shape)
+  claim never (fails Refusal.detour)
 
   points = points_of(shape)
   center = best_center(points)

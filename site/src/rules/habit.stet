@@ -108,6 +108,7 @@ pub fn usual_course(stack: [Parts]) -> Course {
 
 // The habitual shape has every habit in it, and nothing else.
 pub fn habitual_errors(tendencies: [Tendency], course: Course) -> List<F64> {
+  claim never panics
   claim result.size == sample_count
   claim every i in 0..sample_count { identical(result[i], habits_at(tendencies, course, i)) }
 

@@ -18,7 +18,7 @@ pub fn judge(stroke: [Spot]) -> Fit {
   claim if succeeds { 2.0 * result.circle.radius > F64(board_width / 5) }
   claim if succeeds { keeps_to_edge(shape_of(stroke), fit_shape(shape_of(stroke))) }
 
-  // A large lap is refused only for a detour, and nothing else is.
+  // A large lap is refused only for a detour, and any other stroke keeps its own refusal.
   claim if fails { is_large_lap(stroke) == (fails Refusal.detour) }
   claim if fails Refusal.detour {
     not keeps_to_edge(shape_of(stroke), fit_shape(shape_of(stroke)))
