@@ -17,8 +17,7 @@
 
 .board > :global(*) { grid-area: 1 / 1 }
 
-.board > :global(#guide) { pointer-events: none; transition: opacity 200ms }
-.served > :global(#guide) { opacity: 0.45 }
+.board > :global(#guide) { pointer-events: none }
 
 .invitation {
   place-self: center;

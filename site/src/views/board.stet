@@ -67,7 +67,6 @@ pub view Board() {
   <section class="workbench" aria-label="Rolling board">
     <div
       class="board"
-      class.served={game.phase == :served}
       on.pointerdown={if event.button == 0 { game.land(event.id, spot_of(event)) }}
       on.pointermove={
         if game.pointers.is_following(event.id) { game.extend_stroke(event.id, spots_of(event)) }

@@ -1,4 +1,4 @@
-import test_tabs { BrowserTab, css }
+import test_tabs { BrowserTab, TestColor, css }
 import ../player {
   color_on_griddle, dough_reaches, drag_along, pixel_scale, open_page, open_with, roll,
 }
@@ -40,9 +40,13 @@ test "a habit is dropped when too few of the latest rotis have it" {
   expect title_of(tab) == "No habit so far. Keep rolling." and tab.count(css(".how")) == 0
 }
 
-fn has_guide_at(tab: BrowserTab, degrees: F64, radii: F64) -> Bool {
+fn color_on_guide(tab: BrowserTab, degrees: F64, radii: F64) -> TestColor {
   point = (polar(degrees.to_radians(), 30_000.0 * radii) + 50_000.0) * pixel_scale(tab)
-  tab.color_at(css("#guide"), point.x, point.y).a == 255
+  tab.color_at(css("#guide"), point.x, point.y)
+}
+
+fn has_guide_at(tab: BrowserTab, degrees: F64, radii: F64) -> Bool {
+  color_on_guide(tab, degrees, radii).a == 255
 }
 
 test "the guide is bent against the habit, and starts where the player does" {
@@ -55,6 +59,20 @@ test "the guide is bent against the habit, and starts where the player does" {
   // Only the dot is this wide.
   expect has_guide_at(tab, 181.0, 0.935) and not has_guide_at(tab, 1.0, 0.935)
   expect color_on_griddle(tab, css("#antidote"), 90.0, 1.2).b > 200
+}
+
+test "over a roti, the guide's line, dot and arrows are solid chalk with a solid dark border" {
+  tab = open_with(List.filled(8, wavy(2, 0.1)))
+  tab.click("Try the bent guide")
+  roll(tab, Hand { radius: 40_000.0 }, steps: 12)
+  (chalk, slate) =
+    (TestColor { r: 155, g: 232, b: 255, a: 255 }, TestColor { r: 6, g: 30, b: 44, a: 255 })
+
+  // Each of these goes outward across one mark: the line, the dot, and the second arrow's barb.
+  for (degrees, from) in [(0.0, 0.9), (-89.0, 1.13), (-47.0, 1.037)] {
+    colors = List.filled_by(25, i => color_on_guide(tab, degrees, from + 0.003 * F64(i)))
+    expect colors[0] == chalk and colors.has(slate) and colors[24].a == 0
+  }
 }
 
 test "the portrait and the guide have every habit, and not a larger fault that isn't one" {
