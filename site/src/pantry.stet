@@ -4,6 +4,7 @@ import ./rules/edge { Edge }
 import ./rules/habit { guide_errors, tendency_of, usual_course }
 import ./rules/kitchen { Kitchen, Roti }
 import ./rules/parts { Part, split }
+import ./rules/strength { Strengths }
 
 live saved = storage.slot("kitchen", Kitchen())
 
@@ -17,7 +18,7 @@ pub live tendencies =
 
 pub live has_habit = @tendencies.any(tendency => tendency.habit is not none)
 pub live course = usual_course(@freehand_parts)
-pub live guide = guide_errors(@tendencies, @course)
+pub live guide = guide_errors(@tendencies, @course, Strengths {})
 
 pub fn keep(edge: Edge, is_guided: Bool) -> Roti { @saved.change(it => it.add(edge, is_guided)) }
 

@@ -3,7 +3,11 @@ import ./edge { Course, sample_count }
 import ./parts { Part, Parts, oval_along, plus, scaled, size_of, spiral_along, wave_along }
 import ./point { Point, a_mean_lies_among_its_points, along, is_within, mean_point, polar }
 import ./score { stray_of }
+import ./strength { Strengths }
 import ./vote { Heading, Lean, favorite_heading, is_habit, stack_size, votes_for }
+
+// The guide strays from its circle by at most this much of the radius, and so stays on the board.
+const widest_bend = 0.5
 
 // What a stack says about one part. `habit` is the mean pull of the tries that agree, if there are
 // enough of them.
@@ -106,64 +110,108 @@ pub fn usual_course(stack: [Parts]) -> Course {
   }
 }
 
-// The habitual shape has every habit in it, and nothing else.
-pub fn habitual_errors(tendencies: [Tendency], course: Course) -> List<F64> {
+// The habitual shape has every habit in it, and nothing else. Each is whole, unless it's given
+// another strength.
+pub fn habitual_errors(
+  tendencies: [Tendency],
+  course: Course,
+  strengths: Strengths = Strengths {},
+) -> List<F64> {
   claim never panics
   claim result.size == sample_count
-  claim every i in 0..sample_count { identical(result[i], habits_at(tendencies, course, i)) }
+  claim every i in 0..sample_count {
+    identical(result[i], habits_at(tendencies, course, strengths, i))
+  }
 
   var errors = List.filled(sample_count, 0.0)
   for tendency in tendencies {
     pull = tendency.habit else continue
-    errors = plus(errors, errors_for(tendency.part, pull, course))
+    share = F64(strengths.of(tendency.part)) / 100.0
+    errors = plus(errors, scaled(errors_for(tendency.part, pull, course), share))
   }
 
   errors
 }
 
-spec fn habits_at(tendencies: [Tendency], course: Course, sample: Int) -> F64 {
+spec fn habits_at(
+  tendencies: [Tendency],
+  course: Course,
+  strengths: Strengths,
+  sample: Int,
+) -> F64 {
   require 0 <= sample < sample_count
 
   last = tendencies.last() else return 0.0
-  others = habits_at(tendencies[..tendencies.size - 1], course, sample)
+  others = habits_at(tendencies[..tendencies.size - 1], course, strengths, sample)
   if last.habit is some(pull) {
-    others + errors_for(last.part, pull, course)[sample]
+    others + errors_for(last.part, pull, course)[sample] * (F64(strengths.of(last.part)) / 100.0)
   } else {
     others
   }
 }
 
-// The guide goes in wherever the habit goes out, and by as much.
-pub fn guide_errors(tendencies: [Tendency], course: Course) -> List<F64> {
+// The guide goes in wherever the habits go out, and by as much as their strengths say.
+pub fn guide_errors(tendencies: [Tendency], course: Course, strengths: Strengths) -> List<F64> {
+  spec habits = habitual_errors(tendencies, course, strengths)
   claim result.size == sample_count
-  claim every i, error in habitual_errors(tendencies, course) {
-    error.is_nan() or result[i] == -error
+  claim if habits.all(error => error.abs() <= 0.5) {
+    every i, error in habits { result[i] == -error }
   }
 
-  scaled(habitual_errors(tendencies, course), -1.0)
+  // No habit and no strength can bend it off the board.
+  claim result.all(error => error.is_nan() or error.abs() <= 0.5)
+
+  within_reach(scaled(habitual_errors(tendencies, course, strengths), -1.0))
+}
+
+// Shrinks the whole of a bend evenly, if any of it is too wide.
+fn within_reach(bend: [F64]) -> List<F64> {
+  var peak = 0.0
+  for error in bend {
+    if error.abs() > peak { peak = error.abs() }
+  }
+
+  if peak <= widest_bend { return bend }
+  bend.map(error => error / peak * widest_bend)
 }
 
 // A fault that's no habit could be left out, however large it is and however many votes it has.
-pub proof fn only_habits_are_shown(tendencies: [Tendency], course: Course) {
+pub proof fn only_habits_are_shown(tendencies: [Tendency], course: Course, strengths: Strengths) {
   spec habits = tendencies.filter(tendency => tendency.habit is not none)
-  claim identical(habitual_errors(tendencies, course), habitual_errors(habits, course))
-  claim identical(guide_errors(tendencies, course), guide_errors(habits, course))
-  claim if habits.is_empty() { guide_errors(tendencies, course).all(error => error == 0.0) }
+  claim identical(
+    habitual_errors(tendencies, course, strengths),
+    habitual_errors(habits, course, strengths),
+  )
+  claim identical(
+    guide_errors(tendencies, course, strengths),
+    guide_errors(habits, course, strengths),
+  )
+  claim if habits.is_empty() {
+    guide_errors(tendencies, course, strengths).all(error => error == 0.0)
+  }
 
   prove every i in 0..sample_count {
-    identical(habits_at(tendencies, course, i), habits_at(habits, course, i))
+    identical(habits_at(tendencies, course, strengths, i), habits_at(habits, course, strengths, i))
   } by {
-    only_habits_add(tendencies, course, i)
+    only_habits_add(tendencies, course, strengths, i)
   }
 }
 
-proof fn only_habits_add(tendencies: [Tendency], course: Course, sample: Int) {
+proof fn only_habits_add(
+  tendencies: [Tendency],
+  course: Course,
+  strengths: Strengths,
+  sample: Int,
+) {
   require 0 <= sample < sample_count
 
   spec habits = tendencies.filter(tendency => tendency.habit is not none)
-  claim identical(habits_at(tendencies, course, sample), habits_at(habits, course, sample))
+  claim identical(
+    habits_at(tendencies, course, strengths, sample),
+    habits_at(habits, course, strengths, sample),
+  )
 
   if not tendencies.is_empty() {
-    only_habits_add(tendencies[..tendencies.size - 1], course, sample)
+    only_habits_add(tendencies[..tendencies.size - 1], course, strengths, sample)
   }
 }

@@ -182,7 +182,8 @@ test "large faults that keep changing direction leave no mark on the shape or th
   }))
 
   (tendencies, course) = (Part.all.map(part => tendency_of(stack, part)), usual_course(stack))
-  (shape, guide) = (habitual_errors(tendencies, course), guide_errors(tendencies, course))
+  (shape, guide) =
+    (habitual_errors(tendencies, course), guide_errors(tendencies, course, Strengths {}))
   for i in 0..sample_count {
     triangle = 0.03 * (3.0 * (course.angle_of(i) - 20.0.to_radians())).cos()
     expect shape[i].is_near(triangle, 0.002) and guide[i].is_near(-triangle, 0.002)
@@ -268,7 +269,7 @@ test "the usual course goes the way that most tries do" {
 fn guided_score(hand: Hand) -> Int {
   stack = List.filled(8, split(judge(hand.stroke()).edge))
   course = usual_course(stack)
-  guide = guide_errors(Part.all.map(part => tendency_of(stack, part)), course)
+  guide = guide_errors(Part.all.map(part => tendency_of(stack, part)), course, Strengths {})
   guided = List.filled_by(sample_count, i => {
     aim = polar(course.angle_of(i), hand.radius * guide[i])
     spot_at(hand.point_at(travel_to(i) / math.tau) + aim)
@@ -303,4 +304,39 @@ test "the guide cancels any mixture of habits" (quirks: Quirks) {
   // is left of them, in proportion to both the spiral and their steepness.
   steepness = hand.waves.sum(wave => F64(wave.crests) * wave.height)
   expect F64(100 - guided_score(hand)) <= 5.0 + 140.0 * hand.drift.abs() * steepness
+}
+
+fn guide_for(hand: Hand, strengths: Strengths) -> List<F64> {
+  stack = List.filled(8, split(judge(hand.stroke()).edge))
+  guide_errors(Part.all.map(part => tendency_of(stack, part)), usual_course(stack), strengths)
+}
+
+test "the guide bends against each habit by its own strength, and against no other fault" (
+  strengths: Strengths,
+) {
+  hand = Hand { waves: [Wave { crests: 3, height: 0.06 }, Wave { crests: 4, height: 0.02 }] }
+  for i, error in guide_for(hand, strengths) {
+    angle = hand.start.to_radians() + travel_to(i)
+    triangle = 0.0006 * F64(strengths.triangle) * (3.0 * angle).cos()
+    square = 0.0002 * F64(strengths.square) * (4.0 * angle).cos()
+    expect error.is_near(-triangle - square, 0.001)
+  }
+}
+
+test "a guide at 0% is a true circle" {
+  guide = guide_for(clumsy(), Strengths { oval: 0, triangle: 0, square: 0, spiral: 0 })
+  expect guide.all(error => error == 0.0)
+}
+
+test "a guide that would stray more than half the radius is shrunk evenly to just that" {
+  (hand, strength) = each(
+    (Hand { stretch: 1.6 }, 200),
+    (Hand { ..wavy(3, 0.05), stretch: 1.6, drift: 0.1 }, 200),
+    (Hand { stretch: 2.6 }, 100),
+  )
+  all_at = [25, strength].map(at => Strengths { oval: at, triangle: at, square: at, spiral: at })
+  (gentle, strong) = (guide_for(hand, all_at[0]), guide_for(hand, all_at[1]))
+  peak = gentle.map(error => error.abs()).max() else 0.0
+  expect strong.map(error => error.abs()).max() == 0.5
+  for i, error in strong { expect error.is_near(gentle[i] * 0.5 / peak, 1e-9) }
 }

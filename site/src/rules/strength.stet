@@ -1,0 +1,25 @@
+// How hard the guide bends against each habit.
+import ./parts { Part }
+
+// This is a percentage of the habit.
+pub type Strength = Int where 0 <= it <= 200
+
+pub const first_strength: Strength = 100
+
+pub data Strengths {
+  oval: Strength = first_strength,
+  triangle: Strength = first_strength,
+  square: Strength = first_strength,
+  spiral: Strength = first_strength,
+}
+
+// A tremor is never a habit, so nothing moves its strength.
+pub fn Strengths.of(self, part: Part) -> Strength {
+  match part {
+    :oval => @oval
+    :triangle => @triangle
+    :square => @square
+    :spiral => @spiral
+    :tremor => first_strength
+  }
+}
