@@ -1,9 +1,9 @@
 // The player's rotis, which are kept in this browser.
 import storage
 import ./rules/edge { Edge }
-import ./rules/habit { guide_errors, tendency_of, usual_course }
+import ./rules/habit { directed_parts, guide_errors, tendency_of, usual_course }
 import ./rules/kitchen { Kitchen, Roti }
-import ./rules/parts { Part, split }
+import ./rules/parts { split }
 import ./rules/strength { Strengths }
 
 live saved = storage.slot("kitchen", Kitchen())
@@ -12,9 +12,7 @@ pub live contents = @saved.value
 
 live freehand_parts = @contents.freehand.map(roti => split(roti.edge))
 
-// A tremor points nowhere, so it has no tendency to show.
-pub live tendencies =
-  Part.all.filter(part => part != :tremor).map(part => tendency_of(@freehand_parts, part))
+pub live tendencies = directed_parts.map(part => tendency_of(@freehand_parts, part))
 
 pub live has_habit = @tendencies.any(tendency => tendency.habit is not none)
 pub live course = usual_course(@freehand_parts)

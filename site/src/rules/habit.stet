@@ -4,10 +4,13 @@ import ./parts { Part, Parts, oval_along, plus, scaled, size_of, spiral_along, w
 import ./point { Point, a_mean_lies_among_its_points, along, is_within, mean_point, polar }
 import ./score { stray_of }
 import ./strength { Strengths }
-import ./vote { Heading, Lean, favorite_heading, is_habit, stack_size, votes_for }
+import ./vote { Heading, Lean, favorite_heading, heading_of, is_habit, stack_size, votes_for }
 
 // The guide strays from its circle by at most this much of the radius, and so stays on the board.
 const widest_bend = 0.5
+
+// A tremor points nowhere, so it has no tendency.
+pub const directed_parts: List<Part> = [:oval, :triangle, :square, :spiral]
 
 // What a stack says about one part. `habit` is the mean pull of the tries that agree, if there are
 // enough of them.
@@ -38,7 +41,7 @@ fn errors_for(part: Part, pull: Point, course: Course) -> List<F64> {
 fn lean_of(parts: Parts, part: Part) -> Lean {
   pull = pull_of(parts, part)
   Lean {
-    heading: pull.angle().to_degrees().round().to_int_clamped().floor_mod(360),
+    heading: heading_of(pull.angle()),
     strength: stray_of(size_of(errors_for(part, pull, parts.course))),
   }
 }

@@ -1,8 +1,10 @@
 // How hard the guide bends against each habit.
 import ./parts { Part }
 
+pub const strongest = 200
+
 // This is a percentage of the habit.
-pub type Strength = Int where 0 <= it <= 200
+pub type Strength = Int where 0 <= it <= strongest
 
 pub const first_strength: Strength = 100
 

@@ -24,11 +24,17 @@ pub data Lean { heading: Heading, strength: Stray }
 
 fn degrees_apart(a: Heading, b: Heading) -> Int { min((a - b).abs(), 360 - (a - b).abs()) }
 
+pub fn heading_of(angle: F64) -> Heading {
+  angle.to_degrees().round().to_int_clamped().floor_mod(360)
+}
+
+pub fn are_alike(a: Heading, b: Heading) -> Bool { degrees_apart(a, b) <= widest_spread }
+
 pub fn Lean.points_toward(self, heading: Heading) -> Bool {
   // The claims spell out their own numbers, so that a slip in a constant can't change them too.
   claim result == (@strength >= 50 and (@heading - heading + 45).floor_mod(360) <= 90)
 
-  @strength >= faintest and degrees_apart(@heading, heading) <= widest_spread
+  @strength >= faintest and are_alike(@heading, heading)
 }
 
 pub fn votes_for(leans: [Lean], heading: Heading) -> Int {
