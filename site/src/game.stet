@@ -4,7 +4,7 @@ import ./motion { animate }
 import ./pantry
 import ./rules/fit { Circle, Fit }
 import ./rules/judge { judge }
-import ./rules/kitchen { Roti }
+import ./rules/kitchen { GuideHasChanged, Roti }
 import ./rules/lap { Refusal }
 import ./rules/parts { Part }
 import ./rules/point { Point }
@@ -59,8 +59,14 @@ pub fn end_stroke(by: Int, at: Spot) {
     return
   }
 
+  drawn_with = if @is_guided { some(pantry.guide) } else { none }
+  roti = pantry.keep(fitted.edge, drawn_with) catch GuideHasChanged(_) {
+    @phase = :waiting
+    return
+  }
+
   @phase = :served
-  serving.serve(fitted, pantry.keep(fitted.edge, @is_guided).number)
+  serving.serve(fitted, roti.number)
   serving.bake()
 }
 
@@ -127,6 +133,13 @@ task drop_guide_with_habit {
   run while @is_guided and not pantry.has_habit
 
   set_guided(false)
+}
+
+// Another tab can also bend the guide anew, and no stroke is drawn with two guides.
+task drop_stroke_with_guide {
+  restart on pantry.guide
+
+  if @is_guided { cancel_stroke() }
 }
 
 pub fn start_over() {

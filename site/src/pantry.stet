@@ -1,23 +1,24 @@
 // The player's rotis, which are kept in this browser.
 import storage
 import ./rules/edge { Edge }
-import ./rules/habit { directed_parts, guide_errors, tendency_of, usual_course }
-import ./rules/kitchen { Kitchen, Roti }
-import ./rules/parts { split }
+import ./rules/habit { Guide, guide_of, has_any_habit, tendencies_of, usual_course }
+import ./rules/kitchen { Kitchen, Roti, parts_of }
 import ./rules/strength { Strengths }
 
 live saved = storage.slot("kitchen", Kitchen())
 
 pub live contents = @saved.value
 
-live freehand_parts = @contents.freehand.map(roti => split(roti.edge))
+live freehand_parts = parts_of(@contents.freehand)
 
-pub live tendencies = directed_parts.map(part => tendency_of(@freehand_parts, part))
+pub live tendencies = tendencies_of(@freehand_parts)
 
-pub live has_habit = @tendencies.any(tendency => tendency.habit is not none)
+pub live has_habit = has_any_habit(@tendencies)
 pub live course = usual_course(@freehand_parts)
-pub live guide = guide_errors(@tendencies, @course, Strengths {})
+pub live guide = guide_of(@tendencies, @course, Strengths {})
 
-pub fn keep(edge: Edge, is_guided: Bool) -> Roti { @saved.change(it => it.add(edge, is_guided)) }
+pub fn keep(edge: Edge, drawn_with: Guide?) -> Roti {
+  @saved.change(it => it.add(edge, drawn_with))
+}
 
 pub fn empty() { @saved.set(Kitchen()) }

@@ -20,7 +20,7 @@ pub fn open_page() -> BrowserTab {
 // Opens the page for a player who has already rolled these.
 pub fn open_with(hands: [Hand]) -> BrowserTab {
   var saved = Kitchen()
-  for hand in hands { _ = saved.add(judge(hand.stroke()).edge, false) }
+  for hand in hands { _ = saved.add(judge(hand.stroke()).edge, none) }
 
   tab = open_page()
   tab.store(:local, "kitchen", json.encode(saved))

@@ -16,6 +16,9 @@ pub const directed_parts: List<Part> = [:oval, :triangle, :square, :spiral]
 // enough of them.
 pub data Tendency { part: Part, votes: Int, habit: Point? }
 
+// The line to aim for, as its distance outside a circle at each sample.
+pub data Guide { course: Course, errors: List<F64> }
+
 // Which way a part points, and how strongly. A spiral points either outward or inward, and a tremor
 // points nowhere.
 pub fn pull_of(parts: Parts, part: Part) -> Point {
@@ -74,6 +77,14 @@ pub fn tendency_of(stack: [Parts], part: Part) -> Tendency {
   }
 
   Tendency { part, votes, habit }
+}
+
+pub fn tendencies_of(stack: [Parts]) -> List<Tendency> {
+  directed_parts.map(part => tendency_of(stack, part))
+}
+
+pub fn has_any_habit(tendencies: [Tendency]) -> Bool {
+  tendencies.any(tendency => tendency.habit is not none)
 }
 
 spec fn voters_for(stack: [Parts], part: Part) -> [Parts] {
@@ -151,6 +162,10 @@ spec fn habits_at(
   } else {
     others
   }
+}
+
+pub fn guide_of(tendencies: [Tendency], course: Course, strengths: Strengths) -> Guide {
+  Guide { course, errors: guide_errors(tendencies, course, strengths) }
 }
 
 // The guide goes in wherever the habits go out, and by as much as their strengths say.

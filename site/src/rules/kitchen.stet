@@ -1,7 +1,10 @@
 // What's kept between visits: the latest rotis, and the best score.
 import json { Json }
 import ./edge { Edge }
+import ./habit { Guide, guide_of, has_any_habit, tendencies_of, usual_course }
+import ./parts { Parts, split }
 import ./score { Score, score_of }
+import ./strength { Strengths }
 import ./vote { stack_size }
 
 // Rotis are numbered from 1, in the order that they were made.
@@ -23,22 +26,40 @@ pub Kitchen is Json
 
 pub fn Kitchen.new() -> Kitchen { Kitchen {} }
 
-pub fn Kitchen.add(edit self, edge: Edge, is_guided: Bool) -> Roti {
-  claim identical(result, Roti { number: old @made + 1, edge, is_guided })
-    and @made == result.number
-  claim @best == max(old @best, score_of(edge))
-  claim if is_guided {
+pub fn parts_of(stack: [Roti]) -> List<Parts> { stack.map(roti => split(roti.edge)) }
+
+// There's a guide for as long as there's a habit.
+pub fn Kitchen.guide(self) -> Guide? {
+  stack = parts_of(@freehand)
+  tendencies = tendencies_of(stack)
+  if not has_any_habit(tendencies) { return none }
+  guide_of(tendencies, usual_course(stack), Strengths {})
+}
+
+pub data GuideHasChanged {}
+
+// `drawn_with` is the guide that the player saw, or none for a freehand roti. Another tab may have
+// changed the guide since.
+pub fn Kitchen.add(edit self, edge: Edge, drawn_with: Guide?) -> Roti {
+  claim fails == (drawn_with is not none and drawn_with != (old self).guide())
+  claim if fails { identical(self, old self) }
+  claim if succeeds {
+    identical(result, Roti { number: old @made + 1, edge, is_guided: drawn_with is not none })
+      and @made == result.number
+      and @best == max(old @best, score_of(edge))
+  }
+
+  claim if drawn_with is not none {
     identical(@freehand, old @freehand)
   } else {
     identical(@guided, old @guided)
   }
 
-  claim if is_guided {
-    is_topped(old @guided, result, @guided)
-  } else {
-    is_topped(old @freehand, result, @freehand)
-  }
+  claim if succeeds and result.is_guided { is_topped(old @guided, result, @guided) }
+  claim if succeeds and not result.is_guided { is_topped(old @freehand, result, @freehand) }
 
+  is_guided = drawn_with is not none
+  if is_guided and drawn_with != @guide() { fail GuideHasChanged {} }
   @made += 1
   @best = max(@best, score_of(edge))
   roti = Roti { number: @made, edge, is_guided }

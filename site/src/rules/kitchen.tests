@@ -6,8 +6,8 @@ fn oval(height: F64) -> Edge { judge(wavy(2, height).stroke()).edge }
 
 test "a full stack drops its oldest roti, but not the best score" {
   var kitchen = Kitchen()
-  _ = kitchen.add(oval(0.02), false)
-  for _ in 0..8 { _ = kitchen.add(oval(0.1), false) }
+  _ = kitchen.add(oval(0.02), none)
+  for _ in 0..8 { _ = kitchen.add(oval(0.1), none) }
 
   expect kitchen.freehand.map(roti => roti.number) == [2, 3, 4, 5, 6, 7, 8, 9]
   expect kitchen.best == 93 and average_score(kitchen.freehand) == 65
@@ -16,15 +16,28 @@ test "a full stack drops its oldest roti, but not the best score" {
 test "each stack has its own average" {
   var kitchen = Kitchen()
   expect average_score(kitchen.guided) is none
-  _ = kitchen.add(oval(0.02), true)
-  _ = kitchen.add(oval(0.1), false)
-  _ = kitchen.add(oval(0.04), true)
+  for _ in 0..8 { _ = kitchen.add(oval(0.1), none) }
+  _ = kitchen.add(oval(0.02), kitchen.guide())
+  _ = kitchen.add(oval(0.04), kitchen.guide())
   expect average_score(kitchen.guided) == 90 and average_score(kitchen.freehand) == 65
+}
+
+test "a roti isn't stacked if its guide has changed, or gone" {
+  var kitchen = Kitchen()
+  for _ in 0..8 { _ = kitchen.add(oval(0.1), none) }
+  seen = kitchen.guide()
+  (height, has_guide) = each((0.04, true), (0.0, false))
+  for _ in 0..3 { _ = kitchen.add(oval(height), none) }
+
+  before = copy kitchen
+  expect (kitchen.guide() is not none) == has_guide
+  expect kitchen.add(oval(0.02), seen) fails GuideHasChanged {}
+  expect kitchen == before
 }
 
 test "a kitchen reads back as it was saved" {
   var kitchen = Kitchen()
-  _ = kitchen.add(oval(0.04), false)
+  _ = kitchen.add(oval(0.04), none)
   expect json.decode<Kitchen>(json.encode(kitchen)) == kitchen
 }
 

@@ -86,7 +86,7 @@ pub view Board() {
       if game.is_guided {
         <Painting
           id="guide"
-          picture={:guide(rim_of(pantry.course, pantry.guide), game.middle)}
+          picture={:guide(rim_of(pantry.guide.course, pantry.guide.errors), game.middle)}
           pixels={board_pixels}
           role="img"
           aria-label="The bent guide"

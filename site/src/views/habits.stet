@@ -66,7 +66,7 @@ pub view Habits() {
         <figure>
           <Painting
             id="antidote"
-            picture={:small_guide(rim_of(pantry.course, scaled(pantry.guide, exaggeration)))}
+            picture={:small_guide(rim_of(pantry.course, scaled(pantry.guide.errors, exaggeration)))}
             pixels={280}
             aria-hidden="true"
           />

@@ -125,6 +125,29 @@ test "a stroke that began with the guide isn't stacked as freehand when the guid
   expect tab.texts(css(".roti")) == ["65", "65", "65", "65", "65", "100", "100", "100"]
 }
 
+test "a guided stroke is dropped if another tab bends the guide under it, and the next one counts" {
+  tab = open_with(List.filled(8, wavy(2, 0.1)))
+  tab.click("Try the bent guide")
+  drag_along(tab, Hand { steps: 12 }.points())
+  roll(open_page(), wavy(2, 0.04), steps: 12)
+  tab.pointer_up()
+  expect tab.texts(css(".roti")) == [] and tab.is_visible(css(".invitation"))
+  roll(tab, Hand {}, steps: 12)
+  expect tab.texts(css(".roti")) == ["100"]
+}
+
+test "a tab that hasn't heard of a new guide drops its stroke, and then shows that guide" {
+  saved = open_with(List.filled(8, wavy(2, 0.04))).stored(:local, "kitchen")
+  tab = open_with(List.filled(8, wavy(2, 0.1)))
+  tab.click("Try the bent guide")
+  tab.store(:local, "kitchen", saved, is_heard: false)
+  roll(tab, Hand {}, steps: 12)
+  expect tab.texts(css(".roti")) == [] and tab.stored(:local, "kitchen") == saved
+  expect has_guide_at(tab, 0.0, 0.96) and not has_guide_at(tab, 0.0, 0.9)
+  roll(tab, Hand {}, steps: 12)
+  expect tab.texts(css(".roti")) == ["100"]
+}
+
 test "until there's a habit, the tries are laid over each other with their wobbles doubled" {
   tab = open_with(List.filled(5, wavy(2, 0.1)))
   expect color_on_griddle(tab, css("#portrait"), 0.0, 1.2).r > 100
