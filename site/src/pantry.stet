@@ -3,7 +3,6 @@ import storage
 import ./rules/edge { Edge }
 import ./rules/habit { Guide, guide_of, has_any_habit, tendencies_of, usual_course }
 import ./rules/kitchen { Kitchen, Roti, parts_of }
-import ./rules/strength { Strengths }
 
 live saved = storage.slot("kitchen", Kitchen())
 
@@ -15,7 +14,7 @@ pub live tendencies = tendencies_of(@freehand_parts)
 
 pub live has_habit = has_any_habit(@tendencies)
 pub live course = usual_course(@freehand_parts)
-pub live guide = guide_of(@tendencies, @course, Strengths {})
+pub live guide = guide_of(@tendencies, @course, @contents.strengths)
 
 pub fn keep(edge: Edge, drawn_with: Guide?) -> Roti {
   @saved.change(it => it.add(edge, drawn_with))

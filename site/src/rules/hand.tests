@@ -59,6 +59,9 @@ pub fn wavy(crests: Int, height: F64, toward: F64 = 0.0) -> Hand {
   Hand { waves: [Wave { crests, height, toward }] }
 }
 
+// Three lumps, with a crest at this hour.
+pub fn lumpy(height: F64, hour: Int = 12) -> Hand { wavy(3, height, toward: F64(hour - 3) * 30.0) }
+
 // The same hand, but for drawing its first wave, which has two crests, as a true ellipse.
 pub fn Hand.with_true_oval(self) -> Hand {
   require @waves[0].crests == 2

@@ -1,15 +1,20 @@
-// What's kept between visits: the latest rotis, and the best score.
+// What's kept between visits: the latest rotis, the best score, and what the rounds have found.
 import json { Json }
 import ./edge { Edge }
 import ./habit { Guide, guide_of, has_any_habit, tendencies_of, usual_course }
 import ./parts { Parts, split }
+import ./report { Report, strengths_after, strengths_kept, verdicts_on }
 import ./score { Score, score_of }
 import ./strength { Strengths }
 import ./vote { stack_size }
 
+const reports_kept = 10
+
 // Rotis are numbered from 1, in the order that they were made.
 pub data Roti { key number: Int, edge: Edge, is_guided: Bool }
 pub Roti is Json
+
+type Progress = Int where 0 <= it < stack_size
 
 // Guided rotis have a stack of their own. Among the others they would hide the very habit that the
 // guide was bent to cancel.
@@ -18,9 +23,15 @@ pub type Kitchen {
   pub readonly guided: List<Roti> = [],
   pub readonly made: Size = 0,
   pub readonly best: Score = 0,
+  // How many rotis this round has so far. At 0, any guided ones are left from before it.
+  pub readonly rolled: Progress = 0,
+  pub readonly strengths: Strengths = Strengths {},
+  pub readonly reports: List<Report> = [],
 }
   claim @freehand.size <= stack_size and @guided.size <= stack_size
   claim @freehand.all(roti => not roti.is_guided) and @guided.all(roti => roti.is_guided)
+  claim @rolled == 0 or @guided.size == @rolled
+  claim @reports.size <= reports_kept
 
 pub Kitchen is Json
 
@@ -33,8 +44,11 @@ pub fn Kitchen.guide(self) -> Guide? {
   stack = parts_of(@freehand)
   tendencies = tendencies_of(stack)
   if not has_any_habit(tendencies) { return none }
-  guide_of(tendencies, usual_course(stack), Strengths {})
+  guide_of(tendencies, usual_course(stack), @strengths)
 }
+
+// The number of the round that's being played, or will be next.
+pub fn Kitchen.round(self) -> Size { (@reports.last()?.round else 0) + 1 }
 
 pub data GuideHasChanged {}
 
@@ -55,23 +69,61 @@ pub fn Kitchen.add(edit self, edge: Edge, drawn_with: Guide?) -> Roti {
     identical(@guided, old @guided)
   }
 
-  claim if succeeds and result.is_guided { is_topped(old @guided, result, @guided) }
   claim if succeeds and not result.is_guided { is_topped(old @freehand, result, @freehand) }
+
+  // A round's first roti clears the guided stack, and a freehand roti ends the round.
+  claim if succeeds and result.is_guided {
+    is_topped(old @guided[..old @rolled], result, @guided) and @rolled == (old @rolled + 1) % 8
+  }
+
+  claim if drawn_with is none { @rolled == 0 }
 
   is_guided = drawn_with is not none
   if is_guided and drawn_with != @guide() { fail GuideHasChanged {} }
+  round = @round()
   @made += 1
   @best = max(@best, score_of(edge))
   roti = Roti { number: @made, edge, is_guided }
-  edit stack = if is_guided { @guided } else { @freehand }
-  if stack.size == stack_size { _ = stack.remove(0) }
-  stack.push(roti)
+  if not is_guided {
+    push_keeping(edit @freehand, roti, stack_size)
+    @rolled = 0
+    @strengths = strengths_kept(parts_of(@freehand), @strengths)
+    return roti
+  }
+
+  if @rolled == 0 { @guided.clear() }
+  @guided.push(roti)
+  @rolled = @guided.size % stack_size
+  if @guided.size == stack_size {
+    report = report_on(round, @guided, @freehand, @strengths)
+    @strengths = strengths_after(report.verdicts, @strengths)
+    push_keeping(edit @reports, report, reports_kept)
+  }
+
   roti
+}
+
+// Only a list that's full loses an item, which is its oldest.
+fn push_keeping<T>(edit items: List<T>, take item: T, most: Int) {
+  if items.size == most { _ = items.remove(0) }
+  items.push(item)
 }
 
 // The new roti goes on top, and only a full stack loses one, from the bottom.
 spec fn is_topped(before: [Roti], roti: Roti, after: [Roti]) -> Bool {
   identical(after, before[if before.size == 8 { 1 } else { 0 }..] + [roti])
+}
+
+fn report_on(round: Size, guided: [Roti], freehand: [Roti], strengths: Strengths) -> Report {
+  require guided.size == stack_size
+
+  Report {
+    round,
+    last_roti: guided[stack_size - 1].number,
+    verdicts: verdicts_on(parts_of(guided), parts_of(freehand), strengths),
+    average: average_score(guided) else panic("a round has rotis"),
+    freehand_average: average_score(freehand) else panic("a guide comes from a full stack"),
+  }
 }
 
 // To the nearest point, or none for an empty stack.

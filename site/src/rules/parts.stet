@@ -1,9 +1,11 @@
 // Splits an edge's error into five parts, which add back up to it at every sample.
+import json { Json }
 import math { tau }
 import ./edge { Course, Edge, cut_depth, mean, sample_count, travel_to }
 import ./point { Point }
 
 pub type Part = oval | triangle | square | spiral | tremor
+pub Part is Json
 
 pub data Parts {
   // These three are waves with two, three and four crests, as `Course.wave_in` gives them. The

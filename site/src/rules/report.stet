@@ -1,20 +1,51 @@
 // Compares a round with the freehand stack, to say what the guide did to each habit.
+import json { Json }
 import ./habit { directed_parts, tendency_of }
 import ./parts { Part, Parts }
 import ./point { Point }
-import ./strength { Strength, Strengths, strongest }
+import ./score { Score }
+import ./strength { Strength, Strengths, first_strength, strongest }
 import ./vote { Heading, are_alike, heading_of }
 
 pub type Outcome = no_habit_left | still_there | overdone | turned
+pub Outcome is Json
 
 // What a round did to one freehand habit, and that habit's strength before and after it.
 pub data Verdict { key part: Part, outcome: Outcome, before: Strength, after: Strength }
+pub Verdict is Json
+
+// A report has its own figures, since the stacks that they came from move on.
+pub data Report {
+  key round: Size,
+  // The round was this roti and the seven before it.
+  last_roti: Size,
+  verdicts: List<Verdict>,
+  average: Score,
+  freehand_average: Score,
+}
+
+pub Report is Json
 
 // Each freehand habit gets one verdict, and no other fault gets any.
 pub fn verdicts_on(round: [Parts], freehand: [Parts], strengths: Strengths) -> List<Verdict> {
   directed_parts.filter_map(part => {
     habit = try tendency_of(freehand, part).habit
     verdict_on(part, habit, tendency_of(round, part).habit, strengths.of(part))
+  })
+}
+
+pub fn strengths_after(verdicts: [Verdict], strengths: Strengths) -> Strengths {
+  Strengths.by(
+    part => verdicts.first_where(verdict => verdict.part == part)?.after else strengths.of(part)
+  )
+}
+
+// A strength lasts while its fault stays a freehand habit.
+pub fn strengths_kept(freehand: [Parts], strengths: Strengths) -> Strengths {
+  Strengths.by(part => if tendency_of(freehand, part).habit is none {
+    first_strength
+  } else {
+    strengths.of(part)
   })
 }
 

@@ -1,4 +1,5 @@
 // How hard the guide bends against each habit.
+import json { Json }
 import ./parts { Part }
 
 pub const strongest = 200
@@ -13,6 +14,17 @@ pub data Strengths {
   triangle: Strength = first_strength,
   square: Strength = first_strength,
   spiral: Strength = first_strength,
+}
+
+pub Strengths is Json
+
+pub fn Strengths.by(strength_for: fn(Part) -> Strength) -> Strengths {
+  Strengths {
+    oval: strength_for(:oval),
+    triangle: strength_for(:triangle),
+    square: strength_for(:square),
+    spiral: strength_for(:spiral),
+  }
 }
 
 // A tremor is never a habit, so nothing moves its strength.
