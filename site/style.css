@@ -11,6 +11,7 @@
   --saffron: #f6bd4f;
   --chili: #ff8f73;
   --mint: #6fe0c0;
+  --chalk: #9be8ff;
   --font-heading: "Iowan Old Style", "Palatino Linotype", Palatino, Georgia, serif;
   --radius: 10px;
 }

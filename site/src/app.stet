@@ -27,7 +27,7 @@ action ask_to_start_over() {
 
   is_sure = await dialog.confirm(
     "Start over?",
-    detail: "Your rotis, your habit and your best score will be gone.",
+    detail: "Your rotis, your habit, your best score, and your rounds, strengths and reports will be gone.",
     accept: "Eat them all",
     decline: "Keep them",
     is_destructive: true,

@@ -22,8 +22,14 @@ pub fn open_with(hands: [Hand]) -> BrowserTab {
   var saved = Kitchen()
   for hand in hands { _ = saved.add(judge(hand.stroke()).edge, none) }
 
+  open_kitchen(saved)
+}
+
+pub fn open_kitchen(kitchen: Kitchen) -> BrowserTab { open_saved(json.encode(kitchen)) }
+
+pub fn open_saved(saved: Str) -> BrowserTab {
   tab = open_page()
-  tab.store(:local, "kitchen", json.encode(saved))
+  tab.store(:local, "kitchen", saved)
   tab.reload()
   tab
 }
@@ -47,6 +53,8 @@ pub fn roll(tab: BrowserTab, hand: Hand, steps: Int = 36) {
 
 pub fn caption(tab: BrowserTab) -> Text { tab.texts(css(".caption")).join("") }
 
+pub fn round_line(tab: BrowserTab) -> Text { tab.texts(css("#round")).join("") }
+
 pub fn color_on_board(tab: BrowserTab, point: Point) -> TestColor {
   scale = pixel_scale(tab)
   tab.color_at(board, point.x * scale, point.y * scale)
@@ -69,4 +77,13 @@ pub fn color_on_griddle(tab: BrowserTab, griddle: Str, degrees: F64, radii: F64)
 pub fn dough_reaches(tab: BrowserTab, griddle: Str, degrees: F64, radii: F64) -> Bool {
   color = color_on_griddle(tab, griddle, degrees, radii)
   color.r > color.b + 25
+}
+
+pub fn color_on_guide(tab: BrowserTab, degrees: F64, radii: F64) -> TestColor {
+  point = (polar(degrees.to_radians(), 30_000.0 * radii) + 50_000.0) * pixel_scale(tab)
+  tab.color_at(css("#guide"), point.x, point.y)
+}
+
+pub fn has_guide_at(tab: BrowserTab, degrees: F64, radii: F64) -> Bool {
+  color_on_guide(tab, degrees, radii).a == 255
 }

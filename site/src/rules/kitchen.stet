@@ -50,6 +50,12 @@ pub fn Kitchen.guide(self) -> Guide? {
 // The number of the round that's being played, or will be next.
 pub fn Kitchen.round(self) -> Size { (@reports.last()?.round else 0) + 1 }
 
+// The number of the round that the latest roti finished, if it finished one.
+pub fn Kitchen.round_just_over(self) -> Size? {
+  report = try @reports.last()
+  if report.last_roti == @made { report.round } else { none }
+}
+
 pub data GuideHasChanged {}
 
 // `drawn_with` is the guide that the player saw, or none for a freehand roti. Another tab may have

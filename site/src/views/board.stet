@@ -1,4 +1,4 @@
-// The board that the player draws on, and the line of words below it.
+// The board that the player draws on, and the words below it.
 import browser
 import ../game
 import ../paint/bread { Loaf }
@@ -11,6 +11,7 @@ import ../rules/stroke { Spot, board_width, farthest }
 import ../serving
 import ../words { advice_for, name_of }
 import ./painting { Painting }
+import ./round { Round }
 
 const board_pixels = 1400
 
@@ -108,6 +109,7 @@ pub view Board() {
         }
       }
     </p>
+    <Round/>
   </section>
 }
 

@@ -39,9 +39,11 @@ li {
 .pips { display: flex; gap: 3px }
 .pips i { width: 0.6rem; height: 0.6rem; border-radius: 50%; background: var(--line) }
 .pips .agrees { background: currentColor }
-.tally, .how { font-size: 0.82rem }
+.tally, li p { font-size: 0.82rem }
 .habit { color: var(--saffron) }
-.how { grid-column: 1 / -1; color: var(--cream) }
+li p { grid-column: 1 / -1; display: flex; flex-wrap: wrap; justify-content: space-between; gap: 0 0.6rem }
+.how { color: var(--cream) }
+.strength { color: var(--chalk) }
 
 @container (max-width: 32rem) {
   .habits { grid-template-columns: minmax(0, 1fr) }

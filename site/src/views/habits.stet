@@ -79,7 +79,7 @@ pub view Habits() {
     </ul>
     <p class="advice">
       if game.is_guided {
-        "You’re still scored against a true circle, so tracing the guide slowly won’t help."
+        "You’re still scored against a true circle, so tracing the guide slowly won’t help. A strength is how much of a habit the guide bends against."
       } else {
         "A fault is a habit if it points the same way in {votes_needed(:oval)} of your last {stack_size} freehand rotis, or {votes_needed(:spiral)} for a spiral."
       }
@@ -97,7 +97,10 @@ view Finding(tendency: Tendency) {
       if @tries > 1 { "{tendency.votes} of {@tries} alike" }
     </span>
     if tendency.habit is some(pull) {
-      <span class="how">{describe_pull(tendency.part, pull)}</span>
+      <p>
+        <span class="how">{describe_pull(tendency.part, pull)}</span>
+        <span class="strength">"Strength {pantry.contents.strengths.of(tendency.part)}%"</span>
+      </p>
     }
   </li>
 }

@@ -1,9 +1,9 @@
 import test_tabs { BrowserTab, TestColor, css }
 import ../player {
-  color_on_griddle, dough_reaches, drag_along, pixel_scale, open_page, open_with, roll,
+  color_on_griddle, color_on_guide, dough_reaches, drag_along, has_guide_at, open_page, open_with,
+  roll,
 }
 import ../rules/hand { Hand, Wave, wavy }
-import ../rules/point { Point, polar }
 
 with test_tabs
 
@@ -38,15 +38,6 @@ test "a habit is dropped when too few of the latest rotis have it" {
   expect tab.texts(css(".how")) == ["winds outward by 10.0%"]
   roll(tab, Hand {}, steps: 12)
   expect title_of(tab) == "No habit so far. Keep rolling." and tab.count(css(".how")) == 0
-}
-
-fn color_on_guide(tab: BrowserTab, degrees: F64, radii: F64) -> TestColor {
-  point = (polar(degrees.to_radians(), 30_000.0 * radii) + 50_000.0) * pixel_scale(tab)
-  tab.color_at(css("#guide"), point.x, point.y)
-}
-
-fn has_guide_at(tab: BrowserTab, degrees: F64, radii: F64) -> Bool {
-  color_on_guide(tab, degrees, radii).a == 255
 }
 
 test "the guide is bent against the habit, and starts where the player does" {

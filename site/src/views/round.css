@@ -1,0 +1,3 @@
+#round { text-align: center }
+strong { color: var(--saffron) }
+.at-stake { color: var(--chili) }

@@ -1,0 +1,105 @@
+import test_tabs { BrowserTab, css }
+import ../player {
+  drag_along, has_guide_at, open_kitchen, open_page, open_saved, open_with, roll, round_line,
+}
+import ../rules/hand { Hand, lumpy }
+import ../rules/kitchen { kitchen_of, roll_guided, saved_before_rounds }
+
+with test_tabs
+
+// Opens the page, with the guide on, for a player who has rolled this many with it.
+fn open_after(count: Int) -> BrowserTab {
+  var kitchen = kitchen_of(lumpy(0.06))
+  roll_guided(edit kitchen, count, lumpy(0.03))
+  tab = open_kitchen(kitchen)
+  tab.click("Try the bent guide")
+  tab
+}
+
+test "there's no round until there's a guide" {
+  tab = open_with(List.filled(7, lumpy(0.06)))
+  expect round_line(tab) == "" and tab.count(css(".strength")) == 0
+  roll(tab, lumpy(0.06), steps: 24)
+  expect round_line(tab) == "Round 1 is at 0 of 8."
+  expect tab.texts(css(".strength")) == ["Strength 100%"]
+}
+
+test "the eighth roti ends the round, and the next starts at once with the new guide" {
+  tab = open_after(7)
+  expect round_line(tab) == "Round 1 is at 7 of 8."
+  expect has_guide_at(tab, 30.0, 0.94) and not has_guide_at(tab, 30.0, 0.91)
+  roll(tab, lumpy(0.03))
+  expect round_line(tab) == "Round 1 is over. Round 2 is at 0 of 8."
+  expect tab.texts(css(".strength")) == ["Strength 150%"] and tab.count(css(".roti")) == 8
+  expect has_guide_at(tab, 30.0, 0.91) and not has_guide_at(tab, 30.0, 0.94)
+  roll(tab, Hand {}, steps: 12)
+  expect round_line(tab) == "Round 2 is at 1 of 8." and tab.texts(css(".roti")) == ["100"]
+}
+
+test "a round survives a refusal, a reload and the guide's being off, but not a freehand roti" {
+  warning = "Round 1 is at 3 of 8. A freehand roti will end it, with no report."
+  tab = open_after(3)
+  roll(tab, Hand { sweep: 270.0 }, steps: 9)
+  tab.click("Back to freehand")
+  roll(tab, Hand { sweep: 270.0 }, steps: 9)
+  tab.reload()
+  expect round_line(tab) == warning
+  tab.click("Try the bent guide")
+  expect round_line(tab) == "Round 1 is at 3 of 8."
+  tab.click("Back to freehand")
+  expect round_line(tab) == warning
+  roll(tab, lumpy(0.06), steps: 24)
+  expect round_line(tab) == "Round 1 is at 0 of 8."
+  tab.click("Try the bent guide")
+  roll(tab, Hand {}, steps: 12)
+  expect round_line(tab) == "Round 1 is at 1 of 8." and tab.texts(css(".roti")) == ["100"]
+}
+
+test "two tabs that are drawn on at once share a round, and no stroke has two guides" {
+  set_time_limit(120s)
+  (count, line) = each(
+    (5, "Round 1 is at 7 of 8."),
+    (6, "Round 1 is over. Round 2 is at 0 of 8."),
+    // Here the other tab ends the round, and bends the guide under this one's stroke.
+    (7, "Round 1 is over. Round 2 is at 0 of 8."),
+  )
+  (first, second) = (open_after(count), open_page())
+  second.click("Try the bent guide")
+  drag_along(first, Hand { steps: 12 }.points())
+  roll(second, lumpy(0.03), steps: 24)
+  first.pointer_up()
+  expect round_line(first) == line and round_line(second) == line
+  expect second.texts(css(".roti")).has("100") == (count < 7)
+}
+
+test "what was saved before there were rounds still opens, and its guided rotis are in none" {
+  tab = open_saved(saved_before_rounds())
+  expect tab.texts(css(".roti")) == List<Text>.filled(8, "79")
+  expect round_line(tab) == "Round 1 is at 0 of 8."
+  expect tab.texts(css(".strength")) == ["Strength 100%"]
+  tab.click("Try the bent guide")
+  expect tab.texts(css(".roti")) == List<Text>.filled(5, "89")
+  expect tab.texts(css(".figures span")) == ["Average 89", "Freehand 79", "Best ever 89"]
+}
+
+test "the board, the round, the score and the breads fit a laptop's window" {
+  tab = open_after(each(7, 8))
+  tab.resize(1366, 768)
+  tab.click("Back to freehand")
+  tab.reload()
+  for part in [".board", ".caption", "#round", ".verdict", ".breads"] {
+    box = tab.bounding_box(css(part))
+    expect box.y >= 0.0 and box.y + box.height <= 768.0
+  }
+}
+
+test "on a phone, the end of a round and the warning are in sight with the board" {
+  tab = open_after(each(7, 8))
+  (width, height) = each((320, 568), (844, 390))
+  tab.resize(width, height)
+  tab.click("Back to freehand")
+  for part in [".board", "#round"] {
+    box = tab.bounding_box(css(part))
+    expect box.y >= -1.0 and box.y + box.height <= F64(height)
+  }
+}
