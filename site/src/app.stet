@@ -6,6 +6,7 @@ import ./rules/kitchen { Kitchen }
 import ./views/board { Board }
 import ./views/breads { Breads }
 import ./views/habits { Habits }
+import ./views/progress { Progress }
 import ./views/stack { Stack }
 import ./views/verdict { Verdict }
 
@@ -49,7 +50,7 @@ view Page() {
       }
     </header>
     <Board/>
-    <div class="counter"><Verdict/><Breads/><Stack/><Habits/></div>
+    <div class="counter"><Verdict/><Breads/><Stack/><Habits/><Progress/></div>
     <dialog.ConfirmDialog/>
   </main>
 }

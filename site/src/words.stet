@@ -3,6 +3,7 @@ import ./rules/habit { pull_of }
 import ./rules/lap { Refusal }
 import ./rules/parts { Part, Parts, size_of }
 import ./rules/point { Point }
+import ./rules/report { Outcome, Verdict }
 import ./rules/score { Score }
 
 pub table advice_for(refusal: Refusal) -> Str {
@@ -40,6 +41,25 @@ pub table meaning_of(part: Part) -> Str {
   :square   => "four lumps"
   :spiral   => "won’t close"
   :tremor   => "fine shake"
+}
+
+pub table title_of(outcome: Outcome) -> Str {
+  :no_habit_left => "No habit left"
+  :still_there   => "Still there"
+  :overdone      => "Overdone"
+  :turned        => "Turned"
+}
+
+pub table advice_after(outcome: Outcome) -> Str {
+  :no_habit_left => "It no longer points one way. Keep aiming just as you did."
+  :still_there   => "Your habit showed through. Keep your speed, and follow the guide’s bend further."
+  :overdone      => "You went wrong the opposite way. Ease off, and add no cure of your own."
+  :turned        => "It moved around the loop. Start at the dot, and hold your hand as you do freehand."
+}
+
+pub fn describe_strengths(verdict: Verdict) -> Text {
+  if verdict.after == verdict.before { return "Strength stays at {verdict.after}%" }
+  "Strength {verdict.before}% to {verdict.after}%"
 }
 
 // What one part did to one roti, such as "stretched 6.0% toward 4 and 10 o’clock".

@@ -2,12 +2,15 @@
 import ../game
 import ../pantry
 import ../rules/vote { stack_size }
+import ./progress { go_to_newest_report }
 
 pub view Round() {
   <p id="round" role="status">
     if pantry.has_habit {
       if pantry.contents.round_just_over() is some(round) {
         <strong>"Round {round} is over. "</strong>
+        <button class="link" on.click={go_to_newest_report()}>"Read its report"</button>
+        ". "
       }
       "Round {pantry.contents.round()} is at {pantry.contents.rolled} of {stack_size}."
       if pantry.contents.rolled > 0 and not game.is_guided {

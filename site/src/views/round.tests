@@ -29,7 +29,7 @@ test "the eighth roti ends the round, and the next starts at once with the new g
   expect round_line(tab) == "Round 1 is at 7 of 8."
   expect has_guide_at(tab, 30.0, 0.94) and not has_guide_at(tab, 30.0, 0.91)
   roll(tab, lumpy(0.03))
-  expect round_line(tab) == "Round 1 is over. Round 2 is at 0 of 8."
+  expect round_line(tab) == "Round 1 is over. Read its report. Round 2 is at 0 of 8."
   expect tab.texts(css(".strength")) == ["Strength 150%"] and tab.count(css(".roti")) == 8
   expect has_guide_at(tab, 30.0, 0.91) and not has_guide_at(tab, 30.0, 0.94)
   roll(tab, Hand {}, steps: 12)
@@ -59,9 +59,9 @@ test "two tabs that are drawn on at once share a round, and no stroke has two gu
   set_time_limit(120s)
   (count, line) = each(
     (5, "Round 1 is at 7 of 8."),
-    (6, "Round 1 is over. Round 2 is at 0 of 8."),
+    (6, "Round 1 is over. Read its report. Round 2 is at 0 of 8."),
     // Here the other tab ends the round, and bends the guide under this one's stroke.
-    (7, "Round 1 is over. Round 2 is at 0 of 8."),
+    (7, "Round 1 is over. Read its report. Round 2 is at 0 of 8."),
   )
   (first, second) = (open_after(count), open_page())
   second.click("Try the bent guide")

@@ -1,0 +1,59 @@
+// The reports of the latest rounds.
+import widgets/tabs
+import ../pantry
+import ../rules/report { Report }
+import ../words { advice_after, describe_strengths, name_of, title_of }
+
+live reports = pantry.contents.reports
+
+// With none chosen, the newest is shown.
+var chosen: Size? = none
+
+live shown = @reports.first_where(report => report.round == @chosen) else @reports.last()
+
+task turn_to_each_new_report {
+  restart on @reports
+
+  @chosen = none
+}
+
+pub fn go_to_newest_report() {
+  @chosen = none
+  Window.focus("progress")
+  Window.scroll_into_view("progress")
+}
+
+pub view Progress() {
+  if @shown is some(shown) {
+    <section id="progress" aria-labelledby="progress-title" tabindex="-1">
+      <h2 id="progress-title">"Your rounds"</h2>
+      <tabs.Tabs
+        id="reports"
+        aria-label="Rounds"
+        items={@reports}
+        selected={shown}
+        on.select={@chosen = value.round}
+      >
+        view label(report) { "Round {report.round}" }
+      </tabs.Tabs>
+      <tabs.Panel id="reports"><ReportCard report={shown}/></tabs.Panel>
+    </section>
+  }
+}
+
+view ReportCard(report: Report) {
+  <article class="report">
+    <h3>
+      "Round {report.round} averaged {report.average}, beside {report.freehand_average} freehand"
+    </h3>
+    <ul>
+      for verdict in report.verdicts {
+        <li>
+          <b>"{name_of(verdict.part)}: {title_of(verdict.outcome)}"</b>
+          <span class="change">{describe_strengths(verdict)}</span>
+          <p>{advice_after(verdict.outcome)}</p>
+        </li>
+      }
+    </ul>
+  </article>
+}
