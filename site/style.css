@@ -46,7 +46,7 @@ html, body { background: var(--cloth) }
 }
 
 .kitchen > header button { flex: none }
-button:not(.ghost, .plain, .primary, .danger) { background: var(--line) }
+button:not(.ghost, .link, .plain, .primary, .danger) { background: var(--line) }
 .kitchen dialog { background: var(--panel) }
 
 h1, h2, p { margin: 0 }

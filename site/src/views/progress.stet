@@ -3,6 +3,7 @@ import widgets/tabs
 import ../pantry
 import ../rules/report { Report }
 import ../words { advice_after, describe_strengths, name_of, title_of }
+import ./chart { Chart }
 
 live reports = pantry.contents.reports
 
@@ -26,7 +27,11 @@ pub fn go_to_newest_report() {
 pub view Progress() {
   if @shown is some(shown) {
     <section id="progress" aria-labelledby="progress-title" tabindex="-1">
-      <h2 id="progress-title">"Your rounds"</h2>
+      <header>
+        <h2 id="progress-title">"Your rounds"</h2>
+        <small>"Choose a round to read its report."</small>
+      </header>
+      <Chart reports={@reports}/>
       <tabs.Tabs
         id="reports"
         aria-label="Rounds"
@@ -34,11 +39,20 @@ pub view Progress() {
         selected={shown}
         on.select={@chosen = value.round}
       >
-        view label(report) { "Round {report.round}" }
+        view label(report) { <Figures report={report}/> }
       </tabs.Tabs>
       <tabs.Panel id="reports"><ReportCard report={shown}/></tabs.Panel>
     </section>
   }
+}
+
+// Each tab lies under its round's column of the chart.
+view Figures(report: Report) {
+  <span class="number">
+    <span class="word">"Round "</span> "{report.round}" <span class="sr-only">" averaged "</span>
+  </span>
+  <b class="guided">"{report.average}" <span class="sr-only">" with the guide, "</span></b>
+  <span class="freehand">"{report.freehand_average}" <span class="sr-only">" freehand"</span></span>
 }
 
 view ReportCard(report: Report) {

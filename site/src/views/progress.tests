@@ -2,6 +2,7 @@ import test_tabs { BrowserTab, css, role }
 import ../player { open_kitchen, roll, round_line }
 import ../rules/hand { Hand, lumpy }
 import ../rules/kitchen { Kitchen, kitchen_of, roll_freehand, roll_guided }
+import ../rules/point { mix }
 
 with test_tabs
 
@@ -95,7 +96,8 @@ test "a report stays as it was when the habit goes" {
 test "the last ten reports are kept, until the player starts over" {
   set_time_limit(120s)
   tab = open_kitchen(after_rounds([lumpy(0.03)] + List.filled(10, Hand {})))
-  expect tab.texts(role(:tab)) == List.filled_by(10, i => "Round {i + 2}")
+  expect tab.texts(role(:tab))
+    == List.filled_by(10, i => "Round {i + 2} averaged 100 with the guide, 79 freehand")
   tab.click("Start over")
   expect tab.has_text(css("dialog"), "your rounds, strengths and reports will be gone.")
   tab.click("Eat them all")
@@ -103,4 +105,48 @@ test "the last ten reports are kept, until the player starts over" {
   for _ in 0..8 { roll(tab, lumpy(0.06), steps: 12) }
   expect round_line(tab) == "Round 1 is at 0 of 8." and tab.count(css("#progress")) == 0
   expect tab.texts(css(".strength")) == ["Strength 100%"]
+}
+
+// The scores that one series' dots stand for, by their height between the chart's two levels.
+fn charted(tab: BrowserTab, series: Str) -> List<Int> {
+  [top, bottom] = tab.bounding_boxes(css("#chart .level")).map(box => box.y + box.height / 2.0)
+    else panic("there are two levels")
+  floor = tab.texts(css("#chart text"))[1].to_float() else panic("a level is a number")
+  tab.bounding_boxes(css("#chart .{series} circle")).map(box => {
+    share = (box.y + box.height / 2.0 - top) / (bottom - top)
+    mix(100.0, floor, share).round().to_int_clamped()
+  })
+}
+
+test "the chart has both averages of each round, oldest first, over a tab with the figures" {
+  var kitchen = after_rounds([lumpy(0.03), lumpy(0.015)])
+  roll_freehand(edit kitchen, 8, lumpy(0.1))
+  roll_guided(edit kitchen, 8, Hand {})
+  tab = open_kitchen(kitchen)
+  expect charted(tab, "guided") == [89, 95, 100] and charted(tab, "freehand") == [79, 79, 65]
+  expect tab.texts(role(:tab)) == [
+    "Round 1 averaged 89 with the guide, 79 freehand",
+    "Round 2 averaged 95 with the guide, 79 freehand",
+    "Round 3 averaged 100 with the guide, 65 freehand",
+  ]
+  columns = tab.bounding_boxes(role(:tab))
+  for i, dot in tab.bounding_boxes(css("#chart .guided circle")) {
+    expect (dot.x + dot.width / 2.0).is_near(columns[i].x + columns[i].width / 2.0, 1.0)
+  }
+}
+
+test "a lone round is charted, at either end of the scale" {
+  (freehand, guided, scores) = each((0.008, 0.0, [97, 100]), (0.06, 0.3, [79, 0]))
+  var kitchen = kitchen_of(lumpy(freehand))
+  roll_guided(edit kitchen, 8, lumpy(guided))
+  tab = open_kitchen(kitchen)
+  expect charted(tab, "freehand") + charted(tab, "guided") == scores
+}
+
+test "ten rounds fit a small phone, and nothing that a person presses there breaks the page" {
+  set_time_limit(120s)
+  tab = open_kitchen(after_rounds(List.filled(11, Hand {})))
+  tab.resize(320, 568)
+  expect not tab.overflows_horizontally(css("html, [role=tablist], [role=tab]"))
+  tab.run_random_steps(25)
 }

@@ -1,3 +1,4 @@
 #round { text-align: center }
+span { white-space: nowrap }
 strong { color: var(--saffron) }
 .at-stake { color: var(--chili) }

@@ -12,7 +12,7 @@ pub view Round() {
         <button class="link" on.click={go_to_newest_report()}>"Read its report"</button>
         ". "
       }
-      "Round {pantry.contents.round()} is at {pantry.contents.rolled} of {stack_size}."
+      <span>"Round {pantry.contents.round()} is at {pantry.contents.rolled} of {stack_size}."</span>
       if pantry.contents.rolled > 0 and not game.is_guided {
         <strong class="at-stake">" A freehand roti will end it, with no report."</strong>
       }
