@@ -26,6 +26,9 @@
   pointer-events: none;
 }
 
+/* This fits inside a guide that dips to half the radius. */
+.compact { max-width: 24cqw; line-height: 1 }
+
 .invitation small { display: block; font-size: 0.5em; color: inherit; opacity: 0.85 }
 
 .caption { min-height: 1.6em; margin-top: 1rem; text-align: center; color: var(--faded) }

@@ -114,7 +114,7 @@ pub view Board() {
 }
 
 view Invitation() {
-  <p class="invitation">
+  <p class="invitation" class.compact={game.is_guided}>
     if game.is_guided {
       "Start at the dot" <small>"and keep your usual speed"</small>
     } else {

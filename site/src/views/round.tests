@@ -72,6 +72,17 @@ test "two tabs that are drawn on at once share a round, and no stroke has two gu
   expect second.texts(css(".roti")).has("100") == (count < 7)
 }
 
+test "the strongest guide is wholly on the board, and clear of the words in its middle" {
+  var kitchen = kitchen_of(Hand { stretch: 1.6 })
+  roll_guided(edit kitchen, 8, Hand { stretch: 1.6 })
+  tab = open_kitchen(kitchen)
+  tab.click("Try the bent guide")
+  expect tab.texts(css(".strength")) == ["Strength 200%"]
+  expect has_guide_at(tab, 0.0, 0.5) and has_guide_at(tab, 180.0, 0.5)
+  expect has_guide_at(tab, 90.0, 1.35) and has_guide_at(tab, -90.0, 1.35)
+  expect tab.bounding_box(css(".invitation")).width < 0.28 * tab.bounding_box(css(".board")).width
+}
+
 test "what was saved before there were rounds still opens, and its guided rotis are in none" {
   tab = open_saved(saved_before_rounds())
   expect tab.texts(css(".roti")) == List<Text>.filled(8, "79")
