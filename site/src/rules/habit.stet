@@ -168,29 +168,40 @@ pub fn guide_of(tendencies: [Tendency], course: Course, strengths: Strengths) ->
   Guide { course, errors: guide_errors(tendencies, course, strengths) }
 }
 
-// The guide goes in wherever the habits go out, and by as much as their strengths say.
+// The guide goes in wherever the habits go out, and by as much as their strengths say. If any of it
+// would be too wide, the whole of it is shrunk evenly.
 pub fn guide_errors(tendencies: [Tendency], course: Course, strengths: Strengths) -> List<F64> {
-  spec habits = habitual_errors(tendencies, course, strengths)
+  spec shape = habitual_errors(tendencies, course, strengths)
+  spec widest = peak_of(shape)
   claim result.size == sample_count
-  claim if habits.all(error => error.abs() <= 0.5) {
-    every i, error in habits { result[i] == -error }
+  claim every i, error in shape {
+    identical(result[i], if widest <= 0.5 { -error } else { -error / widest * 0.5 })
   }
 
   // No habit and no strength can bend it off the board.
   claim result.all(error => error.is_nan() or error.abs() <= 0.5)
 
-  within_reach(scaled(habitual_errors(tendencies, course, strengths), -1.0))
+  habits = habitual_errors(tendencies, course, strengths)
+  peak = peak_of(habits)
+  habits.map(error => within_reach(-error, peak))
 }
 
-// Shrinks the whole of a bend evenly, if any of it is too wide.
-fn within_reach(bend: [F64]) -> List<F64> {
+fn within_reach(bend: F64, peak: F64) -> F64 {
+  claim if bend.abs() <= peak { result.is_nan() or result.abs() <= 0.5 }
+
+  if peak <= widest_bend { bend } else { bend / peak * widest_bend }
+}
+
+fn peak_of(errors: [F64]) -> F64 {
+  claim errors.all(error => error.is_nan() or error.abs() <= result)
+  claim result == 0.0 or errors.any(error => error.abs() == result)
+
   var peak = 0.0
-  for error in bend {
+  for error in errors {
     if error.abs() > peak { peak = error.abs() }
   }
 
-  if peak <= widest_bend { return bend }
-  bend.map(error => error / peak * widest_bend)
+  peak
 }
 
 // A fault that's no habit could be left out, however large it is and however many votes it has.

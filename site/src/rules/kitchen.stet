@@ -1,8 +1,8 @@
 // What's kept between visits: the latest rotis, the best score, and what the rounds have found.
 import json { Json }
 import ./edge { Edge }
-import ./habit { Guide, guide_of, has_any_habit, tendencies_of, usual_course }
-import ./parts { Parts, split }
+import ./habit { Guide, guide_of, has_any_habit, tendencies_of, tendency_of, usual_course }
+import ./parts { Part, Parts, split }
 import ./report { Report, strengths_after, strengths_kept, verdicts_on }
 import ./score { Score, score_of }
 import ./strength { Strengths }
@@ -30,8 +30,16 @@ pub type Kitchen {
 }
   claim @freehand.size <= stack_size and @guided.size <= stack_size
   claim @freehand.all(roti => not roti.is_guided) and @guided.all(roti => roti.is_guided)
-  claim @rolled == 0 or @guided.size == @rolled
   claim @reports.size <= reports_kept
+  // A round that's under way has the guided stack to itself, and its rotis are the very latest.
+  claim @rolled == 0 or @guided.size == @rolled
+  claim every i in 0..@rolled { @guided[i].number == @made - @rolled + 1 + i }
+  // No roti is in two reports, or in a report and the round that's under way.
+  // allow(slow-guard): there are at most ten.
+  claim every later in 0..@reports.size {
+    every earlier in 0..later { @reports[earlier].last_roti + 8 <= @reports[later].last_roti }
+  }
+  claim @reports.all(report => report.last_roti + @rolled <= @made)
 
 pub Kitchen is Json
 
@@ -84,6 +92,34 @@ pub fn Kitchen.add(edit self, edge: Edge, drawn_with: Guide?) -> Roti {
 
   claim if drawn_with is none { @rolled == 0 }
 
+  // The guide holds still for as long as a round goes on, so all of its rotis have the same one.
+  claim if @rolled > 0 {
+    identical(@freehand, old @freehand) and @strengths == old @strengths
+  }
+
+  // Only a round's eighth roti brings a report, and none that's kept is ever changed.
+  spec ends_round = drawn_with is not none and old @rolled == 7
+  claim if succeeds and ends_round {
+    is_reported(old self, self) and @round() == (old self).round() + 1
+  } else {
+    identical(@reports, old @reports)
+  }
+
+  // A guided roti changes a strength only as a round ends, for a fault that's a habit in it.
+  claim if drawn_with is not none {
+    every part: Part {
+      @strengths.of(part) == (old @strengths).of(part) or (ends_round and has_habit(@guided, part))
+    }
+  }
+
+  // A strength lasts while its fault stays a freehand habit, and no longer.
+  claim if drawn_with is none {
+    every part: Part {
+      @strengths.of(part)
+        == if has_habit(@freehand, part) { (old @strengths).of(part) } else { 100 }
+    }
+  }
+
   is_guided = drawn_with is not none
   if is_guided and drawn_with != @guide() { fail GuideHasChanged {} }
   round = @round()
@@ -118,6 +154,23 @@ fn push_keeping<T>(edit items: List<T>, take item: T, most: Int) {
 // The new roti goes on top, and only a full stack loses one, from the bottom.
 spec fn is_topped(before: [Roti], roti: Roti, after: [Roti]) -> Bool {
   identical(after, before[if before.size == 8 { 1 } else { 0 }..] + [roti])
+}
+
+spec fn has_habit(stack: [Roti], part: Part) -> Bool {
+  tendency_of(parts_of(stack), part).habit is not none
+}
+
+// There's one new report, which is about the eight guided rotis, and the strengths are as it says.
+// Only the oldest of ten makes way for it.
+spec fn is_reported(was: Kitchen, now: Kitchen) -> Bool {
+  report = now.reports.last() else return false
+  identical(now.reports, was.reports[if was.reports.size == 10 { 1 } else { 0 }..] + [report])
+    and now.guided.size == 8
+    and (every i, roti in now.guided { roti.number == report.last_roti - 7 + i })
+    and report.average == average_score(now.guided)
+    and report.freehand_average == average_score(now.freehand)
+    and report.verdicts == verdicts_on(parts_of(now.guided), parts_of(now.freehand), was.strengths)
+    and report.verdicts.all(verdict => now.strengths.of(verdict.part) == verdict.after)
 }
 
 fn report_on(round: Size, guided: [Roti], freehand: [Roti], strengths: Strengths) -> Report {

@@ -28,6 +28,17 @@ pub Report is Json
 
 // Each freehand habit gets one verdict, and no other fault gets any.
 pub fn verdicts_on(round: [Parts], freehand: [Parts], strengths: Strengths) -> List<Verdict> {
+  claim every part: Part {
+    is_habit = part != :tremor and tendency_of(freehand, part).habit is not none
+    result.count(verdict => verdict.part == part) == if is_habit { 1 } else { 0 }
+  }
+
+  claim every verdict in result {
+    part = verdict.part
+    tendency_of(freehand, part).habit is some(habit)
+      and verdict == verdict_on(part, habit, tendency_of(round, part).habit, strengths.of(part))
+  }
+
   directed_parts.filter_map(part => {
     habit = try tendency_of(freehand, part).habit
     verdict_on(part, habit, tendency_of(round, part).habit, strengths.of(part))
