@@ -52,7 +52,7 @@ pub table title_of(outcome: Outcome) -> Str {
 
 pub table advice_after(outcome: Outcome) -> Str {
   :no_habit_left => "It no longer points one way. Keep aiming just as you did."
-  :still_there   => "Your habit showed through. Keep your speed, and follow the guide’s bend further."
+  :still_there   => "Your habit showed through. Aim right at the guide’s bends, at your usual speed."
   :overdone      => "You went wrong the opposite way. Ease off, and add no cure of your own."
   :turned        => "It moved around the loop. Start at the dot, and hold your hand as you do freehand."
 }

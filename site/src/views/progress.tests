@@ -48,7 +48,7 @@ test "each report can be read by keyboard, and each verdict has its own advice" 
   ]))
   tab.press_in("Try the bent guide", "tab")
   for (key, heading, change, advice) in [
-    ("home", "Triangle: Still there", "Strength 100% to 150%", "follow the guide’s bend further"),
+    ("home", "Triangle: Still there", "Strength 100% to 150%", "Aim right at the guide’s bends"),
     ("right", "Triangle: Overdone", "Strength 150% to 50%", "Ease off"),
     ("right", "Triangle: Turned", "Strength stays at 50%", "Start at the dot"),
     ("end", "Triangle: No habit left", "Strength stays at 50%", "Keep aiming"),
