@@ -103,6 +103,7 @@ test "the last ten reports are kept, until the player starts over" {
   tab.click("Eat them all")
   expect tab.count(css("#progress")) == 0
   for _ in 0..8 { roll(tab, lumpy(0.06), steps: 12) }
+  tab.click("Try the bent guide")
   expect round_line(tab) == "Round 1 is at 0 of 8." and tab.count(css("#progress")) == 0
   expect tab.texts(css(".strength")) == ["Strength 100%"]
 }

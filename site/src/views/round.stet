@@ -12,7 +12,11 @@ pub view Round() {
         <button class="link" on.click={go_to_newest_report()}>"Read its report"</button>
         ". "
       }
-      <span>"Round {pantry.contents.round()} is at {pantry.contents.rolled} of {stack_size}."</span>
+      if game.is_guided or pantry.contents.rolled > 0 {
+        <span>
+          "Round {pantry.contents.round()} is at {pantry.contents.rolled} of {stack_size}."
+        </span>
+      }
       if pantry.contents.rolled > 0 and not game.is_guided {
         <strong class="at-stake">" A freehand roti will end it, with no report."</strong>
       }

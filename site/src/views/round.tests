@@ -16,12 +16,19 @@ fn open_after(count: Int) -> BrowserTab {
   tab
 }
 
-test "there's no round until there's a guide" {
+test "there's no round until there's a guide, and no count of 0 unless that's on" {
   tab = open_with(List.filled(7, lumpy(0.06)))
   expect round_line(tab) == "" and tab.count(css(".strength")) == 0
   roll(tab, lumpy(0.06), steps: 24)
+  expect round_line(tab) == "" and tab.texts(css(".strength")) == ["Strength 100%"]
+  tab.click("Try the bent guide")
   expect round_line(tab) == "Round 1 is at 0 of 8."
-  expect tab.texts(css(".strength")) == ["Strength 100%"]
+}
+
+test "with the guide off, a round that's over is announced without the next one's count" {
+  tab = open_after(8)
+  tab.click("Back to freehand")
+  expect round_line(tab) == "Round 1 is over. Read its report."
 }
 
 test "the eighth roti ends the round, and the next starts at once with the new guide" {
@@ -49,8 +56,9 @@ test "a round survives a refusal, a reload and the guide's being off, but not a 
   tab.click("Back to freehand")
   expect round_line(tab) == warning
   roll(tab, lumpy(0.06), steps: 24)
-  expect round_line(tab) == "Round 1 is at 0 of 8."
+  expect round_line(tab) == ""
   tab.click("Try the bent guide")
+  expect round_line(tab) == "Round 1 is at 0 of 8."
   roll(tab, Hand {}, steps: 12)
   expect round_line(tab) == "Round 1 is at 1 of 8." and tab.texts(css(".roti")) == ["100"]
 }
@@ -86,9 +94,9 @@ test "the strongest guide is wholly on the board, and clear of the words in its 
 test "what was saved before there were rounds still opens, and its guided rotis are in none" {
   tab = open_saved(saved_before_rounds())
   expect tab.texts(css(".roti")) == List<Text>.filled(8, "79")
-  expect round_line(tab) == "Round 1 is at 0 of 8."
-  expect tab.texts(css(".strength")) == ["Strength 100%"]
+  expect round_line(tab) == "" and tab.texts(css(".strength")) == ["Strength 100%"]
   tab.click("Try the bent guide")
+  expect round_line(tab) == "Round 1 is at 0 of 8."
   expect tab.texts(css(".roti")) == List<Text>.filled(5, "89")
   expect tab.texts(css(".figures span")) == ["Average 89", "Freehand 79", "Best ever 89"]
 }
