@@ -41,9 +41,9 @@ li {
 .pips .agrees { background: currentColor }
 .tally, li p { font-size: 0.82rem }
 .habit { color: var(--saffron) }
-li p { grid-column: 1 / -1; display: flex; flex-wrap: wrap; gap: 0 0.6rem }
+li p { grid-column: 1 / -1; display: flex; align-items: baseline; gap: 0.6rem }
 .how { color: var(--cream) }
-.strength { margin-left: auto; color: var(--chalk) }
+.strength { flex: none; margin-left: auto; color: var(--chalk) }
 
 @container (max-width: 32rem) {
   .habits { grid-template-columns: minmax(0, 1fr) }

@@ -3,7 +3,7 @@ import ../player {
   color_on_griddle, color_on_guide, dough_reaches, drag_along, has_guide_at, open_page, open_with,
   roll,
 }
-import ../rules/hand { Hand, Wave, wavy }
+import ../rules/hand { Hand, Wave, lumpy, wavy }
 
 with test_tabs
 
@@ -143,4 +143,20 @@ test "until there's a habit, the tries are laid over each other with their wobbl
   tab = open_with(List.filled(5, wavy(2, 0.1)))
   expect color_on_griddle(tab, css("#portrait"), 0.0, 1.2).r > 100
   expect color_on_griddle(tab, css("#portrait"), 0.0, 0.8).r < 40
+}
+
+test "each strength is on a line with its own habit's description, however long that is" {
+  waves = wavy(2, 0.08, toward: -30.0).waves + lumpy(0.06).waves
+  tab = open_with(List.filled(8, Hand { waves }))
+  expect tab.texts(css(".how"))
+    == ["stretches 8.0% toward 2 and 8 o’clock", "bulges 6.0% at 4, 8 and 12 o’clock"]
+  for (width, height) in [(1366, 768), (390, 844), (320, 568)] {
+    tab.resize(width, height)
+    descriptions = tab.bounding_boxes(css(".how"))
+    for i, strength in tab.bounding_boxes(css(".strength")) {
+      expect strength.y.is_near(descriptions[i].y, 1.0) and strength.height < 20.0
+    }
+
+    expect not tab.overflows_horizontally(css("html, .habit"))
+  }
 }
