@@ -3,6 +3,7 @@ import json
 import ./edge { Course, Edge }
 import ./habit { Guide }
 import ./kitchen { Kitchen }
+import ./offer { Offer, add_with_offer }
 import ./parts { Part, plus, wave_along }
 import ./point { Point }
 import ./report { Outcome, Verdict }
@@ -117,4 +118,64 @@ test "any rotis, from two tabs, make the rounds and reports that a plain model d
     expect round.all(guide => guide is not none and guide == round[0])
     unused = report.last_roti
   }
+}
+
+type Act = roll(is_guided: Bool, count: Count, heights: [Height; 2]) | take_back | start_over
+type Tab = Int where 0 <= it <= 1
+type Acts = List<(Tab, Act)> where it.size <= 10
+
+// No two strokes are quite the same, so each has a mark of its own.
+data Drawn { mark: Int, heights: Lumps, is_guided: Bool }
+
+fn Drawn.edge(self) -> Edge { Edge { ..edge_with(@heights), miss: F64(@mark) / 1000.0 } }
+
+fn model_of(history: [Drawn]) -> Model {
+  var model = Model {}
+  for drawn in history {
+    if drawn.is_guided {
+      model.roll_guided(drawn.heights)
+    } else {
+      model.roll_freehand(drawn.heights)
+    }
+  }
+
+  model
+}
+
+// Neither tab hears of the other, so each keeps its offer for as long as it can.
+test "whatever two tabs take back, it's as if only the other rotis had been drawn" (acts: Acts) {
+  set_time_limit(120s)
+  var kitchen = Kitchen(), history = List<Drawn>(), marks = 0
+  var offers: List<(Offer, Int)?> = [none, none]
+  habit: Acts = [(0, :roll(false, 8, [:tall, :flipped]))]
+  for (tab, act) in habit + acts {
+    match act {
+      :roll(wants_guide, count, [a, b]) => for _ in 0..count {
+        guide = if wants_guide { kitchen.guide() } else { none }
+        heights = if guide is none { [a.freehand, b.freehand] } else { [a.guided, b.guided] }
+        marks += 1
+        drawn = Drawn { mark: marks, heights, is_guided: guide is not none }
+        (_, offer) = add_with_offer(edit kitchen, drawn.edge(), guide)
+        history.push(drawn)
+        expect (offer is none) == (drawn.is_guided and model_of(history).round.is_empty())
+        offers[tab] = offer.map(made => (made, marks))
+      }
+      :take_back => if offers[tab].take() is some((offer, mark)) {
+        if history.last()?.mark == mark {
+          offer.take_back(edit kitchen)
+          _ = history.pop()
+        } else {
+          expect offer.take_back(edit kitchen) fails _
+        }
+      }
+      :start_over => (kitchen, history) = (Kitchen(), [])
+    }
+  }
+
+  var replayed = Kitchen()
+  for drawn in history {
+    _ = replayed.add(drawn.edge(), if drawn.is_guided { replayed.guide() } else { none })
+  }
+
+  expect kitchen == replayed
 }
