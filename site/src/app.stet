@@ -21,7 +21,7 @@ claim never uses Kitchen.add except [game.end_stroke]
 claim before pantry.empty() { dialog.confirm returned true }
 
 // There's no other way to change what's saved.
-claim never uses Storage.set except [pantry.keep, pantry.empty]
+claim never uses Storage.set except [pantry.keep, pantry.take_back, pantry.empty]
 
 action ask_to_start_over() {
   skip if running

@@ -17,7 +17,7 @@ pub const middle = Circle { center: Point { x: 50_000.0, y: 50_000.0 }, radius: 
 
 const demonstration_time = 1400ms
 
-pub type Phase = waiting | rolling | refused(Refusal) | served
+pub type Phase = waiting | rolling | refused(Refusal) | served | taken_back
 
 pub var phase = Phase.waiting
 pub var spots: List<Spot> = []
@@ -140,6 +140,12 @@ task drop_stroke_with_guide {
   restart on pantry.guide
 
   if @is_guided { cancel_stroke() }
+}
+
+pub fn take_back() {
+  if not pantry.take_back() { return }
+  set_guided(@is_guided and pantry.has_habit)
+  @phase = :taken_back
 }
 
 pub fn start_over() {

@@ -3,8 +3,14 @@ import storage
 import ./rules/edge { Edge }
 import ./rules/habit { Guide, guide_of, has_any_habit, tendencies_of, usual_course }
 import ./rules/kitchen { Kitchen, Roti, parts_of }
+import ./rules/offer { KitchenHasChanged, Offer, add_with_offer }
 
-live saved = storage.slot("kitchen", Kitchen())
+// This isn't saved, so only the tab that drew a roti can take it back.
+var offer: Offer? = none
+
+pub live can_take_back = @offer is not none
+
+live saved = storage.slot("kitchen", Kitchen(), on.outside_change: @offer = none)
 
 pub live contents = @saved.value
 
@@ -17,7 +23,19 @@ pub live course = usual_course(@freehand_parts)
 pub live guide = guide_of(@tendencies, @course, @contents.strengths)
 
 pub fn keep(edge: Edge, drawn_with: Guide?) -> Roti {
-  @saved.change(it => it.add(edge, drawn_with))
+  (roti, offered) = @saved.change(it => add_with_offer(edit it, edge, drawn_with))
+  @offer = offered
+  roti
 }
 
-pub fn empty() { @saved.set(Kitchen()) }
+// Returns false if the offer has ended, which this tab may only now find out.
+pub fn take_back() -> Bool {
+  offered = @offer.take() else return false
+  @saved.change(it => offered.take_back(edit it)) catch KitchenHasChanged(_) { return false }
+  true
+}
+
+pub fn empty() {
+  @offer = none
+  @saved.set(Kitchen())
+}

@@ -1,5 +1,5 @@
 /* The whole board has to fit in the window, since a finger on it can't scroll. */
-.workbench { width: min(100%, max(16rem, 100dvh - 5rem)); justify-self: center }
+.workbench { position: relative; width: min(100%, max(16rem, 100dvh - 5rem)); justify-self: center }
 
 @media (min-width: 62.01rem) { .workbench { position: sticky; top: 1rem } }
 
@@ -31,7 +31,16 @@
 
 .invitation small { display: block; font-size: 0.5em; color: inherit; opacity: 0.85 }
 
-.caption { min-height: 1.6em; margin-top: 1rem; text-align: center; color: var(--faded) }
+.below { display: grid; margin-top: 1rem; text-align: center }
+
+/* There's no height to spare here, so the button goes beside the words. */
+@media (min-width: 62.01rem) {
+  .below { grid-template: auto 1fr / minmax(0, 1fr) auto; column-gap: 0.5rem; text-align: start }
+  .below > :global(.take-back) { grid-area: 1 / 2 / 3 }
+}
+
+.caption { min-height: 1.6em; color: var(--faded) }
+.taken-back { color: var(--cream) }
 .refusal { color: var(--chili) }
 
 .key { display: inline-flex; align-items: center; gap: 0.4em; margin-inline: 0.6em }

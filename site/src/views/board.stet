@@ -12,11 +12,12 @@ import ../serving
 import ../words { advice_for, name_of }
 import ./painting { Painting }
 import ./round { Round }
+import ./take_back { TakeBack }
 
 const board_pixels = 1400
 
 live scene: Scene = match game.phase {
-  :waiting => :bare
+  :waiting | :taken_back => :bare
   :rolling => :rolling(game.spots)
   :served => if serving.served is some(fit) { :baking(bake_of(fit)) } else { :bare }
   :refused(_) => :spoiled(game.spots)
@@ -93,23 +94,28 @@ pub view Board() {
           aria-label="The bent guide"
         />
       }
-      if game.phase == :waiting { <Invitation/> }
+      if game.phase is :waiting | :taken_back { <Invitation/> }
     </div>
-    <p class="caption" role="status">
-      match game.phase {
-        :waiting | :rolling
-          if game.is_guided => "Aim for the guide, and let your habit bend it back to round."
-        :waiting | :rolling => "Press, go around once, and let go."
-        :refused(why) => <strong class="refusal">{advice_for(why)}</strong>
-        :served => match serving.spotlight {
-          some(
-            part
-          ) => "{name_of(part)} alone, at its true size. Press it again for the whole roti."
-          none => <Legend/>
+    // This gets the focus when a button in it goes.
+    <div class="below" tabindex="-1">
+      <p class="caption" role="status">
+        match game.phase {
+          :waiting | :rolling
+            if game.is_guided => "Aim for the guide, and let your habit bend it back to round."
+          :waiting | :rolling => "Press, go around once, and let go."
+          :refused(why) => <strong class="refusal">{advice_for(why)}</strong>
+          :taken_back => <strong class="taken-back">"Taken back."</strong>
+          :served => match serving.spotlight {
+            some(
+              part
+            ) => "{name_of(part)} alone, at its true size. Press it again for the whole roti."
+            none => <Legend/>
+          }
         }
-      }
-    </p>
-    <Round/>
+      </p>
+      <Round/>
+      <TakeBack/>
+    </div>
   </section>
 }
 

@@ -1,4 +1,3 @@
-#round { text-align: center }
 span { white-space: nowrap }
 strong { color: var(--saffron) }
 .at-stake { color: var(--chili) }

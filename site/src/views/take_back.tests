@@ -1,0 +1,156 @@
+import test_tabs { BrowserTab, css }
+import ../player {
+  board_reaches, caption, drag_along, open_kitchen, open_page, open_with, roll, round_line, score,
+}
+import ../rules/hand { Hand, lumpy, wavy }
+import ../rules/kitchen { kitchen_of, roll_freehand, roll_guided }
+
+with test_tabs
+
+const button = "Take back my last roti"
+
+fn scores(tab: BrowserTab) -> List<Text> { tab.texts(css(".roti")) }
+
+fn figures(tab: BrowserTab) -> List<Text> { tab.texts(css(".figures span")) }
+
+fn triangle(tab: BrowserTab) -> List<Text> { tab.texts(css(".habit :is(b, .tally, .strength)")) }
+
+// Opens the page for a player with lumps of 6%, who has then rolled this many of 3% with the guide.
+fn open_after(count: Int) -> BrowserTab {
+  var kitchen = kitchen_of(lumpy(0.06))
+  roll_guided(edit kitchen, count, lumpy(0.03))
+  open_kitchen(kitchen)
+}
+
+test "the first roti is taken back by keyboard, and the page is as new" {
+  tab = open_page()
+  at_first = tab.texts(css("header, .board, .counter"))
+  expect not tab.is_visible(button)
+  tab.click("Show me")
+  expect not tab.is_visible(button)
+  roll(tab, Hand {})
+  expect board_reaches(tab, 0.9)
+  tab.press_in(button, each("enter", "space"))
+  expect scores(tab) == [] and score(tab) == "?" and figures(tab) == []
+  expect tab.texts(css("header, .board, .counter")) == at_first and not board_reaches(tab, 0.9)
+  expect caption(tab) == "Taken back." and tab.is_focused(css(".below"))
+  tab.reload()
+  expect scores(tab) == []
+}
+
+test "what a roti pushed out comes back, with the average, the best score and the habit" {
+  tab = open_after(0)
+  saved = tab.stored(:local, "kitchen")
+  roll(tab, Hand {})
+  expect figures(tab) == ["Average 82", "Best ever 100"] and triangle(tab)[1] == "7 of 8 alike"
+  tab.click(button)
+  for _ in 0..2 {
+    expect scores(tab) == List<Text>.filled(8, "79") and not tab.is_visible(button)
+    expect figures(tab) == ["Average 79", "Best ever 79"] and triangle(tab)[1] == "8 of 8 alike"
+    tab.reload()
+  }
+
+  expect tab.stored(:local, "kitchen") == saved and tab.stored(:local, "kitchen.replaced") is none
+}
+
+test "the guide goes with the roti that earned it" {
+  tab = open_with(List.filled(7, lumpy(0.06)))
+  roll(tab, lumpy(0.06))
+  tab.click("Try the bent guide")
+  expect round_line(tab) == "Round 1 is at 0 of 8." and tab.is_visible(css("#guide"))
+  tab.click(button)
+  expect scores(tab).size == 7 and not tab.is_visible(css("#guide")) and round_line(tab) == ""
+  expect tab.is_visible("Roll 1 more to meet your habit") and caption(tab) == "Taken back."
+}
+
+test "a guided roti is taken back after a refusal and a look at another, and the round goes on" {
+  set_time_limit(120s)
+  tab = open_after(3)
+  tab.click("Try the bent guide")
+  roll(tab, lumpy(0.12))
+  expect round_line(tab) == "Round 1 is at 4 of 8." and figures(tab)[0] == "Average 81"
+  roll(tab, Hand { sweep: 270.0 }, steps: 9)
+  tab.click(css(".roti:first-child"))
+  tab.click(button)
+  expect round_line(tab) == "Round 1 is at 3 of 8." and scores(tab) == ["89", "89", "89"]
+  expect tab.is_visible(css("#guide")) and score(tab) == "?"
+  for _ in 0..5 { roll(tab, lumpy(0.03)) }
+  expect tab.texts(css(".report :is(h3, b, .change)"))
+    == ["Round 1 averaged 89, beside 79 freehand", "Triangle: Still there", "Strength 100% to 150%"]
+}
+
+test "a round that a freehand roti ended goes on" {
+  tab = open_after(3)
+  roll(tab, Hand {})
+  expect round_line(tab) == ""
+  tab.click(button)
+  expect round_line(tab) == "Round 1 is at 3 of 8. A freehand roti will end it, with no report."
+  expect figures(tab) == ["Average 79", "Best ever 89"]
+}
+
+test "a habit comes back at the strength that it had" {
+  var kitchen = kitchen_of(lumpy(0.06))
+  roll_guided(edit kitchen, 8, lumpy(0.03))
+  roll_freehand(edit kitchen, 2, Hand {})
+  tab = open_kitchen(kitchen)
+  roll(tab, Hand {})
+  expect triangle(tab) == []
+  tab.click(button)
+  expect triangle(tab) == ["Triangle", "6 of 8 alike", "Strength 150%"]
+  expect figures(tab) == ["Average 84", "Best ever 100"]
+}
+
+test "a roti that ends a round stays, and the next round's first gives back the stack it cleared" {
+  set_time_limit(120s)
+  reason = "Your last roti is in a report, so it stays."
+  tab = open_after(6)
+  tab.click("Try the bent guide")
+  roll(tab, lumpy(0.03))
+  expect tab.is_visible(button) and not tab.is_visible(reason)
+  roll(tab, lumpy(0.03))
+  expect not tab.is_visible(button) and tab.is_visible(reason)
+  before = tab.texts(css("#round, .rotis, .figures, .habits, #progress"))
+  roll(tab, Hand {}, steps: 12)
+  expect scores(tab) == ["100"]
+  tab.click(button)
+  expect tab.texts(css("#round, .rotis, .figures, .habits, #progress")) == before
+}
+
+test "taking back drops the stroke that's under way" {
+  tab = open_page()
+  roll(tab, Hand {}, steps: 12)
+  drag_along(tab, Hand { steps: 12 }.points())
+  tab.press_in(button, "enter")
+  tab.pointer_up()
+  expect scores(tab) == [] and caption(tab) == "Taken back."
+}
+
+test "starting over ends the offer, but thinking better of it doesn't" {
+  tab = open_page()
+  roll(tab, Hand {}, steps: 12)
+  for (answer, is_offered) in [("Keep them", true), ("Eat them all", false)] {
+    tab.click("Start over")
+    tab.click(answer)
+    expect tab.is_visible(button) == is_offered
+  }
+}
+
+test "the button is in view with the board, which doesn't move for it" {
+  set_time_limit(120s)
+  hand = Hand { waves: wavy(2, 0.08, toward: -30.0).waves + lumpy(0.06).waves }
+  tab = open_with(List.filled(8, hand))
+  for (width, height) in [(1366, 768), (390, 844), (320, 568), (844, 390), (568, 320)] {
+    tab.resize(width, height)
+    tab.click("Try the bent guide")
+    board = tab.bounding_box(css(".board"))
+    roll(tab, hand, steps: 12)
+    expect tab.bounding_box(css(".board")) == board and not tab.bounding_box(button).overlaps(board)
+    for box in [board, tab.bounding_box(button)] {
+      expect box.y >= -1.0 and box.y + box.height <= F64(height) and box.x + box.width <= F64(width)
+    }
+
+    tab.click(button)
+    expect tab.bounding_box(css(".board")) == board and not tab.overflows_horizontally(css("html"))
+    tab.click("Back to freehand")
+  }
+}
