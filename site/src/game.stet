@@ -148,6 +148,20 @@ pub fn take_back() {
   @phase = :taken_back
 }
 
+var latest_number = pantry.contents.made
+
+// Another tab can take back the very roti that this one is showing.
+task drop_roti_when_taken_back {
+  restart on pantry.contents.made
+
+  if serving.number == @latest_number and pantry.contents.made == @latest_number - 1 {
+    serving.clear()
+    if @phase == :served { @phase = :waiting }
+  }
+
+  @latest_number = pantry.contents.made
+}
+
 pub fn start_over() {
   set_guided(false)
   pantry.empty()

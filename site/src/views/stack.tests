@@ -92,7 +92,7 @@ test "whatever another tab does, the roti on the board is marked while it's stac
   set_time_limit(120s)
   elsewhere = each(Elsewhere.all)
   tab = open_with(
-    [wavy(2, 0.1)] + List.filled(if elsewhere == :rolls_it_off { 7 } else { 0 }, Hand {})
+    [wavy(2, 0.1)] + List.filled(if elsewhere == :rolls_it_off { 7 } else { 1 }, Hand {})
   )
   tab.click("Roti 1, which scored 65")
   other = open_page()

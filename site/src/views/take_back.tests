@@ -154,3 +154,69 @@ test "the button is in view with the board, which doesn't move for it" {
     tab.click("Back to freehand")
   }
 }
+
+test "only the tab that drew the latest roti can take it back, and the other's offer stays over" {
+  (first, second) = (open_page(), open_page())
+  roll(first, lumpy(0.06))
+  first.focus(button)
+  roll(second, lumpy(0.03))
+  expect not first.is_visible(button) and first.is_focused(css(".below"))
+  second.click(button)
+  for tab in [first, second] {
+    expect scores(tab) == ["79"]
+      and figures(tab)[1] == "Best ever 79"
+      and not tab.is_visible(button)
+  }
+
+  expect score(first) == "79"
+}
+
+test "a tab that hasn't heard of another's roti takes nothing back" {
+  theirs = open_with(each([Hand {}, lumpy(0.03)], [lumpy(0.03)])).stored(:local, "kitchen")
+  tab = open_with([])
+  roll(tab, Hand {})
+  tab.store(:local, "kitchen", theirs, is_heard: false)
+  tab.click(button)
+  expect tab.stored(:local, "kitchen") == theirs and scores(tab).last() == "89"
+  expect not tab.is_visible(button) and caption(tab) != "Taken back."
+}
+
+test "a roti that's stacked on another tab's unheard one is taken back alone" {
+  theirs = open_with([lumpy(0.03)]).stored(:local, "kitchen")
+  tab = open_with([])
+  tab.store(:local, "kitchen", theirs, is_heard: false)
+  roll(tab, Hand {}, steps: 12)
+  tab.click(button)
+  expect tab.stored(:local, "kitchen") == theirs and scores(tab) == ["89"]
+}
+
+test "a stroke that's under way in another tab is stacked on what's left" {
+  (first, second) = (open_page(), open_page())
+  roll(first, Hand {}, steps: 12)
+  second.click(css(".roti"))
+  drag_along(second, Hand { ..lumpy(0.06), steps: 36 }.points())
+  first.click(button)
+  second.pointer_up()
+  expect scores(first) == ["79"] and figures(first)[1] == "Best ever 79"
+  expect second.is_visible(button) and not first.is_visible(button)
+}
+
+test "a roti that's taken back leaves the board of another tab that's looking at it" {
+  (first, second) = (open_with(List.filled(each(0, 8), lumpy(0.06))), open_page())
+  roll(first, Hand {}, steps: 12)
+  second.click(css(".roti", showing: "100"))
+  expect score(second) == "100" and board_reaches(second, 0.9)
+  first.click(button)
+  expect score(second) == "?" and not board_reaches(second, 0.9)
+  expect second.is_visible(css(".invitation"))
+}
+
+test "a roti that couldn't be saved can still be taken back" {
+  tab = open_with([lumpy(0.06)])
+  tab.set_storage_full(true)
+  roll(tab, Hand {}, steps: 12)
+  tab.click(button)
+  expect scores(tab) == ["79"]
+  tab.reload()
+  expect scores(tab) == ["79"]
+}
