@@ -43,8 +43,10 @@ pub fn Offer.take_back(self, edit kitchen: Kitchen) {
   kitchen = @before
 }
 
+// Every other roti is still there, edge and all. A float that's equal needn't be identical, nor the
+// other way around.
 spec fn keeps_all_but(number: Int, was: [Roti], now: [Roti]) -> Bool {
   every roti in was {
-    roti.number == number or (any kept in now { kept.number == roti.number })
+    roti.number == number or (any kept in now { identical(kept, roti) or kept == roti })
   }
 }
