@@ -1,6 +1,6 @@
 /* It keeps its room while it's empty, so that nothing moves as the button comes and goes. */
 .take-back { display: grid; place-items: center; align-self: start; min-height: 2.75rem }
-button { white-space: normal }
+button { padding-block: 0.3rem; white-space: normal }
 small { color: var(--faded) }
 
 @media (min-width: 62.01rem) { .take-back { width: 10.5rem; justify-items: end; text-align: end } }
