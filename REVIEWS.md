@@ -77,3 +77,72 @@ README.md names each of these, so I haven't counted them as bugs.
   and the best score were gone.
 - **A tab that was away keeps an offer that should have ended.** Another tab drew a roti and took it
   back meanwhile, and the first still had its button.
+
+## 2027-01-09, a second look, at 1d7127b
+
+The code is the same as above, so I looked elsewhere, again in Chromium with scripted strokes. I
+watched whether the board holds still during a stroke, in short, wide and scrolled windows, on tablets
+and on phones on their sides. I tried inward and leaning flicks at many rates, pure spirals up to 40%,
+polygons, thin ellipses, second loops, and strokes that leave the window. I also tried a pen, the
+right button, Escape, interrupted animations, forced colors, verdicts at the edges of their angles
+over twelve rounds, a round shared by two tabs, and starting over while another tab draws. Nothing
+panicked, no saved roti was lost, and no proved rule failed.
+
+Loops and the window are as above, unless it says otherwise.
+
+### Bugs, worst first
+
+1. **In a short window, the board jumps during a stroke, and a true circle scores 85.**
+   - Input: use a window of 1093 by 500, which is about what a laptop of 1366 by 768 leaves at 125%.
+     Draw any roti, and scroll to the bottom, where the habit is. Nearly all of the board is still in
+     view. Draw a true circle on the screen, with the mouse.
+   - Right: 100, as it scores in that window before scrolling. The page is meant to measure the hand,
+     and SPEC.md says that position doesn't affect the score.
+   - Seen: the board drops 19.5 pixels just after the stroke begins, and rises again as it ends. The
+     circle scores 85, and "winds outward by 15.8%". Eight of them give "Your hand has a habit", with
+     all four faults 8 of 8 alike, and a guide against them. Nothing warns of it.
+   - Also: it's the same at widths of 1000 and 1366, and at a height of 480. The jump is 9 pixels at
+     520, and there's none at 530. With the guide on it's 2 pixels, at heights up to 540, and costs 2
+     points. Taking a roti back moves the board by the 19.5 pixels too.
+
+2. **A true circle whose pen lifts toward the middle can count, and score 0.**
+   - Input: draw a true circle centered at (0.5, 0.5). From its end go straight down to (0.5, 0.53),
+     just past the center, and let go.
+   - Right: 100, as it scores if the tail stops at (0.5, 0.47), or else a refusal. README.md says that
+     the pen's lifting is forgiven however far it strays, and SPEC.md that the roti is compared with
+     its best-fitting circle. The whole of that circle was drawn.
+   - Seen: it's stacked with a score of 0, and "winds inward by 97.9%". The roti has a slice cut out
+     of it, like a pie, and the "Best-fitting circle" lies about a third of the radius off the one
+     that was drawn. A tail that stops right at the center scores 37.
+   - Also: in whole pixels, moving the same stroke right by 0.7 of a pixel turns the 0 into "That
+     doubled back". The first review's third bug is an outward tail, which is refused and not scored.
+
+3. **A flick in the last 3° is read as going well over 3%, and makes false habits.**
+   - Input: draw eight true circles that stop at 340°. End each with a straight flick inward, to a
+     fifth of the radius from the center, at 342.5°.
+   - Right: about 97 each, and no habit, as when the flick ends at 340°, under 2 pixels away. README.md
+     says that a flick in the last 3° "is read as going at most 3% of the radius in or out".
+   - Seen: 91 each, and four habits, each 8 of 8 alike: Oval 1.5%, Triangle 1.1%, Square 0.8%, and
+     Spiral "winds inward by 9.1%".
+   - Also: a flick of half the radius, from 335° to 337.5°, gives a spiral of 5.0% and an oval habit.
+
+4. **On a laptop, taking back a roti can move the board sideways.** This one is slight.
+   - Input: in a window of 1536 by 730, with scroll bars that take up room, draw eight with three
+     lumps of 6%. Take back the last.
+   - Right: the board stays still, as the ticket and README.md say.
+   - Seen: it goes 7.5 pixels left with the eighth roti, as a scroll bar comes, and back again when
+     that's taken back. At 1366 by 768 it did so for a hand with four habits, but not with one or two.
+
+### For the owner to decide
+
+README.md's rules allow each of these, so I haven't counted them as bugs.
+
+- **An inward flick costs a lot once it leans past 3°, and near the center that's a pixel or two.** A
+  true circle with a flick of 0.7 of the radius scored 100 when it was straight in, and 85 when it
+  ended 5 pixels further around. With 0.9 of the radius, 2 pixels gave 72. A gap makes it worse: a
+  circle of 335° scored 98, and 90 with a flick of just a fifth that leaned by 30°.
+- **A flick that's held to 3% can still make a habit.** Eight true circles of 335°, each with a flick
+  straight in by half the radius, gave Spiral "winds inward by 2.8%", 8 of 8 alike.
+- **A spiral is a habit wherever it starts, so the habitual shape can be one that was never drawn.**
+  Four outward spirals from 12 o'clock and four from 6 gave a shape and a guide with their step at 3
+  o'clock. Eight that started 45° apart, and went each way in turn, were also "8 of 8 alike".
