@@ -2,11 +2,12 @@ import math
 import random
 import ./edge { travel_to }
 import ./fit { Fit }
-import ./hand { Degrees, Hand, Percent, Quirks, Wave, clumsy, spot_at, wavy }
+import ./hand { Degrees, Hand, Percent, Quirks, Wave, clumsy, lumpy, spot_at, wavy }
 import ./judge { judge }
 import ./parts { split }
 import ./point { turn_between }
 import ./score { costs_of, score_of }
+import ./stroke { Spot }
 
 fn stack_of(hands: [Hand]) -> List<Parts> { hands.map(hand => split(judge(hand.stroke()).edge)) }
 
@@ -203,6 +204,27 @@ test "a spiral is a habit only if it keeps winding the same way" {
 
 test "a tremor is never a habit, and nor is a gap" {
   expect habits_in(stack_of(List.filled(8, each(wavy(9, 0.04), Hand { sweep: 334.0 })))) == []
+}
+
+// What eight tries like this one score, what each fault costs them, and their habits.
+fn eight_like(stroke: [Spot]) -> (Int, List<Int>, List<Part>) {
+  edge = judge(stroke).edge
+  (parts, score) = (split(edge), score_of(edge))
+  (score, costs_of(parts, score), habits_in(List.filled(8, parts)))
+}
+
+fn stopping_short(hand: Hand) -> List<Spot> { Hand { ..hand, sweep: 340.0, steps: 300 }.stroke() }
+
+test "five lumps that stop short are a tremor, and no habit" {
+  (score, costs, habits) = eight_like(stopping_short(wavy(5, 0.04, toward: each(-90.0, -81.0))))
+  expect habits == [] and score == 86 and costs[Int(Part.tremor)] >= 11
+}
+
+test "a true spiral or triangle that stops short is that habit, and no other" {
+  spiral = stopping_short(Hand { drift: 0.1 })
+  expect eight_like(spiral) == (92, [0, 0, 0, 8, 0], [:spiral])
+  expect 0.08 <= split(judge(spiral).edge).drift <= 0.11
+  expect eight_like(stopping_short(lumpy(0.06))) == (79, [0, 21, 0, 0, 0], [:triangle])
 }
 
 test "random ovals are seldom called a habit" {
