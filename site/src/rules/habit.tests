@@ -227,6 +227,41 @@ test "a true spiral or triangle that stops short is that habit, and no other" {
   expect eight_like(stopping_short(lumpy(0.06))) == (79, [0, 21, 0, 0, 0], [:triangle])
 }
 
+type Shakes = Int where 5 <= it <= 8
+type Gap = Int where 0 <= it <= 24
+
+test "wherever a shaky loop stops, it's mostly a tremor, and no fault gets a vote" (
+  crests: Shakes,
+  height: Percent,
+  toward: Degrees,
+  gap: Gap,
+  is_clockwise: Bool,
+) {
+  shake = wavy(crests, 0.02 + 0.0002 * F64(height), toward: F64(toward))
+  sweep = F64(360 - gap) * if is_clockwise { 1.0 } else { -1.0 }
+  (score, costs, habits) = eight_like(Hand { ..shake, sweep, steps: 300 }.stroke())
+  expect habits == [] and 4 * costs[Int(Part.tremor)] >= 3 * (100 - score)
+}
+
+// Ripples of five to twelve crests at random, which together typically stray by 1%.
+fn ordinary_shake(edit rng: random.Rng) -> List<Wave> {
+  waves =
+    List.filled_by(8, i => Wave { crests: 5 + i, height: rng.float(), toward: rng.float() * 360.0 })
+  size = waves.sum(wave => wave.height * wave.height / 2.0).sqrt()
+  waves.map(wave => Wave { ..wave, height: wave.height * 0.01 / size })
+}
+
+test "beside a gap, an ordinary shake seldom makes a spiral, and seldom hides one of 10%" {
+  (drift, fewest, most) = each((0.0, 0, 3), (0.1, 90, 100), (-0.1, 90, 100))
+  var rng = random.new(7), votes = 0
+  for _ in 0..100 {
+    edge = judge(stopping_short(Hand { waves: ordinary_shake(edit rng), drift })).edge
+    votes += tendency_of([split(edge)], :spiral).votes
+  }
+
+  expect fewest <= votes <= most
+}
+
 test "random ovals are seldom called a habit" {
   var rng = random.new(7), found = 0
   for _ in 0..60 {
