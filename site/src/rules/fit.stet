@@ -31,9 +31,10 @@ pub fn fit_shape(shape: [(Int, Int)]) -> Fit {
   outline = outline_of(orbit)
   radius = mean(outline.radii)
   errors = outline.radii.map(distance => distance / radius - 1.0)
+  (course, gap, miss) = (outline.course, outline.gap, outline.miss / radius)
   Fit {
     circle: Circle { center, radius },
-    edge: Edge { course: outline.course, errors, gap: outline.gap, miss: outline.miss / radius },
+    edge: Edge { course, errors, gap, miss, allows_for_shake: true },
   }
 }
 

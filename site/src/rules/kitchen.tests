@@ -201,3 +201,15 @@ test "guided rotis from before rounds are in none, and only the last ten reports
   expect kitchen.reports.map(report => report.round) == [2, 3, 4, 5, 6, 7, 8, 9, 10, 11]
   expect kitchen.round() == 12 and json.decode<Kitchen>(json.encode(kitchen)) == kitchen
 }
+
+test "rotis that were saved before a shake was allowed for keep their guide, and its round" {
+  edge = json.encode(edge_of(Hand { ..wavy(5, 0.04, toward: -90.0), sweep: 340.0 }))
+  older = edge.replace(`,"allows_for_shake":true`, "")
+  var kitchen = Kitchen()
+  for _ in 0..8 { _ = kitchen.add(json.decode<Edge>(older), none) }
+
+  expect tendency_of(parts_of(kitchen.freehand), :spiral).habit is some(pull)
+    and pull.x.is_near(-0.131, 0.002)
+  roll_guided(edit kitchen, 3, Hand {})
+  expect json.decode<Kitchen>(json.encode(kitchen)).guide() == kitchen.guide()
+}

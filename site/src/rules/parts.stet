@@ -4,6 +4,9 @@ import math { tau }
 import ./edge { Course, Edge, cut_depth, mean, sample_count, travel_to }
 import ./point { Point }
 
+// For each degree of a gap, a shake can pass for a spiral of this many times its own size.
+const doubt_per_degree = 0.5
+
 pub type Part = oval | triangle | square | spiral | tremor
 pub Part is Json
 
@@ -103,8 +106,28 @@ fn drift_in(edge: Edge) -> F64 {
   step = without_waves(coil, edge.course, 4)
   best = math.dot(errors, step) / math.dot(step, step)
   miss = edge.miss + rise_across_gap(minus(errors, scaled(coil, best)), edge)
-  best.clamp(min(miss, 0.0), max(miss, 0.0))
+  drift = no_more_than(best, miss)
+
+  // There's no knowing what a shake would have done in a gap, so the ends may miss by that alone.
+  shake = size_of(without_waves(minus(errors, scaled(coil, drift)), edge.course, 4))
+  is_in_doubt = drift.abs() < doubt_per_degree * edge.gap.to_degrees() * shake
+  if is_in_doubt and edge.allows_for_shake { borne_out(drift, errors, edge) } else { drift }
 }
+
+// A true spiral also shows in the waves of two, three and four crests, and a shake doesn't. This is
+// as much of the drift as all three of them show.
+fn borne_out(drift: F64, errors: [F64], edge: Edge) -> F64 {
+  var least = drift
+  for crests in 2..=4 {
+    wave = wave_along(edge.course, edge.course.wave_in(coil_of(edge.gap), crests), crests)
+    least = no_more_than(least, math.dot(errors, wave) / math.dot(wave, wave))
+  }
+
+  least
+}
+
+// This is 0 if the two wind opposite ways.
+fn no_more_than(drift: F64, limit: F64) -> F64 { drift.clamp(min(limit, 0.0), max(limit, 0.0)) }
 
 // How much farther out its lumps would have carried the stroke, had it gone on across its gap.
 fn rise_across_gap(errors: [F64], edge: Edge) -> F64 {
