@@ -34,6 +34,8 @@ pub fn Pointers.new() -> Pointers { Pointers {} }
 
 pub fn Pointers.is_following(self, id: Int) -> Bool { @trails.has(id) }
 
+pub fn Pointers.is_following_any(self) -> Bool { not @trails.is_empty() }
+
 pub fn Pointers.trail_of(self, id: Int) -> read List<Spot>? { @trails.get(id) }
 
 pub fn Pointers.land(edit self, id: Int, at: Spot) {

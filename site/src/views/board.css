@@ -15,6 +15,11 @@
   -webkit-user-select: none;
 }
 
+.held { position: fixed; left: var(--left); top: var(--top); width: var(--width) }
+
+/* This keeps the board's place in the page while it's held. */
+.room { aspect-ratio: 1 }
+
 .board > :global(*) { grid-area: 1 / 1 }
 
 .board > :global(#guide) { pointer-events: none }
@@ -40,6 +45,10 @@
 }
 
 .caption { min-height: 1.6em; color: var(--faded) }
+
+/* Here the words wrap, and their height would move the board between strokes. */
+@media (min-width: 62.01rem) and (max-height: 40rem) { .caption { min-height: 3.2em } }
+
 .taken-back { color: var(--cream) }
 .refusal { color: var(--chili) }
 

@@ -65,37 +65,62 @@ fn packed_moves(event: prelude.PointerEvent) -> List<browser.PointerEvent> {
   original.get_coalesced_events() catch _ { [] }
 }
 
-pub view Board() {
-  <section class="workbench" aria-label="Rolling board">
-    <div
-      class="board"
-      on.pointerdown={if event.button == 0 { game.land(event.id, spot_of(event)) }}
-      on.pointermove={
-        if game.pointers.is_following(event.id) { game.extend_stroke(event.id, spots_of(event)) }
-      }
-      on.pointerup={game.end_stroke(event.id, spot_of(event))}
-      on.pointercancel={game.lose_pointer(event.id)}
-      on.contextmenu.prevent={}
-    >
-      <Painting picture={:wood} pixels={board_pixels} aria-hidden="true"/>
+// Where the board is in the window, in pixels.
+data Place { left: F64 = 0.0, top: F64 = 0.0, width: F64 = 0.0 }
+
+var pressed_at = Place {}
+
+fn press(event: prelude.PointerEvent) {
+  @pressed_at = Place {
+    left: event.client_x - event.x,
+    top: event.client_y - event.y,
+    width: event.width,
+  }
+
+  game.land(event.id, spot_of(event))
+}
+
+// A stroke is measured from the board, so any move of that would be blamed on the hand. It's held
+// where it was pressed, since the page around it can change, even from another tab.
+view Surface() {
+  <div
+    class="board"
+    class.held={game.pointers.is_following_any()}
+    style.--left="{@pressed_at.left}px"
+    style.--top="{@pressed_at.top}px"
+    style.--width="{@pressed_at.width}px"
+    on.pointerdown={if event.button == 0 { press(event) }}
+    on.pointermove={
+      if game.pointers.is_following(event.id) { game.extend_stroke(event.id, spots_of(event)) }
+    }
+    on.pointerup={game.end_stroke(event.id, spot_of(event))}
+    on.pointercancel={game.lose_pointer(event.id)}
+    on.contextmenu.prevent={}
+  >
+    <Painting picture={:wood} pixels={board_pixels} aria-hidden="true"/>
+    <Painting
+      id="dough"
+      picture={:scene(@scene)}
+      pixels={board_pixels}
+      role="img"
+      aria-label="The board"
+    />
+    if game.is_guided {
       <Painting
-        id="dough"
-        picture={:scene(@scene)}
+        id="guide"
+        picture={:guide(rim_of(pantry.guide.course, pantry.guide.errors), game.middle)}
         pixels={board_pixels}
         role="img"
-        aria-label="The board"
+        aria-label="The bent guide"
       />
-      if game.is_guided {
-        <Painting
-          id="guide"
-          picture={:guide(rim_of(pantry.guide.course, pantry.guide.errors), game.middle)}
-          pixels={board_pixels}
-          role="img"
-          aria-label="The bent guide"
-        />
-      }
-      if game.phase is :waiting | :taken_back { <Invitation/> }
-    </div>
+    }
+    if game.phase is :waiting | :taken_back { <Invitation/> }
+  </div>
+}
+
+pub view Board() {
+  <section class="workbench" aria-label="Rolling board">
+    <div class="room"><Surface/></div>
     // This gets the focus when a button in it goes.
     <div class="below" tabindex="-1">
       <p class="caption" role="status">
