@@ -207,7 +207,7 @@ test "a tremor is never a habit, and nor is a gap" {
 }
 
 // What eight tries like this one score, what each fault costs them, and their habits.
-fn eight_like(stroke: [Spot]) -> (Int, List<Int>, List<Part>) {
+pub fn eight_like(stroke: [Spot]) -> (Int, List<Int>, List<Part>) {
   edge = judge(stroke).edge
   (parts, score) = (split(edge), score_of(edge))
   (score, costs_of(parts, score), habits_in(List.filled(8, parts)))

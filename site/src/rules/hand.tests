@@ -139,3 +139,21 @@ pub fn Hand.through(self, stops: [(F64, F64)]) -> List<Point> {
 pub fn eared(from: F64, reach: F64, to: F64) -> List<Point> {
   Hand {}.through([(0.0, 1.0), (from, 1.0), (90.0, reach), (to, 1.0), (360.0, 1.0)])
 }
+
+// A straight flick or tail at one end of a loop. Its tip is `reach` times as far from the center as
+// that end is, and `lean` degrees farther around. A reach below 0 is past the center.
+pub data Tail { reach: F64, lean: F64 = 0.0, steps: Int = 20 }
+
+pub fn Hand.with_tails(self, lifting: Tail, landing: Tail? = none) -> List<Spot> {
+  way = if @sweep > 0.0 { 1.0 } else { -1.0 }
+  first = landing.map(tail => @tail_from(@point_at(0.0), tail, -way).reversed()) else []
+  first + @stroke() + @tail_from(@point_at(1.0), lifting, way)
+}
+
+fn Hand.tail_from(self, end: Point, tail: Tail, way: F64) -> List<Spot> {
+  offset = end - @center
+  tip = @center + polar(offset.angle() + way * tail.lean.to_radians(), offset.length() * tail.reach)
+  List.filled_by(tail.steps, step => {
+    spot_at(nearest_pixel(end + (tip - end) * F64(step + 1) / F64(tail.steps), @pixel))
+  })
+}
