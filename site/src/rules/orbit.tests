@@ -1,11 +1,61 @@
 import math { tau }
 import ./habit { eight_like }
-import ./hand { Hand, Tail }
+import ./hand { Degrees, Hand, Percent, Tail }
 import ./point { polar }
+import ./stroke { Spot }
 
 test "the curve through a deep notch doesn't overshoot the center" {
   points = List.filled_by(13, i => polar(F64(i) / 12.0 * tau, if i is 4 | 5 { 1.0 } else { 100.0 }))
   expect Orbit(points, Point {}).radius_at(4.5 / 12.0 * tau) == 0.0
+}
+
+type Sweep = Int where 332 <= it <= 412
+type TenthsOfLean = Int where -29 <= it <= 29
+type TailSteps = Int where 1 <= it <= 40
+type LoopSteps = Int where 24 <= it <= 400
+
+// What a test generates to get any true circle that counts, in whole pixels of a laptop or in none.
+pub data TrueCircle {
+  start: Degrees,
+  sweep: Sweep,
+  is_clockwise: Bool,
+  steps: LoopSteps,
+  has_pixels: Bool,
+}
+
+pub fn TrueCircle.hand(self) -> Hand {
+  Hand {
+    start: F64(@start),
+    sweep: F64(if @is_clockwise { @sweep } else { -@sweep }),
+    steps: @steps,
+    pixel: if @has_pixels { 167.0 } else { 1.0 },
+  }
+}
+
+// And any flick or tail that keeps within 3° of its end.
+pub data AnyTail { length: Percent, lean: TenthsOfLean, steps: TailSteps }
+
+pub fn AnyTail.between(self, low: F64, high: F64) -> Tail {
+  Tail { reach: mix(low, high, F64(@length) / 100.0), lean: F64(@lean) / 10.0, steps: @steps }
+}
+
+// The stroke has no habit, and scores as the hand's circle does alone.
+pub fn expect_forgiven(stroke: [Spot], hand: Hand) {
+  (score, _, habits) = eight_like(stroke)
+  expect habits == [] and (score - eight_like(hand.stroke()).0).abs() <= 1
+}
+
+test "whatever flicks a true circle has in the 3° at its ends, they cost nothing and make no habit" (
+  circle: TrueCircle,
+  lifting: AnyTail,
+  landing: AnyTail,
+) {
+  (hand, longest) = (circle.hand(), each(0.05, 0.5))
+  (low, high) = (1.0 - longest, 1.0 + longest)
+  expect_forgiven(
+    hand.with_tails(lifting.between(low, high), landing: landing.between(low, high)),
+    hand,
+  )
 }
 
 test "a flick of half the radius beside a gap makes no habit" {
