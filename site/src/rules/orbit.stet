@@ -12,6 +12,14 @@ const tip_length = 3.0.to_radians()
 // How far a tip may go in or out, for each step that it takes around.
 const steepest_tip = 0.6
 
+// A flick is looked for a little beyond a tip, since whole pixels can make it lean that much more.
+const flick_length = 4.0.to_radians()
+
+// An end of a closed loop may wobble by this much of the radius without being a flick. A gap's cut
+// would carry that all the way across, so it shrinks to nothing as the gap gets this wide.
+const widest_wobble = 0.03
+const gap_without_wobble = 10.0.to_radians()
+
 // Two visits to one pixel have the same angle, but for the rounding of the turns between them.
 const rounding = 1e-9
 
@@ -62,7 +70,40 @@ pub fn Orbit.new(points: [Point], center: Point) -> Orbit {
     advances.push(Sighting { angle: to, radius })
   }
 
+  smooth_out_flicks(edit advances)
   Orbit { start: offsets[rearmost].angle(), is_clockwise, progress, angles, advances }
+}
+
+// A flick is an end that goes in or out more than twice as far as the stretch before it did. It's
+// read as if the stroke had run on as it was going.
+fn smooth_out_flicks(edit advances: List<Sighting>) {
+  claim advances.size == old advances.size
+
+  sweep = advances[advances.size - 1].angle
+  wobble = widest_wobble * (1.0 - (tau - sweep) / gap_without_wobble).clamp(0.0, 1.0)
+  for (base, way) in [(flick_length, -1.0), (sweep - flick_length, 1.0)] {
+    radius = line_at(advances, base)
+    rise = radius - line_at(advances, base - way * flick_length)
+    has_flick = advances.any(sighting => {
+      way * (sighting.angle - base) > 0.0
+        and (sighting.radius - radius).abs() > 2.0 * rise.abs() + wobble * radius
+    })
+
+    if not has_flick { continue }
+    slope = (rise / flick_length).clamp(-steepest_tip * radius, steepest_tip * radius)
+    for edit sighting in advances {
+      beyond = way * (sighting.angle - base)
+      if beyond > 0.0 { sighting.radius = radius + slope * beyond }
+    }
+  }
+}
+
+// Unlike the curve, a straight line between two sightings isn't bent by a flick that comes next.
+fn line_at(advances: [Sighting], angle: F64) -> F64 {
+  next = advances.partition_point(sighting => sighting.angle <= angle)
+  (before, after) = (advances[max(next - 1, 0)], advances[min(next, advances.size - 1)])
+  if before.angle == after.angle { return before.radius }
+  mix(before.radius, after.radius, (angle - before.angle) / (after.angle - before.angle))
 }
 
 // How far each angle has turned from the first, counting whole turns too.
@@ -98,8 +139,8 @@ pub fn Orbit.between_ends(self) -> List<Int> {
 
 // The stroke's distance from the center when it had come this far around.
 //
-// A pen often flicks in or out as it lands or lifts, and then a single pixel decides whether the
-// flick's tip is the farthest spot around. So a tip is read as no steeper than a tall lump.
+// An end that's no flick can still be steep, and then a single pixel decides which of its spots is
+// the farthest around. So a tip is read as no steeper than a tall lump.
 pub fn Orbit.radius_at(self, angle: F64) -> F64 {
   short_of_tips = min(max(angle, tip_length), @sweep() - tip_length)
   radius = @mean_near(short_of_tips)
