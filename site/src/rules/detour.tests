@@ -1,5 +1,5 @@
 import ./fit { fit_shape }
-import ./hand { Degrees, Hand, Percent, Quirks, eared, spot_at }
+import ./hand { Degrees, Hand, Percent, Quirks, Tail, eared, spot_at }
 import ./judge { judge }
 import ./lap { Refusal }
 import ./point { mix, polar }
@@ -53,6 +53,20 @@ test "so is what comes between two visits to either of those spots" {
   stops = [(0.0, 1.0), (360.0, 1.0), (350.0, 1.5), (360.0, 1.0)]
   points = Hand { start: F64(each(0..24)) * 15.0 + 1.0 }.through(stops)
   expect score(each(points, points.reversed())) == 100
+}
+
+test "a tail that runs to just past the center is refused, or costs nothing" {
+  center = Point { x: 50_000.0 + 20.0 * F64(each(0..6)), y: 50_000.0 }
+  stroke = Hand { center, steps: 300, pixel: each(1.0, 167.0) }.with_tails(Tail { reach: -0.1 })
+  edge = judge(each(stroke, stroke.reversed())).edge catch _ { return }
+  expect score_of(edge) >= 99
+}
+
+test "a tail of half the radius inward, or a whole radius outward, costs nothing" {
+  low = Hand { center: Point { x: 50_000.0, y: 75_000.0 }, radius: 15_000.0 }
+  (hand, reach) = each((Hand {}, 0.5), (low, 2.0))
+  stroke = Hand { ..hand, steps: 300 }.with_tails(Tail { reach })
+  expect score_of(judge(each(stroke, stroke.reversed())).edge) == 100
 }
 
 test "any other refusal is shown before a detour" {
