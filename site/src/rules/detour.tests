@@ -2,6 +2,7 @@ import ./fit { fit_shape }
 import ./hand { Degrees, Hand, Percent, Quirks, Tail, eared, spot_at }
 import ./judge { judge }
 import ./lap { Refusal }
+import ./orbit { AnyTail, TrueCircle, expect_forgiven }
 import ./point { mix, polar }
 import ./score { score_of }
 import ./stroke { shape_of }
@@ -67,6 +68,28 @@ test "a tail of half the radius inward, or a whole radius outward, costs nothing
   (hand, reach) = each((Hand {}, 0.5), (low, 2.0))
   stroke = Hand { ..hand, steps: 300 }.with_tails(Tail { reach })
   expect score_of(judge(each(stroke, stroke.reversed())).edge) == 100
+}
+
+test "however far a true circle's tails run in or out, they're forgiven or it's refused" (
+  circle: TrueCircle,
+  lifting: AnyTail,
+  landing: AnyTail,
+) {
+  hand = circle.hand()
+  (low, high) = each((-0.3, 0.3), (-2.0, 8.0))
+  other = each(none, some(landing.between(-0.5, 3.0)))
+  stroke = hand.with_tails(lifting.between(low, high), landing: other)
+  if judge(stroke) succeeds { expect_forgiven(stroke, hand) }
+}
+
+test "tails of half the radius inward and a whole radius outward are forgiven, even together" (
+  circle: TrueCircle,
+  lifting: AnyTail,
+  landing: AnyTail,
+) {
+  hand = circle.hand()
+  stroke = hand.with_tails(lifting.between(0.5, 2.0), landing: landing.between(0.5, 2.0))
+  expect_forgiven(stroke, hand)
 }
 
 test "any other refusal is shown before a detour" {
