@@ -5,22 +5,26 @@ import ./fit { Fit, points_of }
 import ./orbit { Orbit }
 import ./point { Point }
 
-// This is a fraction of the radius.
+// These are fractions of the radius. The last two limit the pen's landing and its lifting.
 const widest_stray = 0.1
+const longest_tail = 1.4
+const nearest_to_center = 0.3
 
 // A side runs from one of the rim's points to the next.
 type Side = Int where 0 <= it < sample_count
 
+// This spells out its own numbers, so that a slip in a constant can't change them too.
 pub spec fn keeps_to_edge(shape: [(Int, Int)], fitted: Fit) -> Bool {
   require not shape.is_empty()
 
   rim = rim_of(fitted.edge.course, fitted.edge.errors)
-  every point in between_ends(shape, fitted) { is_near(point, rim) }
+  (ends, between) = spots_of(shape, fitted)
+  (every point in between { is_near(point, rim, 0.1) })
+    and (every point in ends { is_near(point, rim, 1.4) and point.length() >= 0.3 })
 }
 
-// This spells out its own number, so that a slip in the constant can't change it too.
-spec fn is_near(point: Point, rim: [Point]) -> Bool {
-  any side in 0..180 { distance_to_side(point, rim, side) <= 0.1 }
+spec fn is_near(point: Point, rim: [Point], limit: F64) -> Bool {
+  any side in 0..180 { distance_to_side(point, rim, side) <= limit }
 }
 
 pub fn takes_detour(shape: [(Int, Int)], fitted: Fit) -> Bool {
@@ -28,30 +32,41 @@ pub fn takes_detour(shape: [(Int, Int)], fitted: Fit) -> Bool {
   claim result != keeps_to_edge(shape, fitted)
 
   rim = rim_of(fitted.edge.course, fitted.edge.errors)
-  var side: Side = 0
-  for point in between_ends(shape, fitted) { side = side_near(point, rim, side) else return true }
-
-  false
+  (ends, between) = spots_of(shape, fitted)
+  not (stay_near(between, rim, widest_stray)
+    and stay_near(ends, rim, longest_tail)
+    and ends.all(point => point.length() >= nearest_to_center))
 }
 
-// The spots that aren't the pen's landing or its lifting, in radii from the circle's center.
-fn between_ends(shape: [(Int, Int)], fitted: Fit) -> List<Point> {
+// The spots of the pen's landing and lifting, and those between, in radii from the circle's center.
+fn spots_of(shape: [(Int, Int)], fitted: Fit) -> (List<Point>, List<Point>) {
   require not shape.is_empty()
 
   (points, circle) = (points_of(shape), fitted.circle)
-  Orbit(points, circle.center).between_ends().map(i => (points[i] - circle.center) / circle.radius)
+  orbit = Orbit(points, circle.center)
+  offsets = points.map(point => (point - circle.center) / circle.radius)
+  (orbit.ends().map(i => offsets[i]), orbit.between_ends().map(i => offsets[i]))
+}
+
+fn stay_near(points: [Point], rim: [Point], limit: F64) -> Bool {
+  claim result == every point in points { is_near(point, rim, limit) }
+
+  var side: Side = 0
+  for point in points { side = side_near(point, rim, limit, side) else return false }
+
+  true
 }
 
 // A spot is nearly always close to the one before, so the search starts where that one's ended.
-fn side_near(point: Point, rim: [Point], start: Side) -> Side? {
-  claim (result is not none) == is_near(point, rim)
+fn side_near(point: Point, rim: [Point], limit: F64, start: Side) -> Side? {
+  claim (result is not none) == is_near(point, rim, limit)
 
   for side in start..sample_count {
-    if distance_to_side(point, rim, side) <= widest_stray { return side }
+    if distance_to_side(point, rim, side) <= limit { return side }
   }
 
   for side in 0..start {
-    if distance_to_side(point, rim, side) <= widest_stray { return side }
+    if distance_to_side(point, rim, side) <= limit { return side }
   }
 
   none

@@ -46,7 +46,7 @@ test "a spike is forgiven in the 3 degrees at either end, and in the overlap tha
 
 test "whatever comes before the rearmost spot or after the farthest is forgiven" {
   landing = drawn([(25.0, 1.8), (0.0, 1.0), (360.0, 1.0)])
-  lifting = drawn([(0.0, 1.0), (360.0, 1.0), (335.0, 0.3)])
+  lifting = drawn([(0.0, 1.0), (360.0, 1.0), (335.0, 0.31)])
   expect score(each(landing, lifting)) == 100
 }
 
@@ -56,11 +56,10 @@ test "so is what comes between two visits to either of those spots" {
   expect score(each(points, points.reversed())) == 100
 }
 
-test "a tail that runs to just past the center is refused, or costs nothing" {
+test "a tail that runs to just past the center is refused" {
   center = Point { x: 50_000.0 + 20.0 * F64(each(0..6)), y: 50_000.0 }
   stroke = Hand { center, steps: 300, pixel: each(1.0, 167.0) }.with_tails(Tail { reach: -0.1 })
-  edge = judge(each(stroke, stroke.reversed())).edge catch _ { return }
-  expect score_of(edge) >= 99
+  expect judge(each(stroke, stroke.reversed())) fails _
 }
 
 test "a tail of half the radius inward, or a whole radius outward, costs nothing" {
@@ -90,6 +89,13 @@ test "tails of half the radius inward and a whole radius outward are forgiven, e
   hand = circle.hand()
   stroke = hand.with_tails(lifting.between(0.5, 2.0), landing: landing.between(0.5, 2.0))
   expect_forgiven(stroke, hand)
+}
+
+test "a tail may come to 0.3 of the radius from the center, or go 1.4 radii from the edge" {
+  (forgiven, refused) = each((0.31, 0.29), (2.39, 2.41))
+  hand = Hand { start: each(-90.0, 20.0, 45.0), sweep: each(335.0, -360.0, 410.0) }
+  expect_forgiven(hand.with_tails(Tail { reach: forgiven }), hand)
+  expect judge(hand.with_tails(Tail { reach: refused })) fails Refusal.detour
 }
 
 test "any other refusal is shown before a detour" {

@@ -11,6 +11,12 @@ const fitting_rounds = 100
 // The center has settled once it moves by less than this, in a shape that's a million across.
 const settled = 0.1
 
+// The rough middle only has to be within a few hundredths of the radius.
+const middle_rounds = 5
+
+// A tail that comes within this much of the radius of the center is well past its limit.
+const hopeless_tail = 0.15
+
 pub data Circle { center: Point, radius: F64 }
 pub data Fit { circle: Circle, edge: Edge }
 
@@ -58,6 +64,11 @@ fn best_center(points: [Point]) -> Point {
     // This is far from a loop, and will be refused.
     if orbit.sweep() < 0.75 * tau { break }
     outline = outline_of(orbit)
+
+    // So will this, but only from here. Its tail seems to go far around, and would pull the center
+    // aside until it passed for the edge.
+    too_near = hopeless_tail * mean(outline.radii)
+    if orbit.ends().any(i => (points[i] - center).length() < too_near) { break }
     shift = outline.course.wave_in(outline.radii, 1)
     center += shift
     if shift.length() < settled { break }
@@ -66,8 +77,27 @@ fn best_center(points: [Point]) -> Point {
   center
 }
 
-// A shape touches both axes, so its middle is halfway to its farthest extent along each.
+// A tail can move the middle of a shape's extent, but it sweeps hardly any area around the center.
+// So this goes from the one to the middle of the other.
 fn middle_of(points: [Point]) -> Point {
+  var middle = middle_of_extent(points)
+  for _ in 0..middle_rounds {
+    var area = 0.0, moment = Point {}
+    for i in 1..points.size {
+      (from, to) = (points[i - 1] - middle, points[i] - middle)
+      triangle = (from.x * to.y - from.y * to.x).abs() / 2.0
+      area += triangle
+      moment += (from + to) / 3.0 * triangle
+    }
+
+    if area > 0.0 { middle += moment / area }
+  }
+
+  middle
+}
+
+// A shape touches both axes, so this is halfway to its farthest extent along each.
+fn middle_of_extent(points: [Point]) -> Point {
   var corner = Point {}
   for point in points {
     corner = Point { x: max(corner.x, point.x), y: max(corner.y, point.y) }

@@ -50,7 +50,7 @@ pub fn Orbit.new(points: [Point], center: Point) -> Orbit {
   var progress: List<Int> = [0], rearmost = 0
   for i in 1..angles.size {
     progress.push(angles[i].to_degrees().round().to_int_clamped())
-    if angles[i] <= angles[rearmost] { rearmost = i }
+    if angles[i] <= angles[rearmost] + rounding { rearmost = i }
   }
 
   var advances: List<Sighting> = [Sighting { angle: 0.0, radius: offsets[rearmost].length() }]
@@ -132,6 +132,17 @@ pub fn Orbit.between_ends(self) -> List<Int> {
   var places: List<Int> = []
   for i in rearmost..farthest {
     if rear + margin < @angles[i] < front - margin { places.push(i) }
+  }
+
+  places
+}
+
+// The places of the landing and the lifting.
+pub fn Orbit.ends(self) -> List<Int> {
+  var is_end = List.filled(@angles.size, true), places: List<Int> = []
+  for i in @between_ends() { is_end[i] = false }
+  for i in 0..is_end.size {
+    if is_end[i] { places.push(i) }
   }
 
   places

@@ -1,6 +1,7 @@
 import math { tau }
 import ./habit { eight_like }
 import ./hand { Degrees, Hand, Percent, Tail }
+import ./lap { Refusal }
 import ./point { polar }
 import ./stroke { Spot }
 
@@ -39,10 +40,13 @@ pub fn AnyTail.between(self, low: F64, high: F64) -> Tail {
   Tail { reach: mix(low, high, F64(@length) / 100.0), lean: F64(@lean) / 10.0, steps: @steps }
 }
 
-// The stroke has no habit, and scores as the hand's circle does alone.
+// The stroke has no habit, and scores as the hand's circle does alone. But its two flicks can lean
+// up to 6° into a gap, which then costs less.
 pub fn expect_forgiven(stroke: [Spot], hand: Hand) {
   (score, _, habits) = eight_like(stroke)
-  expect habits == [] and (score - eight_like(hand.stroke()).0).abs() <= 1
+  longer = Hand { ..hand, sweep: hand.sweep + if hand.sweep > 0.0 { 6.0 } else { -6.0 } }
+  expect habits == []
+  expect eight_like(hand.stroke()).0 - 1 <= score <= eight_like(longer.stroke()).0 + 1
 }
 
 test "whatever flicks a true circle has in the 3° at its ends, they cost nothing and make no habit" (
@@ -64,8 +68,7 @@ test "a flick of half the radius beside a gap makes no habit" {
   expect habits == [] and score >= 95
 }
 
-test "nor does a longer one, which is refused if it isn't forgiven" {
+test "a longer one, to a fifth of the radius from the center, is refused" {
   stroke = Hand { sweep: 340.0, steps: 300 }.with_tails(Tail { reach: 0.2, lean: 2.5 })
-  (score, _, habits) = eight_like(stroke) catch _ { return }
-  expect habits == [] and score >= 96
+  expect eight_like(stroke) fails Refusal.detour
 }
