@@ -72,3 +72,8 @@ test "a longer one, to a fifth of the radius from the center, is refused" {
   stroke = Hand { sweep: 340.0, steps: 300 }.with_tails(Tail { reach: 0.2, lean: 2.5 })
   expect eight_like(stroke) fails Refusal.detour
 }
+
+test "a tail in the overlap makes no habit of a circle that has few samples" {
+  hand = Hand { sweep: 382.0, steps: 24 }
+  expect_forgiven(hand.with_tails(Tail { reach: 2.0, lean: 13.0, steps: 1 }), hand)
+}
