@@ -77,3 +77,16 @@ test "a tail in the overlap makes no habit of a circle that has few samples" {
   hand = Hand { sweep: 382.0, steps: 24 }
   expect_forgiven(hand.with_tails(Tail { reach: 2.0, lean: 13.0, steps: 1 }), hand)
 }
+
+type WideLean = Int where -28 <= it <= 25
+
+test "nor does any tail that hooks backward, or leans no farther than the overlap that's trimmed" (
+  circle: TrueCircle,
+  tail: AnyTail,
+  lean: WideLean,
+) {
+  sweep = F64(circle.sweep).clamp(F64(if lean > 0 { 360 + lean } else { 0 }), F64(418 - lean))
+  hand = Hand { ..circle.hand(), sweep, steps: each(24, circle.steps) }
+  stroke = hand.with_tails(Tail { ..tail.between(0.5, 2.0), lean: F64(lean) })
+  expect_forgiven(each(stroke, stroke.reversed()), hand)
+}
