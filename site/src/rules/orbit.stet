@@ -20,6 +20,9 @@ const flick_length = 4.0.to_radians()
 const widest_wobble = 0.03
 const gap_without_wobble = 10.0.to_radians()
 
+// No ordinary lump goes this much of the radius off its course within an overlap.
+const shortest_tail = 0.4
+
 // Two visits to one pixel have the same angle, but for the rounding of the turns between them.
 const rounding = 1e-9
 
@@ -74,23 +77,33 @@ pub fn Orbit.new(points: [Point], center: Point) -> Orbit {
   Orbit { start: offsets[rearmost].angle(), is_clockwise, progress, angles, advances }
 }
 
-// A flick is an end that goes in or out more than twice as far as the stretch before it did. It's
-// read as if the stroke had run on as it was going.
 fn smooth_out_flicks(edit advances: List<Sighting>) {
   claim advances.size == old advances.size
 
+  // An overlap is trimmed, but a tail in it could still bend the curve beside it.
+  gap = tau - advances[advances.size - 1].angle
+  if -gap / 2.0 > flick_length { smooth_ends(edit advances, -gap / 2.0, shortest_tail) }
+
+  wobble = widest_wobble * (1.0 - gap / gap_without_wobble).clamp(0.0, 1.0)
+  smooth_ends(edit advances, flick_length, wobble)
+}
+
+// A flick is an end that goes in or out more than twice as far as the stretch before it did, and
+// then some. It's read as if the stroke had run on as it was going.
+fn smooth_ends(edit advances: List<Sighting>, length: F64, leeway: F64) {
+  claim advances.size == old advances.size
+
   sweep = advances[advances.size - 1].angle
-  wobble = widest_wobble * (1.0 - (tau - sweep) / gap_without_wobble).clamp(0.0, 1.0)
-  for (base, way) in [(flick_length, -1.0), (sweep - flick_length, 1.0)] {
+  for (base, way) in [(length, -1.0), (sweep - length, 1.0)] {
     radius = line_at(advances, base)
-    rise = radius - line_at(advances, base - way * flick_length)
+    rise = radius - line_at(advances, base - way * length)
     has_flick = advances.any(sighting => {
       way * (sighting.angle - base) > 0.0
-        and (sighting.radius - radius).abs() > 2.0 * rise.abs() + wobble * radius
+        and (sighting.radius - radius).abs() > 2.0 * rise.abs() + leeway * radius
     })
 
     if not has_flick { continue }
-    slope = (rise / flick_length).clamp(-steepest_tip * radius, steepest_tip * radius)
+    slope = (rise / length).clamp(-steepest_tip * radius, steepest_tip * radius)
     for edit sighting in advances {
       beyond = way * (sighting.angle - base)
       if beyond > 0.0 { sighting.radius = radius + slope * beyond }
