@@ -1,4 +1,4 @@
-import test_tabs { BrowserTab, css }
+import test_tabs { BrowserTab, css, open_tab }
 import ../player {
   board_reaches, caption, drag_along, open_kitchen, open_page, open_with, roll, round_line, score,
 }
@@ -209,6 +209,21 @@ test "a roti that's taken back leaves the board of another tab that's looking at
   first.click(button)
   expect score(second) == "?" and not board_reaches(second, 0.9)
   expect second.is_visible(css(".invitation"))
+}
+
+// A tab that was frozen, or at another address, finds only what was saved last. So the two tabs
+// here are in different browsers.
+test "a roti that's taken back and replaced leaves a tab that was away" {
+  first = open_page()
+  roll(first, lumpy(0.12))
+  second = open_tab("/", browser: "away")
+  second.store(:local, "kitchen", first.stored(:local, "kitchen"))
+  second.click("Roti 1, which scored 58")
+  expect score(second) == "58" and board_reaches(second, 0.8)
+  first.click(button)
+  roll(first, Hand {}, steps: 12)
+  second.store(:local, "kitchen", first.stored(:local, "kitchen"))
+  expect scores(second) == ["100"] and score(second) == "?" and not board_reaches(second, 0.8)
 }
 
 test "a roti that couldn't be saved can still be taken back" {
