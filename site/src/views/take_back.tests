@@ -1,9 +1,10 @@
+import json
 import test_tabs { BrowserTab, css, open_tab }
 import ../player {
   board_reaches, caption, drag_along, open_kitchen, open_page, open_with, roll, round_line, score,
 }
 import ../rules/hand { Hand, lumpy, wavy }
-import ../rules/kitchen { kitchen_of, roll_freehand, roll_guided }
+import ../rules/kitchen { Kitchen, kitchen_of, roll_freehand, roll_guided }
 
 with test_tabs
 
@@ -224,6 +225,32 @@ test "a roti that's taken back and replaced leaves a tab that was away" {
   roll(first, Hand {}, steps: 12)
   second.store(:local, "kitchen", first.stored(:local, "kitchen"))
   expect scores(second) == ["100"] and score(second) == "?" and not board_reaches(second, 0.8)
+}
+
+test "whatever is done after a roti is taken back, it's gone from a tab that was away" {
+  set_time_limit(120s)
+  (before, is_guided) =
+    each((Kitchen(), false), (kitchen_of(lumpy(0.06)), false), (kitchen_of(lumpy(0.06)), true))
+  var slipped = copy before
+  if is_guided {
+    roll_guided(edit slipped, 1, lumpy(0.12))
+  } else {
+    roll_freehand(edit slipped, 1, lumpy(0.12))
+  }
+
+  tab = open_kitchen(slipped)
+  for starts_over in [false, true] {
+    for count in [0, 1, 2, 9, 20] {
+      tab.store(:local, "kitchen", json.encode(slipped))
+      if is_guided and tab.is_visible("Try the bent guide") { tab.click("Try the bent guide") }
+      tab.click(css(".roti", showing: "58"))
+      expect score(tab) == "58"
+      var after = if starts_over { Kitchen() } else { copy before }
+      roll_freehand(edit after, count, lumpy(0.03))
+      tab.store(:local, "kitchen", json.encode(after))
+      expect score(tab) == "?" and tab.is_visible(css(".invitation"))
+    }
+  }
 }
 
 test "a roti that couldn't be saved can still be taken back" {
