@@ -6,6 +6,7 @@ import ./rules/fit { Circle, Fit }
 import ./rules/judge { judge }
 import ./rules/kitchen { GuideHasChanged, Roti }
 import ./rules/lap { Refusal }
+import ./rules/offer { may_be_taken_back }
 import ./rules/parts { Part }
 import ./rules/point { Point }
 import ./rules/pointers { Pointers }
@@ -148,18 +149,20 @@ pub fn take_back() {
   @phase = :taken_back
 }
 
-var latest_number = pantry.contents.made
+var last_seen = pantry.contents
 
-// Another tab can take back the very roti that this one is showing.
+// Another tab can take back the very roti that this one is showing, even while this one is away.
 task drop_roti_when_taken_back {
-  restart on pantry.contents.made
+  restart on pantry.contents
 
-  if serving.number == @latest_number and pantry.contents.made == @latest_number - 1 {
+  if serving.number is some(number)
+      and serving.served is some(fit)
+      and may_be_taken_back(number, fit.edge, @last_seen, pantry.contents) {
     serving.clear()
     if @phase == :served { @phase = :waiting }
   }
 
-  @latest_number = pantry.contents.made
+  @last_seen = pantry.contents
 }
 
 pub fn start_over() {

@@ -3,7 +3,7 @@ import json
 import ./edge { Course, Edge }
 import ./habit { Guide }
 import ./kitchen { Kitchen }
-import ./offer { Offer, add_with_offer }
+import ./offer { Offer, add_with_offer, may_be_taken_back }
 import ./parts { Part, plus, wave_along }
 import ./point { Point }
 import ./report { Outcome, Verdict }
@@ -147,6 +147,7 @@ test "whatever two tabs take back, it's as if only the other rotis had been draw
   set_time_limit(120s)
   var kitchen = Kitchen(), history = List<Drawn>(), marks = 0
   var offers: List<(Offer, Int)?> = [none, none]
+  var glimpses = List<Kitchen>(), gone = List<Edge>()
   habit: Acts = [(0, :roll(false, 8, [:tall, :flipped]))]
   for (tab, act) in habit + acts {
     match act {
@@ -163,12 +164,24 @@ test "whatever two tabs take back, it's as if only the other rotis had been draw
       :take_back => if offers[tab].take() is some((offer, mark)) {
         if history.last()?.mark == mark {
           offer.take_back(edit kitchen)
-          _ = history.pop()
+          gone.push((history.pop() else never).edge())
         } else {
           expect offer.take_back(edit kitchen) fails _
         }
       }
       :start_over => (kitchen, history) = (Kitchen(), [])
+    }
+
+    glimpses.push(kitchen)
+  }
+
+  // A third tab may have gone away after any act, while it was showing any roti.
+  for seen in glimpses {
+    for roti in seen.freehand + seen.guided {
+      is_dropped = may_be_taken_back(roti.number, roti.edge, seen, kitchen)
+      looks_started_over = kitchen.made == 0 and roti.number < seen.made
+      if gone.has(roti.edge) and not looks_started_over { expect is_dropped }
+      if (kitchen.freehand + kitchen.guided).has(roti) { expect not is_dropped }
     }
   }
 

@@ -43,6 +43,24 @@ pub fn Offer.take_back(self, edit kitchen: Kitchen) {
   kitchen = @before
 }
 
+// Taking back leaves no trace, so a tab can only compare the kitchen that it last saw with the one
+// that it finds, however much happened in between. In doubt, this says yes.
+pub fn may_be_taken_back(number: Int, edge: Edge, was: Kitchen, now: Kitchen) -> Bool {
+  // Nothing up to the end of a report can be taken back.
+  if is_stacked(number, edge, now) or was.round_just_over() is not none { return false }
+  if number == was.made { return is_stacked(number, edge, was) }
+
+  // An earlier roti can only have gone after the latest did. With both stacks empty, it's taken
+  // that the player started over.
+  latest = (was.freehand + was.guided).first_where(roti => roti.number == was.made) else return false
+  now.made > 0 and not is_stacked(latest.number, latest.edge, now)
+}
+
+// Its number isn't enough, since the next roti gets that of one that's taken back.
+fn is_stacked(number: Int, edge: Edge, kitchen: Kitchen) -> Bool {
+  (kitchen.freehand + kitchen.guided).any(roti => roti.number == number and roti.edge == edge)
+}
+
 // Every other roti is still there, edge and all. A float that's equal needn't be identical, nor the
 // other way around.
 spec fn keeps_all_but(number: Int, was: [Roti], now: [Roti]) -> Bool {
