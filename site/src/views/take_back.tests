@@ -115,6 +115,12 @@ test "a roti that ends a round stays, and the next round's first gives back the 
   expect scores(tab) == ["100"]
   tab.click(button)
   expect tab.texts(css("#round, .rotis, .figures, .habits, #progress")) == before
+  expect round_line(tab).ends_with("Round 2 is at 0 of 8.")
+
+  // The reason would seem to be about the roti that has just gone, so it waits.
+  expect caption(tab) == "Taken back." and not tab.is_visible(reason)
+  tab.click(css(".roti:first-child"))
+  expect caption(tab) != "Taken back." and tab.is_visible(reason)
 }
 
 test "taking back drops the stroke that's under way" {
