@@ -52,13 +52,18 @@ pub fn may_be_taken_back(number: Int, edge: Edge, was: Kitchen, now: Kitchen) ->
 
   // An earlier roti can only have gone after the latest did. With both stacks empty, it's taken
   // that the player started over.
-  latest = (was.freehand + was.guided).first_where(roti => roti.number == was.made) else return false
+  latest = roti_numbered(was.made, was) else return false
   now.made > 0 and not is_stacked(latest.number, latest.edge, now)
 }
 
 // Its number isn't enough, since the next roti gets that of one that's taken back.
 fn is_stacked(number: Int, edge: Edge, kitchen: Kitchen) -> Bool {
-  (kitchen.freehand + kitchen.guided).any(roti => roti.number == number and roti.edge == edge)
+  roti_numbered(number, kitchen) is some(roti) and roti.edge == edge
+}
+
+fn roti_numbered(number: Int, kitchen: Kitchen) -> read Roti? {
+  if kitchen.freehand.first_where(roti => roti.number == number) is some(roti) { return roti }
+  kitchen.guided.first_where(roti => roti.number == number)
 }
 
 // Every other roti is still there, edge and all. A float that's equal needn't be identical, nor the
