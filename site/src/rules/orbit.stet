@@ -88,27 +88,46 @@ fn smooth_out_flicks(edit advances: List<Sighting>) {
   smooth_ends(edit advances, flick_length, wobble)
 }
 
-// A flick is an end that goes in or out more than twice as far as the stretch before it did, and
-// then some. It's read as if the stroke had run on as it was going.
+// A flick is read as if the stroke had run on as it was going.
 fn smooth_ends(edit advances: List<Sighting>, length: F64, leeway: F64) {
   claim advances.size == old advances.size
 
-  sweep = advances[advances.size - 1].angle
-  for (base, way) in [(length, -1.0), (sweep - length, 1.0)] {
-    radius = line_at(advances, base)
-    rise = radius - line_at(advances, base - way * length)
-    has_flick = advances.any(sighting => {
-      way * (sighting.angle - base) > 0.0
-        and (sighting.radius - radius).abs() > 2.0 * rise.abs() + leeway * radius
-    })
+  (first, last) = (advances[0], advances[advances.size - 1])
+  ends = [(length, -1.0), (last.angle - length, 1.0)].map(
+    ((angle, way)) => end_of(advances, angle, way, length, leeway)
+  )
 
-    if not has_flick { continue }
-    slope = (rise / length).clamp(-steepest_tip * radius, steepest_tip * radius)
+  // If the two ends meet, one that turns sharply is just a corner of the loop, unless both do.
+  do_meet = (last.radius - first.radius).abs() < min(leeway, widest_wobble) * first.radius
+  for end in ends {
+    share = if do_meet { min(ends[0].share, ends[1].share) } else { end.share }
     for edit sighting in advances {
-      beyond = way * (sighting.angle - base)
-      if beyond > 0.0 { sighting.radius = radius + slope * beyond }
+      beyond = end.way * (sighting.angle - end.base.angle)
+      if beyond > 0.0 {
+        sighting.radius = mix(sighting.radius, end.base.radius + end.slope * beyond, share)
+      }
     }
   }
+}
+
+// What lies beyond `base`, which is before it if `way` is -1. The stroke was rising at `slope` as
+// it left there, and `share` is how sure it is that the rest is a flick.
+data End { base: Sighting, way: F64, slope: F64, share: F64 }
+
+// A flick goes in or out more than twice as far as the stretch before it did, and then some.
+fn end_of(advances: [Sighting], angle: F64, way: F64, length: F64, leeway: F64) -> End {
+  radius = line_at(advances, angle)
+  rise = radius - line_at(advances, angle - way * length)
+  limit = 2.0 * rise.abs() + leeway * radius
+  var stray = 0.0
+  for sighting in advances {
+    if way * (sighting.angle - angle) > 0.0 { stray = max(stray, (sighting.radius - radius).abs()) }
+  }
+
+  // This grows over a quarter of the limit. If it jumped, the center could swing for ever.
+  share = if stray > limit { min(1.0, 4.0 * (stray - limit) / limit) } else { 0.0 }
+  slope = (rise / length).clamp(-steepest_tip * radius, steepest_tip * radius)
+  End { base: Sighting { angle, radius }, way, slope, share }
 }
 
 // Unlike the curve, a straight line between two sightings isn't bent by a flick that comes next.

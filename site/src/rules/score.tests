@@ -251,6 +251,12 @@ fn polygon(corners: Int) -> List<Spot> {
   })
 }
 
+test "a corner that's near one end of a closed square is no flick, and adds nothing to its spiral" {
+  (spots, start) = (polygon(4), each(3, 27))
+  edge = judge(spots[start..] + spots[..start + 1]).edge
+  expect split(edge).drift.abs().is_near(0.024, 0.001)
+}
+
 test "a real ellipse, triangle and square are blamed on their own faults" {
   ellipse = Hand {}.points().map(point => spot_at(Point { x: point.x, y: point.y * 0.7 }))
   (stroke, part) =
