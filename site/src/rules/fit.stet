@@ -65,8 +65,8 @@ fn best_center(points: [Point]) -> Point {
     if orbit.sweep() < 0.75 * tau { break }
     outline = outline_of(orbit)
 
-    // So will this, but only from here. Its tail seems to go far around, and would pull the center
-    // aside until it passed for the edge.
+    // A tail this near the center will be refused too. It seems to go far around, so if the fitting
+    // went on, it would pull the center aside until it passed for the edge.
     too_near = hopeless_tail * mean(outline.radii)
     if orbit.ends().any(i => (points[i] - center).length() < too_near) { break }
     shift = outline.course.wave_in(outline.radii, 1)

@@ -179,8 +179,7 @@ test "whatever two tabs take back, it's as if only the other rotis had been draw
   for seen in glimpses {
     for roti in seen.freehand + seen.guided {
       is_dropped = may_be_taken_back(roti.number, roti.edge, seen, kitchen)
-      looks_started_over = kitchen.made == 0 and roti.number < seen.made
-      if gone.has(roti.edge) and not looks_started_over { expect is_dropped }
+      if gone.has(roti.edge) { expect is_dropped }
       if (kitchen.freehand + kitchen.guided).has(roti) { expect not is_dropped }
     }
   }

@@ -48,12 +48,10 @@ pub fn Offer.take_back(self, edit kitchen: Kitchen) {
 pub fn may_be_taken_back(number: Int, edge: Edge, was: Kitchen, now: Kitchen) -> Bool {
   // Nothing up to the end of a report can be taken back.
   if is_stacked(number, edge, now) or was.round_just_over() is not none { return false }
-  if number == was.made { return is_stacked(number, edge, was) }
 
-  // An earlier roti can only have gone after the latest did. With both stacks empty, it's taken
-  // that the player started over.
+  // No roti can be taken back while a later one stands.
   latest = roti_numbered(was.made, was) else return false
-  now.made > 0 and not is_stacked(latest.number, latest.edge, now)
+  not is_stacked(latest.number, latest.edge, now)
 }
 
 // Its number isn't enough, since the next roti gets that of one that's taken back.

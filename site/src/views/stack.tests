@@ -102,7 +102,10 @@ test "whatever another tab does, the roti on the board is marked while it's stac
   }
 
   roll(other, Hand {}, steps: 12)
-  expect score(tab) == "65" and scores(tab).has("65") == (elsewhere == :rolls_one)
+
+  // Starting over looks just like taking every roti back.
+  expect score(tab) == if elsewhere == :starts_over { "?" } else { "65" }
+  expect scores(tab).has("65") == (elsewhere == :rolls_one)
   expect tab.texts(css("[aria-current=true]")) == scores(tab).filter(shown => shown == "65")
 }
 
