@@ -1,5 +1,8 @@
 # Reviews
 
+In both reviews, bugs 1 to 3 have since been fixed, or now fall under a limit that README.md gives.
+Bug 4 of each is still open, and only moves the board between strokes.
+
 ## 2027-01-09, at 635a421
 
 I drove the built page in Chromium, with a scripted mouse and fingers. I tried the edges of the
