@@ -16,9 +16,13 @@ const steepest_tip = 0.6
 const flick_length = 4.0.to_radians()
 
 // An end of a closed loop may wobble by this much of the radius without being a flick. A gap's cut
-// would carry that all the way across, so it shrinks to nothing as the gap gets this wide.
-const widest_wobble = 0.03
-const gap_without_wobble = 10.0.to_radians()
+// would carry that all the way across, so beside a wide gap it may only curve as a lump does.
+const wobble_when_closed = 0.03
+const wobble_beside_gap = 0.007
+const wide_gap = 10.0.to_radians()
+
+// The ends of a closed loop meet if they miss by less than this much of the radius.
+const widest_join = 0.01
 
 // No ordinary lump goes this much of the radius off its course within an overlap.
 const shortest_tail = 0.4
@@ -84,7 +88,7 @@ fn smooth_out_flicks(edit advances: List<Sighting>) {
   gap = tau - advances[advances.size - 1].angle
   if -gap / 2.0 > flick_length { smooth_ends(edit advances, -gap / 2.0, shortest_tail) }
 
-  wobble = widest_wobble * (1.0 - gap / gap_without_wobble).clamp(0.0, 1.0)
+  wobble = mix(wobble_when_closed, wobble_beside_gap, (gap / wide_gap).clamp(0.0, 1.0))
   smooth_ends(edit advances, flick_length, wobble)
 }
 
@@ -98,7 +102,7 @@ fn smooth_ends(edit advances: List<Sighting>, length: F64, leeway: F64) {
   )
 
   // If the two ends meet, one that turns sharply is just a corner of the loop, unless both do.
-  do_meet = (last.radius - first.radius).abs() < min(leeway, widest_wobble) * first.radius
+  do_meet = (last.radius - first.radius).abs() < min(leeway, widest_join) * first.radius
   for end in ends {
     share = if do_meet { min(ends[0].share, ends[1].share) } else { end.share }
     for edit sighting in advances {

@@ -62,6 +62,15 @@ test "whatever flicks a true circle has in the 3° at its ends, they cost nothin
   )
 }
 
+test "a slight flick at one end doesn't hide a longer one at the other" {
+  hand = Hand { start: 0.0, sweep: -353.0, steps: 400, pixel: 167.0 }
+  landing = Tail { reach: 0.95, lean: 2.4, steps: 7 }
+  expect_forgiven(
+    hand.with_tails(Tail { reach: 0.972, lean: 2.7, steps: 1 }, landing: landing),
+    hand,
+  )
+}
+
 test "a flick of half the radius beside a gap makes no habit" {
   flick = Tail { reach: 0.5, lean: each(2.5, 0.0) }
   (score, _, habits) = eight_like(Hand { sweep: 335.0, steps: 300 }.with_tails(flick))

@@ -81,6 +81,18 @@ test "few samples, a changing speed and whole pixels stay within their limits to
   expect rounded.is_near(unrounded, pixel_leeway(coarse))
 }
 
+test "a crest beside a gap is no flick at any rate" {
+  waves: List<Wave> = [
+    Wave { crests: 2, height: 0.043 },
+    Wave { crests: 3, height: 0.0468, toward: 359.0 },
+    Wave { crests: 4, height: 0.0392, toward: 89.0 },
+    Wave { crests: 6, height: 0.0098, toward: 179.0 },
+  ]
+
+  hand = Hand { waves, drift: 0.123, start: 2.0, sweep: -345.0, steps: 500 }
+  expect exact_score(Hand { ..hand, steps: 60 }.stroke()).is_near(exact_score(hand.stroke()), 0.05)
+}
+
 test "a fast pointer stays within them too, however often it repeats a pixel" (quirks: Quirks) {
   truth = exact_score(Hand { ..quirks.hand(), ease: 0.0 }.stroke())
   dense = Hand { ..quirks.hand(), steps: 1000, radius: 11_000.0 }
