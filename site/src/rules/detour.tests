@@ -76,8 +76,8 @@ test "however far a true circle's tails run in or out, they're forgiven or it's 
 ) {
   hand = circle.hand()
   (low, high) = each((-0.3, 0.3), (-2.0, 8.0))
-  other = each(none, some(landing.between(-0.5, 3.0)))
-  stroke = hand.with_tails(lifting.between(low, high), landing: other)
+  other = each(none, some(landing.between(-0.5, 3.0, hand)))
+  stroke = hand.with_tails(lifting.between(low, high, hand), landing: other)
   if judge(stroke) succeeds { expect_forgiven(stroke, hand) }
 }
 
@@ -87,7 +87,8 @@ test "tails of half the radius inward and a whole radius outward are forgiven, e
   landing: AnyTail,
 ) {
   hand = circle.hand()
-  stroke = hand.with_tails(lifting.between(0.5, 2.0), landing: landing.between(0.5, 2.0))
+  stroke =
+    hand.with_tails(lifting.between(0.5, 2.0, hand), landing: landing.between(0.5, 2.0, hand))
   expect_forgiven(stroke, hand)
 }
 

@@ -36,8 +36,10 @@ pub fn TrueCircle.hand(self) -> Hand {
 // And any flick or tail that keeps within 3° of its end.
 pub data AnyTail { length: Percent, lean: TenthsOfLean, steps: TailSteps }
 
-pub fn AnyTail.between(self, low: F64, high: F64) -> Tail {
-  Tail { reach: mix(low, high, F64(@length) / 100.0), lean: F64(@lean) / 10.0, steps: @steps }
+// Rounding to whole pixels can add half a degree, which would take the widest leans past the 3°.
+pub fn AnyTail.between(self, low: F64, high: F64, hand: Hand) -> Tail {
+  lean = F64(if hand.pixel > 1.0 { @lean.clamp(-25, 25) } else { @lean }) / 10.0
+  Tail { reach: mix(low, high, F64(@length) / 100.0), lean, steps: @steps }
 }
 
 // The stroke has no habit, and scores as the hand's circle does alone. But its two flicks can lean
@@ -57,7 +59,7 @@ test "whatever flicks a true circle has in the 3° at its ends, they cost nothin
   (hand, longest) = (circle.hand(), each(0.05, 0.5))
   (low, high) = (1.0 - longest, 1.0 + longest)
   expect_forgiven(
-    hand.with_tails(lifting.between(low, high), landing: landing.between(low, high)),
+    hand.with_tails(lifting.between(low, high, hand), landing: landing.between(low, high, hand)),
     hand,
   )
 }
@@ -96,7 +98,7 @@ test "nor does any tail that hooks backward, or leans no farther than the overla
 ) {
   sweep = F64(circle.sweep).clamp(F64(if lean > 0 { 360 + lean } else { 0 }), F64(418 - lean))
   hand = Hand { ..circle.hand(), sweep, steps: each(24, circle.steps) }
-  stroke = hand.with_tails(Tail { ..tail.between(0.5, 2.0), lean: F64(lean) })
+  stroke = hand.with_tails(Tail { ..tail.between(0.5, 2.0, hand), lean: F64(lean) })
 
   // A short tail in the overlap could be a lump, so it's left to bend the curve through few
   // samples.
