@@ -21,12 +21,6 @@ const wobble_when_closed = 0.03
 const wobble_beside_gap = 0.007
 const wide_gap = 10.0.to_radians()
 
-// The ends of a closed loop meet if they miss by less than this much of the radius.
-const widest_join = 0.01
-
-// No ordinary lump goes this much of the radius off its course within an overlap.
-const shortest_tail = 0.4
-
 // Two visits to one pixel have the same angle, but for the rounding of the turns between them.
 const rounding = 1e-9
 
@@ -81,57 +75,47 @@ pub fn Orbit.new(points: [Point], center: Point) -> Orbit {
   Orbit { start: offsets[rearmost].angle(), is_clockwise, progress, angles, advances }
 }
 
+// A flick is an end that goes in or out more than twice as far as the loop does beside either end,
+// and then some. It's read as if the stroke had run on as it was going. That takes in any overlap,
+// where a tail would be trimmed, but could still bend the curve beside it.
 fn smooth_out_flicks(edit advances: List<Sighting>) {
   claim advances.size == old advances.size
 
-  // An overlap is trimmed, but a tail in it could still bend the curve beside it.
-  gap = tau - advances[advances.size - 1].angle
-  if -gap / 2.0 > flick_length { smooth_ends(edit advances, -gap / 2.0, shortest_tail) }
-
+  sweep = advances[advances.size - 1].angle
+  gap = tau - sweep
+  length = max(flick_length, -gap / 2.0)
   wobble = mix(wobble_when_closed, wobble_beside_gap, (gap / wide_gap).clamp(0.0, 1.0))
-  smooth_ends(edit advances, flick_length, wobble)
-}
+  usual = max(stray(advances, length, length), stray(advances, sweep - length, -length))
+  for (base, way) in [(length, -1.0), (sweep - length, 1.0)] {
+    radius = line_at(advances, base)
+    limit = 2.0 * usual + wobble * radius
+    excess = stray(advances, base, way * length) - limit
+    if not (excess > 0.0) { continue }
 
-// A flick is read as if the stroke had run on as it was going.
-fn smooth_ends(edit advances: List<Sighting>, length: F64, leeway: F64) {
-  claim advances.size == old advances.size
-
-  (first, last) = (advances[0], advances[advances.size - 1])
-  ends = [(length, -1.0), (last.angle - length, 1.0)].map(
-    ((angle, way)) => end_of(advances, angle, way, length, leeway)
-  )
-
-  // If the two ends meet, one that turns sharply is just a corner of the loop, unless both do.
-  do_meet = (last.radius - first.radius).abs() < min(leeway, widest_join) * first.radius
-  for end in ends {
-    share = if do_meet { min(ends[0].share, ends[1].share) } else { end.share }
+    // This grows over a quarter of the limit. If it jumped, the center could swing for ever.
+    share = min(1.0, 4.0 * excess / limit)
+    rise = radius - line_at(advances, base - way * length)
+    slope = (rise / length).clamp(-steepest_tip * radius, steepest_tip * radius)
     for edit sighting in advances {
-      beyond = end.way * (sighting.angle - end.base.angle)
+      beyond = way * (sighting.angle - base)
       if beyond > 0.0 {
-        sighting.radius = mix(sighting.radius, end.base.radius + end.slope * beyond, share)
+        sighting.radius = mix(sighting.radius, radius + slope * beyond, share)
       }
     }
   }
 }
 
-// What lies beyond `base`, which is before it if `way` is -1. The stroke was rising at `slope` as
-// it left there, and `share` is how sure it is that the rest is a flick.
-data End { base: Sighting, way: F64, slope: F64, share: F64 }
-
-// A flick goes in or out more than twice as far as the stretch before it did, and then some.
-fn end_of(advances: [Sighting], angle: F64, way: F64, length: F64, leeway: F64) -> End {
-  radius = line_at(advances, angle)
-  rise = radius - line_at(advances, angle - way * length)
-  limit = 2.0 * rise.abs() + leeway * radius
-  var stray = 0.0
+// The farthest that a stroke goes in or out, from one angle to so much more or less.
+fn stray(advances: [Sighting], from: F64, run: F64) -> F64 {
+  radius = line_at(advances, from)
+  var farthest = (line_at(advances, from + run) - radius).abs()
   for sighting in advances {
-    if way * (sighting.angle - angle) > 0.0 { stray = max(stray, (sighting.radius - radius).abs()) }
+    if 0.0 < (sighting.angle - from) / run < 1.0 {
+      farthest = max(farthest, (sighting.radius - radius).abs())
+    }
   }
 
-  // This grows over a quarter of the limit. If it jumped, the center could swing for ever.
-  share = if stray > limit { min(1.0, 4.0 * (stray - limit) / limit) } else { 0.0 }
-  slope = (rise / length).clamp(-steepest_tip * radius, steepest_tip * radius)
-  End { base: Sighting { angle, radius }, way, slope, share }
+  farthest
 }
 
 // Unlike the curve, a straight line between two sightings isn't bent by a flick that comes next.

@@ -44,11 +44,11 @@ pub fn AnyTail.between(self, low: F64, high: F64, hand: Hand) -> Tail {
 
 // The stroke has no habit, and scores as the hand's circle does alone. But its two flicks can lean
 // up to 6° into a gap, which then costs less.
-pub fn expect_forgiven(stroke: [Spot], hand: Hand, most_cost: Int = 1) {
+pub fn expect_forgiven(stroke: [Spot], hand: Hand) {
   (score, _, habits) = eight_like(stroke)
   longer = Hand { ..hand, sweep: hand.sweep + if hand.sweep > 0.0 { 6.0 } else { -6.0 } }
   expect habits == []
-  expect eight_like(hand.stroke()).0 - most_cost <= score <= eight_like(longer.stroke()).0 + 1
+  expect eight_like(hand.stroke()).0 - 1 <= score <= eight_like(longer.stroke()).0 + 1
 }
 
 test "whatever flicks a true circle has in the 3° at its ends, they cost nothing and make no habit" (
@@ -99,12 +99,5 @@ test "nor does any tail that hooks backward, or leans no farther than the overla
   sweep = F64(circle.sweep).clamp(F64(if lean > 0 { 360 + lean } else { 0 }), F64(418 - lean))
   hand = Hand { ..circle.hand(), sweep, steps: each(24, circle.steps) }
   stroke = hand.with_tails(Tail { ..tail.between(0.5, 2.0, hand), lean: F64(lean) })
-
-  // A short tail in the overlap could be a lump, so it's left to bend the curve through few
-  // samples.
-  expect_forgiven(
-    each(stroke, stroke.reversed()),
-    hand,
-    most_cost: if hand.steps < 48 { 2 } else { 1 },
-  )
+  expect_forgiven(each(stroke, stroke.reversed()), hand)
 }
