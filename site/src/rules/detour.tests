@@ -172,3 +172,10 @@ test "any lap counts just when it keeps within a tenth of the radius of its roti
     expect judge(stroke) fails Refusal.detour
   }
 }
+
+test "a straight tail may stop 0.32 or 2.35 radii from the center, but not 0.28 or 2.45" {
+  (radius, forgiven, refused) = each((30_000.0, 0.32, 0.28), (15_000.0, 2.35, 2.45))
+  hand = Hand { radius, steps: 300 }
+  expect score_of(judge(hand.with_tails(Tail { reach: forgiven })).edge) == 100
+  expect judge(hand.with_tails(Tail { reach: refused })) fails Refusal.detour
+}

@@ -1,6 +1,6 @@
 import test_tabs { BrowserTab, css, open_tab, wait }
-import ../player { board_reaches, caption, dough_reaches, open_page, roll, score }
-import ../rules/hand { Hand, Wave }
+import ../player { board_reaches, caption, dough_reaches, drag_along, open_page, roll, score }
+import ../rules/hand { Hand, Wave, lumpy }
 
 with test_tabs
 
@@ -72,4 +72,39 @@ test "pressing breads in quick succession ends on the last" {
   tab.click(css(".bread", showing: "Oval"))
   wait(500ms)
   expect board_reaches(tab, 1.15) and not board_reaches(tab, 1.25)
+}
+
+test "the example's 31 lost points are shared among all five faults, and each can be read" {
+  tab = open_page()
+  tab.click("Show me")
+  expect score(tab) == "69" and tab.count(css(".roti")) == 0
+  expect tab.texts(css(".cost"))
+    == ["−18 points", "−7 points", "−2 points", "−3 points", "−1 point"]
+  expect diagnosis(tab) == "Oval: stretches 6.1% toward 2 and 8 o’clock."
+  tab.click(css(".bread", showing: "Spiral"))
+  expect diagnosis(tab) == "Spiral: winds outward by 9.2%."
+}
+
+test "a loop that stops short is told by how much, and of any spiral that it has" {
+  set_time_limit(120s)
+  tab = open_page()
+  roll(tab, Hand { sweep: 340.0 })
+  expect score(tab) == "99" and diagnosis(tab) == "Spiral: stops 20° short."
+  roll(tab, Hand { sweep: 340.0, drift: -0.1 })
+  expect score(tab) == "92"
+  expect diagnosis(tab) == "Spiral: winds inward by 9.4%, and stops 20° short."
+}
+
+test "after Escape, the last roti keeps its score and its offer, and a bread shows its fault" {
+  tab = open_page()
+  roll(tab, lumpy(0.06))
+  drag_along(tab, Hand { sweep: 180.0, steps: 9 }.points())
+  tab.press("escape")
+  tab.pointer_up()
+  expect tab.has_text(css(".invitation"), "Draw a circle") and not board_reaches(tab, 0.9)
+  expect score(tab) == "79" and tab.texts(css("[aria-current=true]")) == ["79"]
+  expect tab.is_visible("Take back my last roti")
+  tab.click(css(".bread", showing: "Triangle"))
+  expect diagnosis(tab) == "Triangle: bulges 6.0% at 4, 8 and 12 o’clock."
+  expect caption(tab).starts_with("Triangle alone") and board_reaches(tab, 0.9)
 }

@@ -1,9 +1,11 @@
+import json
 import test_tabs { BrowserTab, TestColor, css }
 import ../player {
-  color_on_griddle, color_on_guide, dough_reaches, drag_along, has_guide_at, open_page, open_with,
-  roll,
+  color_on_griddle, color_on_guide, dough_reaches, drag_along, has_guide_at, open_page, open_saved,
+  open_with, roll,
 }
 import ../rules/hand { Hand, Wave, lumpy, wavy }
+import ../rules/kitchen { kitchen_of }
 
 with test_tabs
 
@@ -159,4 +161,18 @@ test "each strength is on a line with its own habit's description, however long 
 
     expect not tab.overflows_horizontally(css("html, .habit"))
   }
+}
+
+test "rotis that were saved before a shake was allowed for keep their habits until they're replaced" {
+  set_time_limit(120s)
+  shaky = Hand { ..wavy(5, 0.04, toward: -90.0), sweep: 340.0 }
+  tab = open_saved(json.encode(kitchen_of(shaky)).replace(`,"allows_for_shake":true`, ""))
+  expect tab.texts(css(".roti")) == List<Text>.filled(8, "86")
+  expect tab.count(css(".habit")) == 4 and tab.texts(css(".how"))[3] == "winds inward by 13.1%"
+  roll(tab, shaky, steps: 60)
+  expect tab.texts(css(".habit b")) == ["Oval", "Triangle", "Square", "Spiral"]
+  roll(tab, shaky, steps: 60)
+  expect tab.texts(css(".habit b")) == ["Oval", "Triangle", "Square"]
+  roll(tab, shaky, steps: 60)
+  expect tab.count(css(".habit")) == 0
 }

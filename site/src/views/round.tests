@@ -2,7 +2,7 @@ import test_tabs { BrowserTab, css }
 import ../player {
   drag_along, has_guide_at, open_kitchen, open_page, open_saved, open_with, roll, round_line,
 }
-import ../rules/hand { Hand, lumpy }
+import ../rules/hand { Hand, lumpy, wavy }
 import ../rules/kitchen { kitchen_of, roll_guided, saved_before_rounds }
 
 with test_tabs
@@ -121,4 +121,18 @@ test "on a phone, the end of a round and the warning are in sight with the board
     box = tab.bounding_box(css(part))
     expect box.y >= -1.0 and box.y + box.height <= F64(height)
   }
+}
+
+test "a counterclockwise hand with all four habits starts a round after a reload" {
+  set_time_limit(120s)
+  waves = wavy(2, 0.06).waves + lumpy(0.04).waves + wavy(4, 0.02).waves
+  hand = Hand { waves, drift: 0.08, start: 180.0, sweep: -360.0 }
+  tab = open_with(List.filled(7, hand))
+  roll(tab, hand, steps: 60)
+  expect tab.texts(css(".roti")) == List<Text>.filled(8, "74")
+  expect tab.texts(css(".habit .tally")) == List<Text>.filled(4, "8 of 8 alike")
+  tab.reload()
+  tab.click("Try the bent guide")
+  roll(tab, Hand {}, steps: 12)
+  expect tab.texts(css(".roti")) == ["100"] and round_line(tab) == "Round 1 is at 1 of 8."
 }

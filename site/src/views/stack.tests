@@ -1,6 +1,6 @@
 import test_tabs { BrowserTab, css }
 import ../player { board_reaches, drag_along, open_page, open_with, roll, score }
-import ../rules/hand { Hand, wavy }
+import ../rules/hand { Hand, lumpy, wavy }
 
 with test_tabs
 
@@ -122,4 +122,18 @@ test "a refused stroke shows no score, and leaves the stack, the habit and the g
   expect scores(tab) == List<Text>.filled(7, "60") + ["61"] and tab.is_visible("Try the bent guide")
   tab.click("Roti 1, which scored 60")
   expect score(tab) == "60" and not tab.is_visible(css(".refusal"))
+}
+
+test "a roti that's pushed off the stack stays on another tab's board, until the player starts over" {
+  set_time_limit(120s)
+  (first, second) = (open_with([lumpy(0.12)] + List.filled(7, Hand {})), open_page())
+  second.click("Roti 1, which scored 58")
+  roll(first, Hand {}, steps: 12)
+  expect score(second) == "58" and board_reaches(second, 0.8)
+  expect scores(second) == List<Text>.filled(8, "100")
+  expect second.count(css("[aria-current=true]")) == 0
+  second.click("Roti 9, which scored 100")
+  first.click("Start over")
+  first.click("Eat them all")
+  expect scores(second) == [] and score(second) == "?"
 }
