@@ -1,7 +1,7 @@
 import test_tabs { BrowserTab, css, open_tab, wait }
 import ./player {
   board, board_reaches, caption, color_on_board, drag_along, open_page, open_with, pixel_scale,
-  roll, score,
+  roll, score, scores,
 }
 import ./rules/hand { Hand, clumsy, wavy }
 import ./rules/point { Point }
@@ -109,7 +109,7 @@ test "a detour is refused, and changes nothing that's saved" {
   drag_along(tab, lap[..6] + [Point { x: 95_000.0, y: 50_000.0 }] + lap[4..])
   tab.pointer_up()
   expect caption(tab) == "That took a detour. Keep to the edge of your loop."
-  expect tab.texts(css(".roti")) == ["65"] and tab.stored(:local, "kitchen") == saved
+  expect scores(tab) == ["65"] and tab.stored(:local, "kitchen") == saved
 }
 
 test "the line is drawn under the pointer" {
@@ -137,11 +137,11 @@ test "a stroke is dropped each time that the window loses focus, and the next on
     tab.hide()
     tab.show()
     tab.pointer_up()
-    expect tab.is_visible(css(".invitation")) and tab.count(css(".roti")) == 0
+    expect tab.is_visible(css(".invitation")) and scores(tab) == []
   }
 
   roll(tab, Hand {}, steps: 12)
-  expect tab.texts(css(".roti")) == ["100"]
+  expect scores(tab) == ["100"]
 
   // With no stroke under way, there's nothing to drop.
   tab.hide()
@@ -184,7 +184,7 @@ test "another pointer's being interrupted doesn't drop a stroke" {
   tab.finger_down(board, 30.0, 30.0)
   tab.cancel_touch()
   tab.pointer_up()
-  expect tab.texts(css(".roti")) == ["100"]
+  expect scores(tab) == ["100"]
 }
 
 test "the other mouse button draws nothing" {
@@ -205,7 +205,7 @@ test "the example is scored, but isn't stacked" {
   tab = open_page()
   tab.click(each("Show me", css(".bread", showing: "Oval")))
   expect tab.is_visible("That’s an example. Your turn.") and board_reaches(tab, 0.8)
-  expect tab.texts(css(".costliest b")) == ["Oval"] and tab.count(css(".roti")) == 0
+  expect tab.texts(css(".costliest b")) == ["Oval"] and scores(tab) == []
 }
 
 test "drawing takes over from the example" {
@@ -216,7 +216,7 @@ test "drawing takes over from the example" {
   wait(500ms)
   roll(tab, Hand {}, steps: 12)
   wait(2s)
-  expect score(tab) == "100" and tab.texts(css(".roti")) == ["100"]
+  expect score(tab) == "100" and scores(tab) == ["100"]
 }
 
 test "the page fits a phone, and a finger's circle is as round there" {

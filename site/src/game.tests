@@ -1,5 +1,5 @@
 import test_tabs { BrowserTab, css }
-import ./player { board, board_reaches, caption, open_page, pixel_scale, roll, score }
+import ./player { board, board_reaches, caption, open_page, pixel_scale, roll, score, scores }
 import ./rules/hand { Hand, wavy }
 
 with test_tabs
@@ -24,7 +24,7 @@ test "a finger draws while a thumb rests in a corner, and lifting the thumb says
   expect score(tab) == "100"
   roll_with_finger(tab)
   tab.finger_up(finger: thumb)
-  expect tab.texts(css(".roti")) == ["100", "100"] and score(tab) == "100"
+  expect scores(tab) == ["100", "100"] and score(tab) == "100"
   expect not tab.is_visible(css(".refusal"))
 }
 
@@ -64,7 +64,7 @@ test "whenever a thumb lands, shifts and lifts, the pen's stroke is scored as if
       }
 
       rolled += 1
-      expect tab.texts(css(".roti")) == List<Text>.filled(rolled, "65")
+      expect scores(tab) == List<Text>.filled(rolled, "65")
       expect score(tab) == "65" and board_reaches(tab, 1.05)
     }
   }

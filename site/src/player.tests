@@ -1,9 +1,9 @@
 // What a player does, for page tests.
 import json
 import test_tabs { BrowserTab, TestColor, css, open_blank_tab }
-import ./rules/hand { Hand }
+import ./rules/hand { Hand, lumpy }
 import ./rules/judge { judge }
-import ./rules/kitchen { Kitchen }
+import ./rules/kitchen { Kitchen, kitchen_of, roll_guided }
 import ./rules/point { Point, polar }
 import ./rules/stroke { board_width }
 
@@ -23,6 +23,20 @@ pub fn open_with(hands: [Hand]) -> BrowserTab {
   for hand in hands { _ = saved.add(judge(hand.stroke()).edge, none) }
 
   open_kitchen(saved)
+}
+
+// Opens it for a player with lumps of 6%, who has then rolled this many of 3% with the guide. The
+// guide is off, as it is whenever the page opens.
+pub fn open_after(count: Int) -> BrowserTab {
+  var kitchen = kitchen_of(lumpy(0.06))
+  roll_guided(edit kitchen, count, lumpy(0.03))
+  open_kitchen(kitchen)
+}
+
+pub fn open_with_guide_after(count: Int) -> BrowserTab {
+  tab = open_after(count)
+  tab.click("Try the bent guide")
+  tab
 }
 
 pub fn open_kitchen(kitchen: Kitchen) -> BrowserTab { open_saved(json.encode(kitchen)) }
@@ -60,7 +74,17 @@ pub fn color_on_board(tab: BrowserTab, point: Point) -> TestColor {
   tab.color_at(board, point.x * scale, point.y * scale)
 }
 
+// The score of the roti that's being looked at, or "?".
 pub fn score(tab: BrowserTab) -> Text { tab.texts(css(".score b")).join("") }
+
+// The scores in the stack that's showing, oldest first.
+pub fn scores(tab: BrowserTab) -> List<Text> { tab.texts(css(".roti")) }
+
+// The scores of any rotis that are marked in the stack as being looked at.
+pub fn ringed(tab: BrowserTab) -> List<Text> { tab.texts(css("[aria-current=true]")) }
+
+// The averages and the best score, which are over the stack.
+pub fn figures(tab: BrowserTab) -> List<Text> { tab.texts(css(".figures span")) }
 
 // Whether a roti of the usual size and place covers the board this far toward three o'clock.
 pub fn board_reaches(tab: BrowserTab, radii: F64) -> Bool {

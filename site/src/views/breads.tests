@@ -1,5 +1,7 @@
 import test_tabs { BrowserTab, css, open_tab, wait }
-import ../player { board_reaches, caption, dough_reaches, drag_along, open_page, roll, score }
+import ../player {
+  board_reaches, caption, dough_reaches, drag_along, open_page, ringed, roll, score, scores,
+}
 import ../rules/hand { Hand, Wave, lumpy }
 
 with test_tabs
@@ -77,7 +79,7 @@ test "pressing breads in quick succession ends on the last" {
 test "the example's 31 lost points are shared among all five faults, and each can be read" {
   tab = open_page()
   tab.click("Show me")
-  expect score(tab) == "69" and tab.count(css(".roti")) == 0
+  expect score(tab) == "69" and scores(tab) == []
   expect tab.texts(css(".cost"))
     == ["−18 points", "−7 points", "−2 points", "−3 points", "−1 point"]
   expect diagnosis(tab) == "Oval: stretches 6.1% toward 2 and 8 o’clock."
@@ -102,7 +104,7 @@ test "after Escape, the last roti keeps its score and its offer, and a bread sho
   tab.press("escape")
   tab.pointer_up()
   expect tab.has_text(css(".invitation"), "Draw a circle") and not board_reaches(tab, 0.9)
-  expect score(tab) == "79" and tab.texts(css("[aria-current=true]")) == ["79"]
+  expect score(tab) == "79" and ringed(tab) == ["79"]
   expect tab.is_visible("Take back my last roti")
   tab.click(css(".bread", showing: "Triangle"))
   expect diagnosis(tab) == "Triangle: bulges 6.0% at 4, 8 and 12 o’clock."

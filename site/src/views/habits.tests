@@ -1,8 +1,8 @@
 import json
 import test_tabs { BrowserTab, TestColor, css }
 import ../player {
-  color_on_griddle, color_on_guide, dough_reaches, drag_along, has_guide_at, open_page, open_saved,
-  open_with, roll,
+  color_on_griddle, color_on_guide, dough_reaches, drag_along, figures, has_guide_at, open_page,
+  open_saved, open_with, roll, scores,
 }
 import ../rules/hand { Hand, Wave, lumpy, wavy }
 import ../rules/kitchen { kitchen_of }
@@ -91,14 +91,14 @@ test "the portrait and the guide have every habit, and not a larger fault that i
 test "guided rotis are scored against a circle, and leave the habit as it was" {
   tab = open_with(List.filled(6, wavy(2, 0.1)) + List.filled(2, Hand {}))
   tab.click("Try the bent guide")
-  expect tab.texts(css(".roti")) == []
+  expect scores(tab) == []
   roll(tab, wavy(2, -0.1), steps: 24)
   roll(tab, wavy(2, 0.02), steps: 24)
-  expect tab.texts(css(".roti")) == ["65", "93"]
-  expect tab.texts(css(".figures span")) == ["Average 79", "Freehand 74", "Best ever 100"]
+  expect scores(tab) == ["65", "93"]
+  expect figures(tab) == ["Average 79", "Freehand 74", "Best ever 100"]
   expect tab.texts(css(".tally"))[0] == "6 of 8 alike"
   tab.click("Back to freehand")
-  expect tab.count(css(".roti")) == 8 and tab.count(css("#guide")) == 0
+  expect scores(tab).size == 8 and tab.count(css("#guide")) == 0
 }
 
 test "the guide goes when the habit does, even in another tab" {
@@ -115,7 +115,7 @@ test "a stroke that began with the guide isn't stacked as freehand when the guid
   drag_along(tab, Hand { ..wavy(2, 0.02), steps: 24 }.points())
   roll(open_page(), Hand {}, steps: 12)
   tab.pointer_up()
-  expect tab.texts(css(".roti")) == ["65", "65", "65", "65", "65", "100", "100", "100"]
+  expect scores(tab) == ["65", "65", "65", "65", "65", "100", "100", "100"]
 }
 
 test "a guided stroke is dropped if another tab bends the guide under it, and the next one counts" {
@@ -124,9 +124,9 @@ test "a guided stroke is dropped if another tab bends the guide under it, and th
   drag_along(tab, Hand { steps: 12 }.points())
   roll(open_page(), wavy(2, 0.04), steps: 12)
   tab.pointer_up()
-  expect tab.texts(css(".roti")) == [] and tab.is_visible(css(".invitation"))
+  expect scores(tab) == [] and tab.is_visible(css(".invitation"))
   roll(tab, Hand {}, steps: 12)
-  expect tab.texts(css(".roti")) == ["100"]
+  expect scores(tab) == ["100"]
 }
 
 test "a tab that hasn't heard of a new guide drops its stroke, and then shows that guide" {
@@ -135,10 +135,10 @@ test "a tab that hasn't heard of a new guide drops its stroke, and then shows th
   tab.click("Try the bent guide")
   tab.store(:local, "kitchen", saved, is_heard: false)
   roll(tab, Hand {}, steps: 12)
-  expect tab.texts(css(".roti")) == [] and tab.stored(:local, "kitchen") == saved
+  expect scores(tab) == [] and tab.stored(:local, "kitchen") == saved
   expect has_guide_at(tab, 0.0, 0.96) and not has_guide_at(tab, 0.0, 0.9)
   roll(tab, Hand {}, steps: 12)
-  expect tab.texts(css(".roti")) == ["100"]
+  expect scores(tab) == ["100"]
 }
 
 test "until there's a habit, the tries are laid over each other with their wobbles doubled" {
@@ -167,7 +167,7 @@ test "rotis that were saved before a shake was allowed for keep their habits unt
   set_time_limit(120s)
   shaky = Hand { ..wavy(5, 0.04, toward: -90.0), sweep: 340.0 }
   tab = open_saved(json.encode(kitchen_of(shaky)).replace(`,"allows_for_shake":true`, ""))
-  expect tab.texts(css(".roti")) == List<Text>.filled(8, "86")
+  expect scores(tab) == List<Text>.filled(8, "86")
   expect tab.count(css(".habit")) == 4 and tab.texts(css(".how"))[3] == "winds inward by 13.1%"
   roll(tab, shaky, steps: 60)
   expect tab.texts(css(".habit b")) == ["Oval", "Triangle", "Square", "Spiral"]

@@ -1,10 +1,10 @@
-import test_tabs { BrowserTab, css }
-import ../player { board_reaches, drag_along, open_page, open_with, roll, score }
+import test_tabs { css }
+import ../player {
+  board_reaches, drag_along, figures, open_page, open_with, ringed, roll, score, scores,
+}
 import ../rules/hand { Hand, lumpy, wavy }
 
 with test_tabs
-
-fn scores(tab: BrowserTab) -> List<Text> { tab.texts(css(".roti")) }
 
 test "rotis that count are stacked, and are still there after a reload" {
   tab = open_page()
@@ -14,14 +14,14 @@ test "rotis that count are stacked, and are still there after a reload" {
   roll(tab, wavy(2, 0.1), steps: 24)
   tab.reload()
   expect scores(tab) == ["93", "65"] and tab.count(css(".vacant")) == 6
-  expect tab.texts(css(".figures span")) == ["Average 79", "Best ever 93"]
+  expect figures(tab) == ["Average 79", "Best ever 93"]
 }
 
 test "a ninth roti pushes out the first" {
   tab = open_with([wavy(2, 0.02)] + List.filled(7, wavy(2, 0.1)))
   roll(tab, wavy(2, 0.04), steps: 24)
   expect scores(tab) == ["65", "65", "65", "65", "65", "65", "65", "86"]
-  expect tab.texts(css(".figures span")) == ["Average 68", "Best ever 93"]
+  expect figures(tab) == ["Average 68", "Best ever 93"]
 }
 
 test "pressing a roti brings it back, and doesn't stack it again" {
@@ -31,7 +31,7 @@ test "pressing a roti brings it back, and doesn't stack it again" {
   expect board_reaches(tab, 1.15) and not board_reaches(tab, 1.25)
   tab.click("Roti 2, which scored 86")
   expect tab.texts(css(".costliest b")) == ["Triangle"]
-  expect tab.texts(css("[aria-current=true]")) == ["86"] and scores(tab) == ["29", "86"]
+  expect ringed(tab) == ["86"] and scores(tab) == ["29", "86"]
 }
 
 test "choosing a roti or a bread by keyboard drops the stroke that's under way" {
@@ -64,8 +64,8 @@ test "two tabs that are drawn on at once share one stack" {
   roll(second, Hand {}, steps: 12)
   first.pointer_up()
   expect scores(first) == ["100", "65"] and scores(second) == ["100", "65"]
-  expect first.texts(css("[aria-current=true]")) == ["65"]
-  expect second.texts(css("[aria-current=true]")) == ["100"]
+  expect ringed(first) == ["65"]
+  expect ringed(second) == ["100"]
 }
 
 test "the game goes on if what was saved is damaged, or nothing can be saved" {
@@ -106,7 +106,7 @@ test "whatever another tab does, the roti on the board is marked while it's stac
   // Starting over looks just like taking every roti back.
   expect score(tab) == if elsewhere == :starts_over { "?" } else { "65" }
   expect scores(tab).has("65") == (elsewhere == :rolls_one)
-  expect tab.texts(css("[aria-current=true]")) == scores(tab).filter(shown => shown == "65")
+  expect ringed(tab) == scores(tab).filter(shown => shown == "65")
 }
 
 test "a refused stroke shows no score, and leaves the stack, the habit and the guide" {
@@ -118,7 +118,7 @@ test "a refused stroke shows no score, and leaves the stack, the habit and the g
   expect score(tab) == "61" and tab.texts(css(".cost"))[0] == "−39 points"
   roll(tab, Hand { sweep: 270.0 }, steps: 9)
   expect tab.is_visible(css(".refusal")) and score(tab) == "?"
-  expect tab.texts(css(".cost"))[0] == "a stretch" and tab.count(css("[aria-current=true]")) == 0
+  expect tab.texts(css(".cost"))[0] == "a stretch" and ringed(tab) == []
   expect scores(tab) == List<Text>.filled(7, "60") + ["61"] and tab.is_visible("Try the bent guide")
   tab.click("Roti 1, which scored 60")
   expect score(tab) == "60" and not tab.is_visible(css(".refusal"))
@@ -131,7 +131,7 @@ test "a roti that's pushed off the stack stays on another tab's board, until the
   roll(first, Hand {}, steps: 12)
   expect score(second) == "58" and board_reaches(second, 0.8)
   expect scores(second) == List<Text>.filled(8, "100")
-  expect second.count(css("[aria-current=true]")) == 0
+  expect ringed(second) == []
   second.click("Roti 9, which scored 100")
   first.click("Start over")
   first.click("Eat them all")

@@ -1,7 +1,8 @@
 import json
 import test_tabs { BrowserTab, css, open_tab }
 import ../player {
-  board_reaches, caption, drag_along, open_kitchen, open_page, open_with, roll, round_line, score,
+  board_reaches, caption, drag_along, figures, open_after, open_kitchen, open_page, open_with, roll,
+  round_line, score, scores,
 }
 import ../rules/hand { Hand, lumpy, wavy }
 import ../rules/kitchen { Kitchen, kitchen_of, roll_freehand, roll_guided }
@@ -10,18 +11,7 @@ with test_tabs
 
 const button = "Take back my last roti"
 
-fn scores(tab: BrowserTab) -> List<Text> { tab.texts(css(".roti")) }
-
-fn figures(tab: BrowserTab) -> List<Text> { tab.texts(css(".figures span")) }
-
 fn triangle(tab: BrowserTab) -> List<Text> { tab.texts(css(".habit :is(b, .tally, .strength)")) }
-
-// Opens the page for a player with lumps of 6%, who has then rolled this many of 3% with the guide.
-fn open_after(count: Int) -> BrowserTab {
-  var kitchen = kitchen_of(lumpy(0.06))
-  roll_guided(edit kitchen, count, lumpy(0.03))
-  open_kitchen(kitchen)
-}
 
 test "the first roti is taken back by keyboard, and the page is as new" {
   tab = open_page()
