@@ -1,9 +1,10 @@
 // What a player does, for page tests.
 import json
 import test_tabs { BrowserTab, TestColor, css, open_blank_tab }
+import ./rules/cook { add_guided, kitchen_of }
 import ./rules/hand { Hand, lumpy }
 import ./rules/judge { judge }
-import ./rules/kitchen { Kitchen, kitchen_of, roll_guided }
+import ./rules/kitchen { Kitchen }
 import ./rules/point { Point, polar }
 import ./rules/stroke { board_width }
 
@@ -29,7 +30,7 @@ pub fn open_with(hands: [Hand]) -> BrowserTab {
 // guide is off, as it is whenever the page opens.
 pub fn open_after(count: Int) -> BrowserTab {
   var kitchen = kitchen_of(lumpy(0.06))
-  roll_guided(edit kitchen, count, lumpy(0.03))
+  add_guided(edit kitchen, count, lumpy(0.03))
   open_kitchen(kitchen)
 }
 

@@ -1,3 +1,4 @@
+import ./cook { add_freehand, add_guided, kitchen_of, saved_before_rounds, saved_before_shakes }
 import ./habit { tendency_of }
 import ./hand { Hand, Wave, lumpy, wavy }
 import ./judge { judge }
@@ -55,27 +56,6 @@ test "a saved roti with too few samples isn't read" {
   expect json.try_decode<Edge>(saved) is none
 }
 
-fn edge_of(hand: Hand) -> Edge { judge(Hand { ..hand, steps: 300 }.stroke()).edge }
-
-pub fn roll_freehand(edit kitchen: Kitchen, count: Int, hand: Hand) {
-  edge = edge_of(hand)
-  for _ in 0..count { _ = kitchen.add(edge, none) }
-}
-
-pub fn roll_guided(edit kitchen: Kitchen, count: Int, hand: Hand) {
-  edge = edge_of(hand)
-  for _ in 0..count {
-    _ = kitchen.add(edge, kitchen.guide() else panic("there's no guide"))
-  }
-}
-
-// A player whose eight freehand rotis are all alike.
-pub fn kitchen_of(hand: Hand) -> Kitchen {
-  var kitchen = Kitchen()
-  roll_freehand(edit kitchen, 8, hand)
-  kitchen
-}
-
 fn triangle(outcome: Outcome, before: Int, after: Int) -> List<Verdict> {
   [Verdict { part: :triangle, outcome, before, after }]
 }
@@ -92,30 +72,30 @@ fn bend_of(kitchen: Kitchen) -> List<F64> { kitchen.guide()?.errors else panic("
 
 test "a habit that's still there stiffens the guide, until there's none left" {
   var kitchen = kitchen_of(lumpy(0.06))
-  roll_guided(edit kitchen, 7, lumpy(0.03))
+  add_guided(edit kitchen, 7, lumpy(0.03))
   expect (kitchen.round(), kitchen.rolled) == (1, 7) and kitchen.reports.is_empty()
   expect guide_at(kitchen, 0).is_near(0.94, 0.001)
 
-  roll_guided(edit kitchen, 1, lumpy(0.03))
+  add_guided(edit kitchen, 1, lumpy(0.03))
   expect last_report(kitchen) == (triangle(:still_there, 100, 150), 89, 79)
   expect (kitchen.round(), kitchen.rolled, kitchen.guided.size) == (2, 0, 8)
   expect guide_at(kitchen, 0).is_near(0.91, 0.001)
 
-  roll_guided(edit kitchen, 1, lumpy(0.015))
+  add_guided(edit kitchen, 1, lumpy(0.015))
   expect kitchen.guided.size == 1
-  roll_guided(edit kitchen, 7, lumpy(0.015))
+  add_guided(edit kitchen, 7, lumpy(0.015))
   expect last_report(kitchen) == (triangle(:still_there, 150, 175), 95, 79)
 
-  roll_guided(edit kitchen, 8, Hand {})
+  add_guided(edit kitchen, 8, Hand {})
   expect last_report(kitchen) == (triangle(:no_habit_left, 175, 175), 100, 79)
   expect kitchen.reports.map(report => report.round) == [1, 2, 3]
 }
 
 test "a cure that's overdone eases the guide, as far as a true circle" {
   var kitchen = kitchen_of(lumpy(0.06))
-  roll_guided(edit kitchen, 8, lumpy(0.03, hour: 6))
+  add_guided(edit kitchen, 8, lumpy(0.03, hour: 6))
   expect last_report(kitchen).0 == triangle(:overdone, 100, 50)
-  roll_guided(edit kitchen, 8, lumpy(0.06, hour: 6))
+  add_guided(edit kitchen, 8, lumpy(0.06, hour: 6))
   expect last_report(kitchen).0 == triangle(:overdone, 50, 0)
   expect bend_of(kitchen).all(error => error == 0.0)
   expect tendency_of(parts_of(kitchen.freehand), :triangle).habit is some(pull)
@@ -124,22 +104,22 @@ test "a cure that's overdone eases the guide, as far as a true circle" {
 
 test "lumps that have turned, or are in only five rotis, leave the strength alone" {
   var kitchen = kitchen_of(lumpy(0.06))
-  roll_guided(edit kitchen, 8, lumpy(0.06, hour: 1))
+  add_guided(edit kitchen, 8, lumpy(0.06, hour: 1))
   expect last_report(kitchen).0 == triangle(:turned, 100, 100)
-  roll_guided(edit kitchen, 5, lumpy(0.03))
-  roll_guided(edit kitchen, 3, Hand {})
+  add_guided(edit kitchen, 5, lumpy(0.03))
+  add_guided(edit kitchen, 3, Hand {})
   expect last_report(kitchen).0 == triangle(:no_habit_left, 100, 100)
-  roll_guided(edit kitchen, 6, lumpy(0.03))
-  roll_guided(edit kitchen, 2, Hand {})
+  add_guided(edit kitchen, 6, lumpy(0.03))
+  add_guided(edit kitchen, 2, Hand {})
   expect last_report(kitchen).0 == triangle(:still_there, 100, 150)
-  roll_guided(edit kitchen, 8, lumpy(0.06))
+  add_guided(edit kitchen, 8, lumpy(0.06))
   expect last_report(kitchen).0 == triangle(:still_there, 150, 200)
 }
 
 test "two habits are steered apart, and a fault that's new in the round isn't in the guide" {
   var kitchen = kitchen_of(Hand { ..lumpy(0.06), drift: 0.1 })
   waves = lumpy(0.03).waves + [Wave { crests: 4, height: 0.02, toward: -90.0 }]
-  roll_guided(edit kitchen, 8, Hand { waves, drift: -0.04 })
+  add_guided(edit kitchen, 8, Hand { waves, drift: -0.04 })
   spiral = Verdict { part: :spiral, outcome: :overdone, before: 100, after: 60 }
   expect last_report(kitchen) == (triangle(:still_there, 100, 150) + [spiral], 87, 77)
   expect kitchen.strengths == Strengths { triangle: 150, spiral: 60 }
@@ -151,22 +131,22 @@ test "two habits are steered apart, and a fault that's new in the round isn't in
 
 test "a freehand roti ends a round with no report" {
   var kitchen = kitchen_of(lumpy(0.06))
-  roll_guided(edit kitchen, 3, lumpy(0.03))
-  roll_freehand(edit kitchen, 1, lumpy(0.06))
-  roll_guided(edit kitchen, 5, lumpy(0.03))
+  add_guided(edit kitchen, 3, lumpy(0.03))
+  add_freehand(edit kitchen, 1, lumpy(0.06))
+  add_guided(edit kitchen, 5, lumpy(0.03))
   expect (kitchen.round(), kitchen.rolled, kitchen.guided.size) == (1, 5, 5)
   expect kitchen.reports.is_empty()
 }
 
 test "a strength lasts as long as its habit, and a report outlasts both" {
   var kitchen = kitchen_of(lumpy(0.06))
-  roll_guided(edit kitchen, 8, lumpy(0.03))
+  add_guided(edit kitchen, 8, lumpy(0.03))
   for (count, hand, has_guide, strength) in [
     (2, Hand {}, true, 150),
     (1, Hand {}, false, 100),
     (6, lumpy(0.06), true, 100),
   ] {
-    roll_freehand(edit kitchen, count, hand)
+    add_freehand(edit kitchen, count, hand)
     expect (kitchen.guide() is not none, kitchen.strengths.triangle) == (has_guide, strength)
     expect last_report(kitchen) == (triangle(:still_there, 100, 150), 89, 79)
   }
@@ -174,42 +154,28 @@ test "a strength lasts as long as its habit, and a report outlasts both" {
 
 test "the guide for a long ellipse dips to half the radius, and its strength is still 200%" {
   var kitchen = kitchen_of(Hand { stretch: 1.6 })
-  roll_guided(edit kitchen, 8, Hand { stretch: 1.6 })
+  add_guided(edit kitchen, 8, Hand { stretch: 1.6 })
   expect last_report(kitchen).0
     == [Verdict { part: :oval, outcome: :still_there, before: 100, after: 200 }]
   expect guide_at(kitchen, 3).is_near(0.5, 0.001) and guide_at(kitchen, 0).is_near(1.35, 0.01)
-}
-
-// What the page saved before it had rounds, after eight freehand rotis and five guided ones.
-pub fn saved_before_rounds() -> Text {
-  rotis = List.filled_by(13, i => {
-    edge = json.encode(edge_of(lumpy(if i < 8 { 0.06 } else { 0.03 })))
-    `{"number":` + "{i + 1}" + `,"edge":` + edge + `,"is_guided":` + "{i >= 8}}"
-  })
-
-  (freehand, guided) = (rotis[..8].join(","), rotis[8..].join(","))
-  `{"freehand":[` + freehand + `],"guided":[` + guided + `],"made":13,"best":89}`
 }
 
 test "guided rotis from before rounds are in none, and only the last ten reports are kept" {
   var kitchen = json.decode<Kitchen>(saved_before_rounds())
   expect (kitchen.freehand.size, kitchen.guided.size, kitchen.best) == (8, 5, 89)
   expect (kitchen.round(), kitchen.rolled, kitchen.strengths.triangle) == (1, 0, 100)
-  roll_guided(edit kitchen, 3, Hand {})
+  add_guided(edit kitchen, 3, Hand {})
   expect kitchen.guided.size == 3 and kitchen.reports.is_empty()
-  roll_guided(edit kitchen, 85, Hand {})
+  add_guided(edit kitchen, 85, Hand {})
   expect kitchen.reports.map(report => report.round) == [2, 3, 4, 5, 6, 7, 8, 9, 10, 11]
   expect kitchen.round() == 12 and json.decode<Kitchen>(json.encode(kitchen)) == kitchen
 }
 
 test "rotis that were saved before a shake was allowed for keep their guide, and its round" {
-  edge = json.encode(edge_of(Hand { ..wavy(5, 0.04, toward: -90.0), sweep: 340.0 }))
-  older = edge.replace(`,"allows_for_shake":true`, "")
-  var kitchen = Kitchen()
-  for _ in 0..8 { _ = kitchen.add(json.decode<Edge>(older), none) }
-
+  shaky = Hand { ..wavy(5, 0.04, toward: -90.0), sweep: 340.0 }
+  var kitchen = json.decode<Kitchen>(saved_before_shakes(shaky))
   expect tendency_of(parts_of(kitchen.freehand), :spiral).habit is some(pull)
     and pull.x.is_near(-0.131, 0.002)
-  roll_guided(edit kitchen, 3, Hand {})
+  add_guided(edit kitchen, 3, Hand {})
   expect json.decode<Kitchen>(json.encode(kitchen)).guide() == kitchen.guide()
 }

@@ -46,7 +46,7 @@ data Model {
 
 fn Model.has_guide(self) -> Bool { [0, 1].any(lump => not voters(@freehand, lump).is_empty()) }
 
-fn Model.roll_freehand(edit self, heights: Lumps) {
+fn Model.add_freehand(edit self, heights: Lumps) {
   @round = []
   @freehand = @freehand[max(0, @freehand.size - 7)..] + [heights]
   for lump in 0..2 {
@@ -54,7 +54,7 @@ fn Model.roll_freehand(edit self, heights: Lumps) {
   }
 }
 
-fn Model.roll_guided(edit self, heights: Lumps) {
+fn Model.add_guided(edit self, heights: Lumps) {
   @round.push(heights)
   if @round.size < 8 { return }
   var verdicts = List<Verdict>()
@@ -100,7 +100,7 @@ test "any rotis, from two tabs, make the rounds and reports that a plain model d
       }
 
       guides.push(drawn_with)
-      if drawn_with is none { model.roll_freehand(heights) } else { model.roll_guided(heights) }
+      if drawn_with is none { model.add_freehand(heights) } else { model.add_guided(heights) }
       expect (kitchen.round(), kitchen.rolled) == (model.reports.size + 1, model.round.size)
       expect [kitchen.strengths.triangle, kitchen.strengths.square] == model.strengths
       expect kitchen.reports.map(report => report.verdicts)
@@ -120,7 +120,7 @@ test "any rotis, from two tabs, make the rounds and reports that a plain model d
   }
 }
 
-type Act = roll(is_guided: Bool, count: Count, heights: [Height; 2]) | take_back | start_over
+type Act = draw(is_guided: Bool, count: Count, heights: [Height; 2]) | take_back | start_over
 type Tab = Int where 0 <= it <= 1
 type Acts = List<(Tab, Act)> where it.size <= 10
 
@@ -133,9 +133,9 @@ fn model_of(history: [Drawn]) -> Model {
   var model = Model {}
   for drawn in history {
     if drawn.is_guided {
-      model.roll_guided(drawn.heights)
+      model.add_guided(drawn.heights)
     } else {
-      model.roll_freehand(drawn.heights)
+      model.add_freehand(drawn.heights)
     }
   }
 
@@ -148,10 +148,10 @@ test "whatever two tabs take back, it's as if only the other rotis had been draw
   var kitchen = Kitchen(), history = List<Drawn>(), marks = 0
   var offers: List<(Offer, Int)?> = [none, none]
   var glimpses = List<Kitchen>(), gone = List<Edge>()
-  habit: Acts = [(0, :roll(false, 8, [:tall, :flipped]))]
+  habit: Acts = [(0, :draw(false, 8, [:tall, :flipped]))]
   for (tab, act) in habit + acts {
     match act {
-      :roll(wants_guide, count, [a, b]) => for _ in 0..count {
+      :draw(wants_guide, count, [a, b]) => for _ in 0..count {
         guide = if wants_guide { kitchen.guide() } else { none }
         heights = if guide is none { [a.freehand, b.freehand] } else { [a.guided, b.guided] }
         marks += 1

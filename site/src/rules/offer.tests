@@ -1,9 +1,9 @@
 import json
+import ./cook { add_freehand, add_guided, kitchen_of }
 import ./hand { Hand, lumpy }
 import ./judge { judge }
-import ./kitchen { kitchen_of, roll_freehand, roll_guided }
 
-fn roll(edit kitchen: Kitchen, hand: Hand, is_guided: Bool) -> Offer? {
+fn add_one(edit kitchen: Kitchen, hand: Hand, is_guided: Bool) -> Offer? {
   drawn_with = if is_guided { kitchen.guide() } else { none }
   add_with_offer(edit kitchen, judge(hand.stroke()).edge, drawn_with).1
 }
@@ -14,7 +14,7 @@ test "anywhere in two rounds, any roti but a round's eighth goes without a trace
     saved = json.encode(kitchen)
     for is_guided in [false, true] {
       var slipped = copy kitchen
-      offered = roll(edit slipped, Hand {}, is_guided)
+      offered = add_one(edit slipped, Hand {}, is_guided)
       expect (offered is none) == (is_guided and guided % 8 == 7)
       offer = offered else continue
       slipped = json.decode<Kitchen>(json.encode(slipped))
@@ -22,7 +22,7 @@ test "anywhere in two rounds, any roti but a round's eighth goes without a trace
       expect json.encode(slipped) == saved
     }
 
-    roll_guided(edit kitchen, 1, lumpy(0.03))
+    add_guided(edit kitchen, 1, lumpy(0.03))
   }
 }
 
@@ -30,14 +30,14 @@ type Since = taken_back | another_roti | started_over | replaced
 
 test "an offer is refused once the kitchen has changed, even if another roti has its number" {
   var kitchen = Kitchen()
-  offer = roll(edit kitchen, lumpy(0.06), false) else panic("there's no offer")
+  offer = add_one(edit kitchen, lumpy(0.06), false) else panic("there's no offer")
   match each(Since.all) {
     :taken_back => offer.take_back(edit kitchen)
-    :another_roti => roll_freehand(edit kitchen, 1, lumpy(0.06))
+    :another_roti => add_freehand(edit kitchen, 1, lumpy(0.06))
     :started_over => kitchen = Kitchen()
     :replaced => {
       kitchen = Kitchen()
-      roll_freehand(edit kitchen, 1, lumpy(0.06, hour: 1))
+      add_freehand(edit kitchen, 1, lumpy(0.06, hour: 1))
     }
   }
 

@@ -1,8 +1,9 @@
 import json
 import test_tabs { BoundingBox, BrowserTab, css }
 import ../player { board, drag_along, open_kitchen, open_with, pixel_scale, roll, score }
+import ../rules/cook { add_guided, kitchen_of }
 import ../rules/hand { Hand, clumsy, lumpy }
-import ../rules/kitchen { Kitchen, kitchen_of, roll_guided }
+import ../rules/kitchen { Kitchen }
 
 with test_tabs
 
@@ -46,7 +47,7 @@ test "the board stays still for a stroke, however the page around it grows or sh
   set_time_limit(120s)
   (width, height) = each((1093, 500), (1366, 768), (1920, 1080), (800, 1700), (390, 1900))
   var longest = kitchen_of(clumsy())
-  roll_guided(edit longest, 8, clumsy())
+  add_guided(edit longest, 8, clumsy())
   tab = open_kitchen(longest)
   tab.resize(width, height)
   for (before, after) in [(longest, Kitchen()), (Kitchen(), longest)] {

@@ -1,11 +1,10 @@
-import json
 import test_tabs { BrowserTab, TestColor, css }
 import ../player {
   color_on_griddle, color_on_guide, dough_reaches, drag_along, figures, has_guide_at, open_page,
   open_saved, open_with, roll, scores,
 }
+import ../rules/cook { saved_before_shakes }
 import ../rules/hand { Hand, Wave, lumpy, wavy }
-import ../rules/kitchen { kitchen_of }
 
 with test_tabs
 
@@ -166,7 +165,7 @@ test "each strength is on a line with its own habit's description, however long 
 test "rotis that were saved before a shake was allowed for keep their habits until they're replaced" {
   set_time_limit(120s)
   shaky = Hand { ..wavy(5, 0.04, toward: -90.0), sweep: 340.0 }
-  tab = open_saved(json.encode(kitchen_of(shaky)).replace(`,"allows_for_shake":true`, ""))
+  tab = open_saved(saved_before_shakes(shaky))
   expect scores(tab) == List<Text>.filled(8, "86")
   expect tab.count(css(".habit")) == 4 and tab.texts(css(".how"))[3] == "winds inward by 13.1%"
   roll(tab, shaky, steps: 60)

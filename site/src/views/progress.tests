@@ -1,7 +1,8 @@
 import test_tabs { BrowserTab, css, role }
 import ../player { open_kitchen, roll, round_line }
+import ../rules/cook { add_freehand, add_guided, kitchen_of }
 import ../rules/hand { Hand, lumpy }
-import ../rules/kitchen { Kitchen, kitchen_of, roll_freehand, roll_guided }
+import ../rules/kitchen { Kitchen }
 import ../rules/point { mix }
 
 with test_tabs
@@ -9,7 +10,7 @@ with test_tabs
 // A player with lumps of 6%, who has then played a whole round with each of these hands.
 fn after_rounds(hands: [Hand]) -> Kitchen {
   var kitchen = kitchen_of(lumpy(0.06))
-  for hand in hands { roll_guided(edit kitchen, 8, hand) }
+  for hand in hands { add_guided(edit kitchen, 8, hand) }
   kitchen
 }
 
@@ -24,7 +25,7 @@ const first_report: List<Text> = [
 test "a report comes with the eighth roti, and has a verdict for each freehand habit" {
   var kitchen = kitchen_of(Hand { ..lumpy(0.06), drift: 0.1 })
   guided = Hand { ..lumpy(0.03), drift: -0.04 }
-  roll_guided(edit kitchen, 7, guided)
+  add_guided(edit kitchen, 7, guided)
   tab = open_kitchen(kitchen)
   tab.click("Try the bent guide")
   expect tab.count(css("#progress")) == 0
@@ -60,7 +61,7 @@ test "each report can be read by keyboard, and each verdict has its own advice" 
 
 test "a new report is shown in place of the one that was being read" {
   var kitchen = after_rounds([lumpy(0.03), Hand {}])
-  roll_guided(edit kitchen, 6, Hand {})
+  add_guided(edit kitchen, 6, Hand {})
   tab = open_kitchen(kitchen)
   tab.click("Try the bent guide")
   tab.click(css("[role=tab]:first-child"))
@@ -84,7 +85,7 @@ test "on a phone, a press under the board goes to the report of the round that's
 
 test "a report stays as it was when the habit goes" {
   var kitchen = after_rounds([lumpy(0.03)])
-  roll_freehand(edit kitchen, 2, Hand {})
+  add_freehand(edit kitchen, 2, Hand {})
   tab = open_kitchen(kitchen)
   expect tab.texts(css(".habit .tally, .strength")) == ["6 of 8 alike", "Strength 150%"]
   expect report_in(tab) == first_report
@@ -121,8 +122,8 @@ fn charted(tab: BrowserTab, series: Str) -> List<Int> {
 
 test "the chart has both averages of each round, oldest first, over a tab with the figures" {
   var kitchen = after_rounds([lumpy(0.03), lumpy(0.015)])
-  roll_freehand(edit kitchen, 8, lumpy(0.1))
-  roll_guided(edit kitchen, 8, Hand {})
+  add_freehand(edit kitchen, 8, lumpy(0.1))
+  add_guided(edit kitchen, 8, Hand {})
   tab = open_kitchen(kitchen)
   expect charted(tab, "guided") == [89, 95, 100] and charted(tab, "freehand") == [79, 79, 65]
   expect tab.texts(role(:tab)) == [
@@ -139,7 +140,7 @@ test "the chart has both averages of each round, oldest first, over a tab with t
 test "a lone round is charted, at either end of the scale" {
   (freehand, guided, scores) = each((0.008, 0.0, [97, 100]), (0.06, 0.3, [79, 0]))
   var kitchen = kitchen_of(lumpy(freehand))
-  roll_guided(edit kitchen, 8, lumpy(guided))
+  add_guided(edit kitchen, 8, lumpy(guided))
   tab = open_kitchen(kitchen)
   expect charted(tab, "freehand") + charted(tab, "guided") == scores
 }

@@ -3,8 +3,8 @@ import ../player {
   drag_along, figures, has_guide_at, open_kitchen, open_page, open_saved, open_with,
   open_with_guide_after, roll, round_line, scores,
 }
+import ../rules/cook { add_guided, kitchen_of, saved_before_rounds }
 import ../rules/hand { Hand, lumpy, wavy }
-import ../rules/kitchen { kitchen_of, roll_guided, saved_before_rounds }
 
 with test_tabs
 
@@ -74,7 +74,7 @@ test "two tabs that are drawn on at once share a round, and no stroke has two gu
 
 test "the strongest guide is wholly on the board, and clear of the words in its middle" {
   var kitchen = kitchen_of(Hand { stretch: 1.6 })
-  roll_guided(edit kitchen, 8, Hand { stretch: 1.6 })
+  add_guided(edit kitchen, 8, Hand { stretch: 1.6 })
   tab = open_kitchen(kitchen)
   tab.click("Try the bent guide")
   expect tab.texts(css(".strength")) == ["Strength 200%"]

@@ -4,8 +4,9 @@ import ../player {
   board_reaches, caption, drag_along, figures, open_after, open_kitchen, open_page, open_with, roll,
   round_line, score, scores,
 }
+import ../rules/cook { add_freehand, add_guided, kitchen_of }
 import ../rules/hand { Hand, lumpy, wavy }
-import ../rules/kitchen { Kitchen, kitchen_of, roll_freehand, roll_guided }
+import ../rules/kitchen { Kitchen }
 
 with test_tabs
 
@@ -81,8 +82,8 @@ test "a round that a freehand roti ended goes on" {
 
 test "a habit comes back at the strength that it had" {
   var kitchen = kitchen_of(lumpy(0.06))
-  roll_guided(edit kitchen, 8, lumpy(0.03))
-  roll_freehand(edit kitchen, 2, Hand {})
+  add_guided(edit kitchen, 8, lumpy(0.03))
+  add_freehand(edit kitchen, 2, Hand {})
   tab = open_kitchen(kitchen)
   roll(tab, Hand {})
   expect triangle(tab) == []
@@ -229,9 +230,9 @@ test "whatever is done after a roti is taken back, it's gone from a tab that was
     each((Kitchen(), false), (kitchen_of(lumpy(0.06)), false), (kitchen_of(lumpy(0.06)), true))
   var slipped = copy before
   if is_guided {
-    roll_guided(edit slipped, 1, lumpy(0.12))
+    add_guided(edit slipped, 1, lumpy(0.12))
   } else {
-    roll_freehand(edit slipped, 1, lumpy(0.12))
+    add_freehand(edit slipped, 1, lumpy(0.12))
   }
 
   tab = open_kitchen(slipped)
@@ -242,7 +243,7 @@ test "whatever is done after a roti is taken back, it's gone from a tab that was
       tab.click(css(".roti", showing: "58"))
       expect score(tab) == "58"
       var after = if starts_over { Kitchen() } else { copy before }
-      roll_freehand(edit after, count, lumpy(0.03))
+      add_freehand(edit after, count, lumpy(0.03))
       tab.store(:local, "kitchen", json.encode(after))
       expect score(tab) == "?" and tab.is_visible(css(".invitation"))
     }
