@@ -1,9 +1,9 @@
 // What a player does, for page tests.
 import json
 import test_tabs { BrowserTab, TestColor, css, open_blank_tab }
+import ./rules/attempt { Attempt }
 import ./rules/cook { add_guided, kitchen_of }
 import ./rules/hand { Hand, lumpy }
-import ./rules/judge { judge }
 import ./rules/kitchen { Kitchen }
 import ./rules/point { Point, polar }
 import ./rules/stroke { board_width }
@@ -21,7 +21,7 @@ pub fn open_page() -> BrowserTab {
 // Opens the page for a player who has already rolled these.
 pub fn open_with(hands: [Hand]) -> BrowserTab {
   var saved = Kitchen()
-  for hand in hands { _ = saved.add(judge(hand.stroke()).edge, none) }
+  for hand in hands { _ = saved.add(Attempt.by(hand).edge, none) }
 
   open_kitchen(saved)
 }

@@ -1,10 +1,9 @@
+import ./rules/attempt { Attempt }
 import ./rules/hand { Hand, wavy }
-import ./rules/judge { judge }
-import ./rules/parts { split }
 
 fn described(hand: Hand, part: Part) -> Text {
-  edge = judge(hand.stroke()).edge
-  describe_part(split(edge), part, edge.gap)
+  attempt = Attempt.by(hand)
+  describe_part(attempt.parts(), part, attempt.edge.gap)
 }
 
 test "every fault is put into words" {

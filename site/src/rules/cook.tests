@@ -1,19 +1,16 @@
 // A pretend cook for tests, who fills a kitchen with a hand's rotis, and has old saves to open.
 import json
-import ./edge { Edge }
+import ./attempt { Attempt }
 import ./hand { Hand, lumpy }
-import ./judge { judge }
 import ./kitchen { Kitchen }
 
-fn edge_of(hand: Hand) -> Edge { judge(Hand { ..hand, steps: 300 }.stroke()).edge }
-
 pub fn add_freehand(edit kitchen: Kitchen, count: Int, hand: Hand) {
-  edge = edge_of(hand)
+  edge = Attempt.by(hand.finely()).edge
   for _ in 0..count { _ = kitchen.add(edge, none) }
 }
 
 pub fn add_guided(edit kitchen: Kitchen, count: Int, hand: Hand) {
-  edge = edge_of(hand)
+  edge = Attempt.by(hand.finely()).edge
   for _ in 0..count {
     _ = kitchen.add(edge, kitchen.guide() else panic("there's no guide"))
   }
@@ -29,7 +26,7 @@ pub fn kitchen_of(hand: Hand) -> Kitchen {
 // What the page saved before it had rounds, after eight freehand rotis and five guided ones.
 pub fn saved_before_rounds() -> Text {
   rotis = List.filled_by(13, i => {
-    edge = json.encode(edge_of(lumpy(if i < 8 { 0.06 } else { 0.03 })))
+    edge = json.encode(Attempt.by(lumpy(if i < 8 { 0.06 } else { 0.03 }).finely()).edge)
     `{"number":` + "{i + 1}" + `,"edge":` + edge + `,"is_guided":` + "{i >= 8}}"
   })
 

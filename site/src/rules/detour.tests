@@ -1,24 +1,25 @@
+import ./attempt { Attempt }
 import ./fit { fit_shape }
 import ./hand { Degrees, Hand, Percent, Quirks, Tail, eared, spot_at }
 import ./judge { judge }
 import ./lap { Refusal }
 import ./orbit { AnyTail, TrueCircle, expect_forgiven }
 import ./point { mix, polar }
-import ./score { score_of }
 import ./stroke { shape_of }
-
-fn score(points: [Point]) -> Int { score_of(judge(points.map(spot_at)).edge) }
 
 test "an ear that's drawn backward is refused, outward or inward, and so is a spike" {
   points = each(eared(100.0, 1.5, 80.0), eared(100.0, 0.5, 80.0), eared(90.0, 1.5, 90.0))
-  expect score(points) fails Refusal.detour
+  expect Attempt.along(points) fails Refusal.detour
 }
 
-test "an ear that's drawn forward is scored" { expect 67 <= score(eared(80.0, 1.5, 100.0)) <= 69 }
+test "an ear that's drawn forward is scored" {
+  expect 67 <= Attempt.along(eared(80.0, 1.5, 100.0)).score() <= 69
+}
 
 test "a slight ear, a retraced stretch and a tail cost nothing" {
   tailed = Hand {}.through([(0.0, 1.0), (360.0, 1.0), (360.0, 1.5)])
-  expect score(each(eared(100.0, 1.05, 80.0), eared(100.0, 1.0, 80.0), tailed)) == 100
+  points = each(eared(100.0, 1.05, 80.0), eared(100.0, 1.0, 80.0), tailed)
+  expect Attempt.along(points).score() == 100
 }
 
 // A true circle through these stops, which go on from its start.
@@ -32,28 +33,28 @@ fn spiked(at: F64, reach: F64, end: F64, way: F64) -> List<Point> {
 
 test "the limit is a tenth of the radius, on either side of the edge" {
   side = each(1.0, -1.0)
-  expect score(eared(100.0, 1.0 + side * 0.098, 80.0)) == 100
-  expect score(eared(100.0, 1.0 + side * 0.102, 80.0)) fails Refusal.detour
+  expect Attempt.along(eared(100.0, 1.0 + side * 0.098, 80.0)).score() == 100
+  expect Attempt.along(eared(100.0, 1.0 + side * 0.102, 80.0)) fails Refusal.detour
 }
 
 test "a spike is forgiven in the 3 degrees at either end, and in the overlap that's trimmed" {
   way = each(1.0, -1.0)
   (end, forgiven, refused) =
     each((360.0, 2.8, 3.2), (360.0, 357.2, 356.8), (400.0, 19.8, 20.2), (400.0, 380.2, 379.8))
-  expect score(spiked(forgiven, 1.5, end, way)) == 100
-  expect score(spiked(refused, 1.5, end, way)) fails Refusal.detour
+  expect Attempt.along(spiked(forgiven, 1.5, end, way)).score() == 100
+  expect Attempt.along(spiked(refused, 1.5, end, way)) fails Refusal.detour
 }
 
 test "whatever comes before the rearmost spot or after the farthest is forgiven" {
   landing = drawn([(25.0, 1.8), (0.0, 1.0), (360.0, 1.0)])
   lifting = drawn([(0.0, 1.0), (360.0, 1.0), (335.0, 0.31)])
-  expect score(each(landing, lifting)) == 100
+  expect Attempt.along(each(landing, lifting)).score() == 100
 }
 
 test "so is what comes between two visits to either of those spots" {
   stops = [(0.0, 1.0), (360.0, 1.0), (350.0, 1.5), (360.0, 1.0)]
   points = Hand { start: F64(each(0..24)) * 15.0 + 1.0 }.through(stops)
-  expect score(each(points, points.reversed())) == 100
+  expect Attempt.along(each(points, points.reversed())).score() == 100
 }
 
 test "a tail that runs to just past the center is refused" {
@@ -66,7 +67,7 @@ test "a tail of half the radius inward, or a whole radius outward, costs nothing
   low = Hand { center: Point { x: 50_000.0, y: 75_000.0 }, radius: 15_000.0 }
   (hand, reach) = each((Hand {}, 0.5), (low, 2.0))
   stroke = Hand { ..hand, steps: 300 }.with_tails(Tail { reach })
-  expect score_of(judge(each(stroke, stroke.reversed())).edge) == 100
+  expect Attempt(each(stroke, stroke.reversed())).score() == 100
 }
 
 test "however far a true circle's tails run in or out, they're forgiven or it's refused" (
@@ -100,14 +101,14 @@ test "a tail may come to 0.3 of the radius from the center, or go 1.4 radii from
 }
 
 test "any other refusal is shown before a detour" {
-  expect score(spiked(90.0, 1.5, 300.0, 1.0)) fails Refusal.unfinished
-  expect score(spiked(90.0, 1.5, 450.0, 1.0)) fails Refusal.overshot
-  expect score(eared(110.0, 1.5, 70.0)) fails Refusal.doubled_back
+  expect Attempt.along(spiked(90.0, 1.5, 300.0, 1.0)) fails Refusal.unfinished
+  expect Attempt.along(spiked(90.0, 1.5, 450.0, 1.0)) fails Refusal.overshot
+  expect Attempt.along(eared(110.0, 1.5, 70.0)) fails Refusal.doubled_back
   ear = eared(100.0, 1.5, 80.0)
-  expect score(ear[..200] + ear[250..]) fails Refusal.skipped
+  expect Attempt.along(ear[..200] + ear[250..]) fails Refusal.skipped
 
   // The ear makes this wider than a fifth of the board, though its circle isn't.
-  expect score(ear.map(point => point * 0.3)) fails Refusal.too_small
+  expect Attempt.along(ear.map(point => point * 0.3)) fails Refusal.too_small
 }
 
 // What follows measures a detour from the rule's words, and shares no geometry with the code.
@@ -176,6 +177,6 @@ test "any lap counts just when it keeps within a tenth of the radius of its roti
 test "a straight tail may stop 0.32 or 2.35 radii from the center, but not 0.28 or 2.45" {
   (radius, forgiven, refused) = each((30_000.0, 0.32, 0.28), (15_000.0, 2.35, 2.45))
   hand = Hand { radius, steps: 300 }
-  expect score_of(judge(hand.with_tails(Tail { reach: forgiven })).edge) == 100
+  expect Attempt(hand.with_tails(Tail { reach: forgiven })).score() == 100
   expect judge(hand.with_tails(Tail { reach: refused })) fails Refusal.detour
 }

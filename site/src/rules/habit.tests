@@ -1,22 +1,15 @@
 import math
 import random
+import ./attempt { Attempt, habits_in, stack_of }
 import ./edge { travel_to }
 import ./fit { Fit }
 import ./hand { Degrees, Hand, Percent, Quirks, Wave, clumsy, lumpy, spot_at, wavy }
 import ./judge { judge }
 import ./parts { split }
 import ./point { turn_between }
-import ./score { costs_of, score_of }
-import ./stroke { Spot }
-
-fn stack_of(hands: [Hand]) -> List<Parts> { hands.map(hand => split(judge(hand.stroke()).edge)) }
 
 fn ovals(directions: [F64]) -> List<Parts> {
   stack_of(directions.map(toward => wavy(2, 0.06, toward: toward)))
-}
-
-fn habits_in(stack: [Parts]) -> List<Part> {
-  Part.all.filter(part => tendency_of(stack, part).habit is not none)
 }
 
 test "an oval that keeps its direction is a habit, and the strays are left out of its shape" {
@@ -35,14 +28,14 @@ fn tally(stack: [Parts]) -> List<Int> { Part.all.map(part => tendency_of(stack, 
 
 test "eight true ellipses are an oval habit, and vote for nothing else" {
   (stretch, tilt, least) = each((1.25, 0.0, 60), (1.6, 30.0, 16))
-  edge = judge(Hand { stretch, tilt, steps: 300 }.stroke()).edge
-  expect tally(List.filled(8, split(edge))) == [8, 0, 0, 0, 0]
-  score = score_of(edge)
-  expect least <= score <= least + 1 and costs_of(split(edge), score) == [100 - score, 0, 0, 0, 0]
+  ellipse = Attempt.by(Hand { stretch, tilt }.finely())
+  expect tally(ellipse.stack()) == [8, 0, 0, 0, 0]
+  score = ellipse.score()
+  expect least <= score <= least + 1 and ellipse.costs() == [100 - score, 0, 0, 0, 0]
 }
 
 test "four lumps on an ellipse are a square habit of their own height, on its axes or between" {
-  stack = stack_of(List.filled(8, Hand { ..wavy(4, 0.03, toward: each(0.0, 45.0)), stretch: 1.25 }))
+  stack = Attempt.by(Hand { ..wavy(4, 0.03, toward: each(0.0, 45.0)), stretch: 1.25 }).stack()
   expect habits_in(stack) == [:oval, :square]
   expect tendency_of(stack, :square).habit is some(pull) and pull.length().is_near(0.03, 0.001)
 }
@@ -68,11 +61,11 @@ fn Stretching.hand(self, way: F64) -> Hand {
 test "any true ellipse loses all of its points to the oval, and gives no other fault a vote" (
   stretching: Stretching,
 ) {
-  edge = judge(stretching.hand(each(1.0, -1.0)).stroke()).edge
-  (parts, score) = (split(edge), score_of(edge))
+  ellipse = Attempt.by(stretching.hand(each(1.0, -1.0)))
+  parts = ellipse.parts()
   expect tally([parts])[1..] == [0, 0, 0, 0]
-  expect costs_of(parts, score) == [100 - score, 0, 0, 0, 0]
-  for i, error in parts.errors_of(:oval) { expect error.is_near(edge.errors[i], 0.0005) }
+  expect ellipse.costs() == [100 - ellipse.score(), 0, 0, 0, 0]
+  for i, error in parts.errors_of(:oval) { expect error.is_near(ellipse.edge.errors[i], 0.0005) }
 }
 
 test "four lumps on any ellipse are found as they were drawn" (
@@ -110,15 +103,15 @@ test "a fault votes once it typically strays by 0.5%" {
 }
 
 test "a spiral that strays by only 0.3% is no habit" {
-  stack = stack_of(List.filled(8, Hand { drift: 0.018 }))
+  stack = Attempt.by(Hand { drift: 0.018 }).stack()
   expect size_of(stack[0].spiral) < 0.0035 and habits_in(stack) == []
 }
 
 test "the habitual shape of eight identical spirals is that spiral" {
-  edge = judge(Hand { drift: 0.15 }.stroke()).edge
-  stack = List.filled(8, split(edge))
+  spiral = Attempt.by(Hand { drift: 0.15 })
+  stack = spiral.stack()
   shape = habitual_errors([tendency_of(stack, :spiral)], usual_course(stack))
-  for i, error in edge.errors { expect shape[i].is_near(error, 0.005) }
+  for i, error in spiral.edge.errors { expect shape[i].is_near(error, 0.005) }
 }
 
 test "a hand that repeats itself is shown each fault that its rotis have, unless that's faint" (
@@ -126,10 +119,9 @@ test "a hand that repeats itself is shown each fault that its rotis have, unless
 ) {
   // This leaves no gap, which is never a habit.
   hand = Hand { ..quirks.hand(), sweep: if quirks.is_clockwise { 380.0 } else { -380.0 } }
-  parts = split(judge(hand.stroke()).edge)
-  stack = List.filled(8, parts)
+  stack = Attempt.by(hand).stack()
   for part in [Part.oval, Part.triangle, Part.square, Part.spiral] {
-    drawn = parts.errors_of(part)
+    drawn = stack[0].errors_of(part)
     shown = habitual_errors([tendency_of(stack, part)], usual_course(stack))
     is_faint = size_of(drawn) < 0.00495
     for i, error in drawn {
@@ -203,28 +195,22 @@ test "a spiral is a habit only if it keeps winding the same way" {
 }
 
 test "a tremor is never a habit, and nor is a gap" {
-  expect habits_in(stack_of(List.filled(8, each(wavy(9, 0.04), Hand { sweep: 334.0 })))) == []
+  expect Attempt.by(each(wavy(9, 0.04), Hand { sweep: 334.0 })).habits() == []
 }
 
-// What eight tries like this one score, what each fault costs them, and their habits.
-pub fn eight_like(stroke: [Spot]) -> (Int, List<Int>, List<Part>) {
-  edge = judge(stroke).edge
-  (parts, score) = (split(edge), score_of(edge))
-  (score, costs_of(parts, score), habits_in(List.filled(8, parts)))
-}
-
-fn stopping_short(hand: Hand) -> List<Spot> { Hand { ..hand, sweep: 340.0, steps: 300 }.stroke() }
+fn stopping_short(hand: Hand) -> Attempt { Attempt.by(Hand { ..hand, sweep: 340.0 }.finely()) }
 
 test "five lumps that stop short are a tremor, and no habit" {
-  (score, costs, habits) = eight_like(stopping_short(wavy(5, 0.04, toward: each(-90.0, -81.0))))
-  expect habits == [] and score == 86 and costs[Int(Part.tremor)] >= 11
+  shaky = stopping_short(wavy(5, 0.04, toward: each(-90.0, -81.0)))
+  expect shaky.habits() == [] and shaky.score() == 86 and shaky.costs()[Int(Part.tremor)] >= 11
 }
 
 test "a true spiral or triangle that stops short is that habit, and no other" {
-  spiral = stopping_short(Hand { drift: 0.1 })
-  expect eight_like(spiral) == (92, [0, 0, 0, 8, 0], [:spiral])
-  expect 0.08 <= split(judge(spiral).edge).drift <= 0.11
-  expect eight_like(stopping_short(lumpy(0.06))) == (79, [0, 21, 0, 0, 0], [:triangle])
+  (spiral, triangle) = (stopping_short(Hand { drift: 0.1 }), stopping_short(lumpy(0.06)))
+  expect spiral.score() == 92 and spiral.costs() == [0, 0, 0, 8, 0] and spiral.habits() == [:spiral]
+  expect 0.08 <= spiral.parts().drift <= 0.11
+  expect triangle.score() == 79 and triangle.costs() == [0, 21, 0, 0, 0]
+  expect triangle.habits() == [:triangle]
 }
 
 type Shakes = Int where 5 <= it <= 8
@@ -239,8 +225,8 @@ test "wherever a shaky loop stops, it's mostly a tremor, and no fault gets a vot
 ) {
   shake = wavy(crests, 0.02 + 0.0002 * F64(height), toward: F64(toward))
   sweep = F64(360 - gap) * if is_clockwise { 1.0 } else { -1.0 }
-  (score, costs, habits) = eight_like(Hand { ..shake, sweep, steps: 300 }.stroke())
-  expect habits == [] and 4 * costs[Int(Part.tremor)] >= 3 * (100 - score)
+  shaky = Attempt.by(Hand { ..shake, sweep }.finely())
+  expect shaky.habits() == [] and 4 * shaky.costs()[Int(Part.tremor)] >= 3 * (100 - shaky.score())
 }
 
 // Ripples of five to twelve crests at random, which together typically stray by 1%.
@@ -255,8 +241,8 @@ test "beside a gap, an ordinary shake seldom makes a spiral, and seldom hides on
   (drift, fewest, most) = each((0.0, 0, 3), (0.1, 90, 100), (-0.1, 90, 100))
   var rng = random.new(7), votes = 0
   for _ in 0..100 {
-    edge = judge(stopping_short(Hand { waves: ordinary_shake(edit rng), drift })).edge
-    votes += tendency_of([split(edge)], :spiral).votes
+    parts = stopping_short(Hand { waves: ordinary_shake(edit rng), drift }).parts()
+    votes += tendency_of([parts], :spiral).votes
   }
 
   expect fewest <= votes <= most
@@ -324,7 +310,7 @@ test "the usual course goes the way that most tries do" {
 
 // The score of a hand that has had eight tries, and now adds its habit to the guide.
 fn guided_score(hand: Hand) -> Int {
-  stack = List.filled(8, split(judge(hand.stroke()).edge))
+  stack = Attempt.by(hand).stack()
   course = usual_course(stack)
   guide = guide_errors(Part.all.map(part => tendency_of(stack, part)), course, Strengths {})
   guided = List.filled_by(sample_count, i => {
@@ -332,12 +318,12 @@ fn guided_score(hand: Hand) -> Int {
     spot_at(hand.point_at(travel_to(i) / math.tau) + aim)
   })
 
-  score_of(judge(guided).edge)
+  Attempt(guided).score()
 }
 
 test "a hand that aims for the guide, and keeps its habit, draws a circle" {
   hand = Hand { ..clumsy(), waves: clumsy().waves[..3], sweep: each(360.0, -360.0) }
-  expect score_of(judge(hand.stroke()).edge) <= 80 and guided_score(hand) >= 98
+  expect Attempt.by(hand).score() <= 80 and guided_score(hand) >= 98
 }
 
 test "the guide cancels any true ellipse" (stretching: Stretching) {
@@ -347,7 +333,7 @@ test "the guide cancels any true ellipse" (stretching: Stretching) {
 
 test "the guide cancels a spiral that winds either way" {
   hand = Hand { drift: each(0.15, -0.15), sweep: each(360.0, -360.0) }
-  expect score_of(judge(hand.stroke()).edge) <= 87 and guided_score(hand) >= 98
+  expect Attempt.by(hand).score() <= 87 and guided_score(hand) >= 98
 }
 
 test "the guide cancels any mixture of habits" (quirks: Quirks) {
@@ -364,7 +350,7 @@ test "the guide cancels any mixture of habits" (quirks: Quirks) {
 }
 
 fn guide_for(hand: Hand, strengths: Strengths) -> List<F64> {
-  stack = List.filled(8, split(judge(hand.stroke()).edge))
+  stack = Attempt.by(hand).stack()
   guide_errors(Part.all.map(part => tendency_of(stack, part)), usual_course(stack), strengths)
 }
 

@@ -47,6 +47,9 @@ pub fn Hand.stroke(self) -> List<Spot> {
   @points().map(point => spot_at(nearest_pixel(point, @pixel)))
 }
 
+// The same hand, on a pointer that reports a few hundred spots.
+pub fn Hand.finely(self) -> Hand { Hand { ..self, steps: 300 } }
+
 pub fn nearest_pixel(point: Point, pixel: F64) -> Point {
   Point { x: (point.x / pixel).round(), y: (point.y / pixel).round() } * pixel
 }

@@ -1,11 +1,11 @@
+import ./attempt { Attempt }
 import ./cook { add_freehand, add_guided, kitchen_of, saved_before_rounds, saved_before_shakes }
 import ./habit { tendency_of }
 import ./hand { Hand, Wave, lumpy, wavy }
-import ./judge { judge }
 import ./report { Outcome, Verdict }
 
 // Ovals of 2%, 4% and 10% score 93, 86 and 65.
-fn oval(height: F64) -> Edge { judge(wavy(2, height).stroke()).edge }
+fn oval(height: F64) -> Edge { Attempt.by(wavy(2, height)).edge }
 
 test "a full stack drops its oldest roti, but not the best score" {
   var kitchen = Kitchen()

@@ -1,11 +1,11 @@
 import json
+import ./attempt { Attempt }
 import ./cook { add_freehand, add_guided, kitchen_of }
 import ./hand { Hand, lumpy }
-import ./judge { judge }
 
 fn add_one(edit kitchen: Kitchen, hand: Hand, is_guided: Bool) -> Offer? {
   drawn_with = if is_guided { kitchen.guide() } else { none }
-  add_with_offer(edit kitchen, judge(hand.stroke()).edge, drawn_with).1
+  add_with_offer(edit kitchen, Attempt.by(hand).edge, drawn_with).1
 }
 
 test "anywhere in two rounds, any roti but a round's eighth goes without a trace" {

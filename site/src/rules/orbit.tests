@@ -1,5 +1,5 @@
 import math { tau }
-import ./habit { eight_like }
+import ./attempt { Attempt }
 import ./hand { Degrees, Hand, Percent, Tail }
 import ./lap { Refusal }
 import ./point { polar }
@@ -45,10 +45,10 @@ pub fn AnyTail.between(self, low: F64, high: F64, hand: Hand) -> Tail {
 // The stroke has no habit, and scores as the hand's circle does alone. But its two flicks can lean
 // up to 6° into a gap, which then costs less.
 pub fn expect_forgiven(stroke: [Spot], hand: Hand) {
-  (score, _, habits) = eight_like(stroke)
+  flicked = Attempt(stroke)
   longer = Hand { ..hand, sweep: hand.sweep + if hand.sweep > 0.0 { 6.0 } else { -6.0 } }
-  expect habits == []
-  expect eight_like(hand.stroke()).0 - 1 <= score <= eight_like(longer.stroke()).0 + 1
+  expect flicked.habits() == []
+  expect Attempt.by(hand).score() - 1 <= flicked.score() <= Attempt.by(longer).score() + 1
 }
 
 test "whatever flicks a true circle has in the 3° at its ends, they cost nothing and make no habit" (
@@ -75,13 +75,13 @@ test "a slight flick at one end doesn't hide a longer one at the other" {
 
 test "a flick of half the radius beside a gap makes no habit" {
   flick = Tail { reach: 0.5, lean: each(2.5, 0.0) }
-  (score, _, habits) = eight_like(Hand { sweep: 335.0, steps: 300 }.with_tails(flick))
-  expect habits == [] and score >= 95
+  flicked = Attempt(Hand { sweep: 335.0, steps: 300 }.with_tails(flick))
+  expect flicked.habits() == [] and flicked.score() >= 95
 }
 
 test "a longer one, to a fifth of the radius from the center, is refused" {
   stroke = Hand { sweep: 340.0, steps: 300 }.with_tails(Tail { reach: 0.2, lean: 2.5 })
-  expect eight_like(stroke) fails Refusal.detour
+  expect Attempt(stroke) fails Refusal.detour
 }
 
 test "a tail in the overlap makes no habit of a circle that has few samples" {

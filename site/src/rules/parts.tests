@@ -1,8 +1,6 @@
-import ./hand { Hand, Quirks, Wave, clumsy, spot_at, wavy }
-import ./judge { judge }
+import ./attempt { Attempt }
+import ./hand { Hand, Quirks, Wave, clumsy, wavy }
 import ./point { polar }
-
-fn parts_of(hand: Hand) -> Parts { split(judge(hand.stroke()).edge) }
 
 fn is_alone(parts: Parts, part: Part, others_under: F64) -> Bool {
   Part.all.all(other => other == part or size_of(parts.errors_of(other)) < others_under)
@@ -16,40 +14,40 @@ test "each lump is found at its height, and taken for nothing else" {
     sweep: each(360.0, -390.0),
   }
 
-  parts = parts_of(if part == :oval { hand.with_true_oval() } else { hand })
+  parts = Attempt.by(if part == :oval { hand.with_true_oval() } else { hand }).parts()
   expect size_of(parts.errors_of(part)).is_near(0.05 / 2.0.sqrt(), 0.0002)
   expect is_alone(parts, part, 0.0002)
 }
 
 test "a lump points the same way on the screen, wherever the stroke starts and whichever way it goes" {
-  parts = parts_of(Hand {
+  parts = Attempt.by(Hand {
     ..wavy(3, 0.05, toward: 20.0),
     start: each(0.0, 200.0),
     sweep: each(360.0, -360.0),
-  })
+  }).parts()
 
   expect (parts.triangle - polar(60.0.to_radians(), 0.05)).length() < 0.0002
 }
 
 test "a spiral isn't taken for lumps" {
   drift = each(0.15, -0.15)
-  parts = parts_of(Hand { drift, sweep: each(360.0, -360.0, 400.0) })
+  parts = Attempt.by(Hand { drift, sweep: each(360.0, -360.0, 400.0) }).parts()
   expect parts.drift.is_near(drift, 0.005) and is_alone(parts, :spiral, 0.002)
 }
 
 test "a gap is a failure to close" {
-  parts = parts_of(Hand { sweep: 334.0 })
+  parts = Attempt.by(Hand { sweep: 334.0 }).parts()
   expect size_of(parts.spiral) > 0.004 and is_alone(parts, :spiral, 0.0005)
 }
 
 test "so is a spiral with a gap" {
-  parts = parts_of(Hand { drift: each(0.15, -0.15), sweep: each(340.0, -340.0) })
+  parts = Attempt.by(Hand { drift: each(0.15, -0.15), sweep: each(340.0, -340.0) }).parts()
   expect is_alone(parts, :spiral, 0.002)
 }
 
 test "an oval doesn't hide a spiral that stops short" {
   hand = Hand { ..wavy(2, 0.1, toward: 120.0), drift: 0.08, sweep: 340.0 }
-  expect parts_of(hand).drift.is_near(0.08 * 340.0 / 360.0, 0.005)
+  expect Attempt.by(hand).parts().drift.is_near(0.08 * 340.0 / 360.0, 0.005)
 }
 
 test "steep lumps at the ends of a spiral aren't taken for a flick" {
@@ -59,17 +57,17 @@ test "steep lumps at the ends of a spiral aren't taken for a flick" {
     Wave { crests: 4, height: 0.0392, toward: 23.0 },
   ]
 
-  expect parts_of(Hand { waves, drift: 0.084, start: 0.0 }).drift.is_near(0.084, 0.005)
+  expect Attempt.by(Hand { waves, drift: 0.084, start: 0.0 }).parts().drift.is_near(0.084, 0.005)
 }
 
 test "a shaky loop that closes has no spiral" {
-  expect size_of(parts_of(wavy(5, 0.04, toward: F64(each(0..6)) * 12.0)).spiral) < 0.0002
+  expect size_of(Attempt.by(wavy(5, 0.04, toward: F64(each(0..6)) * 12.0)).parts().spiral) < 0.0002
 }
 
 test "a flick as the pen lifts isn't taken for a spiral all the way around" {
   var points = Hand {}.points()
   points[120] = Hand { radius: 36_000.0 }.point_at(1.0)
-  edge = judge(points.map(spot_at)).edge
+  edge = Attempt.along(points).edge
   expect split(edge).drift < 0.04
 
   // Nor would it be if the ends were read as missing by the whole flick.
@@ -77,7 +75,7 @@ test "a flick as the pen lifts isn't taken for a spiral all the way around" {
 }
 
 test "a mixture is taken apart" {
-  parts = parts_of(clumsy())
+  parts = Attempt.by(clumsy()).parts()
   expect parts.oval.length().is_near(0.06, 0.004)
   expect parts.triangle.length().is_near(0.03, 0.003)
   expect parts.square.length().is_near(0.015, 0.003)
@@ -96,7 +94,7 @@ test "each fault is found at its true size, whatever the others are and wherever
     sweep: if quirks.is_clockwise { degrees } else { -degrees },
   }
 
-  parts = parts_of(hand.with_true_oval())
+  parts = Attempt.by(hand.with_true_oval()).parts()
 
   // A spiral moves the center that it's measured from, and the cut takes the top off any lump
   // there.
@@ -121,7 +119,7 @@ test "the parts add up to the whole error" (
     toward: F64(i * i),
   })
 
-  edge = judge(Hand { waves, drift: F64(drift) / 500.0, sweep: F64(360 + overrun) }.stroke()).edge
+  edge = Attempt.by(Hand { waves, drift: F64(drift) / 500.0, sweep: F64(360 + overrun) }).edge
   parts = split(edge)
   var rest = copy edge.errors
   for part in Part.all { rest = minus(rest, parts.errors_of(part)) }

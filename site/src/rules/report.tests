@@ -1,14 +1,13 @@
+import ./attempt { Attempt }
 import ./hand { Hand, Wave, wavy }
-import ./judge { judge }
-import ./parts { split }
 
-fn eight(hand: Hand) -> List<Parts> {
-  List.filled(8, split(judge(Hand { ..hand, steps: 300 }.stroke()).edge))
+fn verdicts_by(guided: Hand, freehand: Hand, strengths: Strengths) -> List<Verdict> {
+  verdicts_on(Attempt.by(guided.finely()).stack(), Attempt.by(freehand.finely()).stack(), strengths)
 }
 
 fn verdict_for(freehand: Hand, guided: Hand, before: Strength = 100) -> (Outcome, Int) {
   strengths = Strengths { oval: before, triangle: before, square: before, spiral: before }
-  [verdict] = verdicts_on(eight(guided), eight(freehand), strengths) else panic("one habit")
+  [verdict] = verdicts_by(guided, freehand, strengths) else panic("one habit")
   expect verdict.before == before
   (verdict.outcome, verdict.after)
 }
@@ -38,8 +37,8 @@ test "a spiral is still there if it winds the same way, and overdone if it winds
 
 test "a spiral takes seven votes in a round too" {
   (count, outcome) = each((7, Outcome.still_there), (6, Outcome.no_habit_left))
-  spirals = eight(Hand { drift: 0.1 })
-  round = spirals[..count] + eight(Hand {})[count..]
+  spirals = Attempt.by(Hand { drift: 0.1 }.finely()).stack()
+  round = spirals[..count] + Attempt.by(Hand {}.finely()).stack()[count..]
   expect verdicts_on(round, spirals, Strengths {}).map(verdict => verdict.outcome) == [outcome]
 }
 
@@ -59,7 +58,7 @@ test "strengths stop at 0% and 200%, however large the step" {
 test "each freehand habit has its own verdict and strength, and a new fault has none" {
   freehand = Hand { ..wavy(2, 0.08), drift: 0.1 }
   guided = Hand { waves: [Wave { crests: 2, height: -0.02 }, Wave { crests: 3, height: 0.05 }] }
-  expect verdicts_on(eight(guided), eight(freehand), Strengths { oval: 120, spiral: 35 }) == [
+  expect verdicts_by(guided, freehand, Strengths { oval: 120, spiral: 35 }) == [
     Verdict { part: :oval, outcome: :overdone, before: 120, after: 95 },
     Verdict { part: :spiral, outcome: :no_habit_left, before: 35, after: 35 },
   ]

@@ -1,22 +1,16 @@
 import math
+import ./attempt { Attempt }
 import ./fit { fit_shape }
 import ./hand { Degrees, Hand, Quirks, Wave, clumsy, nearest_pixel, spot_at, wavy }
-import ./judge { judge }
-import ./parts { split }
 import ./point { Point, polar }
 import ./stroke { Spot, shape_of }
 
-fn score(stroke: [Spot]) -> Int { score_of(judge(stroke).edge) }
-
-// The score before it's rounded.
-fn exact_score(stroke: [Spot]) -> F64 { 100.0 - 500.0 * size_of(judge(stroke).edge.errors) }
-
 test "a circle scores 100, and a wave costs five points for each 1% that it typically strays" {
-  expect score(Hand {}.stroke()) == 100
+  expect Attempt.by(Hand {}).score() == 100
 
   // A wave typically strays by its height over √2, which here is 7.07%.
-  expect score(wavy(2, 0.1).stroke()) == 65
-  expect score(wavy(3, 0.3).stroke()) == 0
+  expect Attempt.by(wavy(2, 0.1)).score() == 65
+  expect Attempt.by(wavy(3, 0.3)).score() == 0
 }
 
 expect stray_of(0.02504) == 250 and stray_of(0.02506) == 251
@@ -24,28 +18,28 @@ expect stray_of(0.02504) == 250 and stray_of(0.02506) == 251
 test "position and size don't affect the score" {
   center = each(Point { x: 12_345.0, y: 88_000.0 }, Point { x: -70_000.0, y: 300.0 })
   moved = Hand { ..clumsy(), center, radius: each(10_500.0, 23_456.0, 90_000.0) }
-  expect exact_score(moved.stroke()).is_near(exact_score(clumsy().stroke()), 0.01)
+  expect Attempt.by(moved).exact_score().is_near(Attempt.by(clumsy()).exact_score(), 0.01)
 }
 
 test "the sampling rate doesn't affect the score" {
   hand = each(clumsy(), wavy(2, 0.1), wavy(4, 0.05), Hand { drift: 0.2, sweep: -345.0 })
-  usual = exact_score(hand.stroke())
-  expect exact_score(Hand { ..hand, steps: each(60, 250, 4000) }.stroke()).is_near(usual, 0.1)
-  expect exact_score(Hand { ..hand, steps: each(24, 30) }.stroke()).is_near(usual, 0.5)
+  usual = Attempt.by(hand).exact_score()
+  expect Attempt.by(Hand { ..hand, steps: each(60, 250, 4000) }).exact_score().is_near(usual, 0.1)
+  expect Attempt.by(Hand { ..hand, steps: each(24, 30) }).exact_score().is_near(usual, 0.5)
 }
 
 test "nor does a change of speed, or a rest on the way" {
   hand = clumsy()
   speeding = List.filled_by(201, i => spot_at(hand.point_at((F64(i) / 200.0).powi(3))))
-  expect exact_score(speeding).is_near(exact_score(hand.stroke()), 0.1)
+  expect Attempt(speeding).exact_score().is_near(Attempt.by(hand).exact_score(), 0.1)
   stroke = hand.stroke()
   resting = stroke[..40] + List.filled(500, stroke[40]) + stroke[40..]
-  expect exact_score(resting) == exact_score(stroke)
+  expect Attempt(resting).exact_score() == Attempt(stroke).exact_score()
 }
 
 test "a mouse's whole pixels hardly affect it, even on a small roti" {
   hand = Hand { ..clumsy(), radius: each(11_000.0, 45_000.0), steps: each(60, 2000), pixel: 160.0 }
-  expect exact_score(hand.stroke()).is_near(exact_score(clumsy().stroke()), 0.5)
+  expect Attempt.by(hand).exact_score().is_near(Attempt.by(clumsy()).exact_score(), 0.5)
 }
 
 // These are the limits that README.md gives, in points. They're for the worst hand, so the tests of
@@ -68,17 +62,17 @@ test "few samples, a changing speed and whole pixels stay within their limits to
   radius: Radius,
   board_pixels: BoardPixels,
 ) {
-  truth = exact_score(Hand { ..quirks.hand(), steps: 500, ease: 0.0 }.stroke())
+  truth = Attempt.by(Hand { ..quirks.hand(), steps: 500, ease: 0.0 }).exact_score()
   sparse = Hand { ..quirks.hand(), steps, radius: F64(radius) }
   coarse = Hand { ..sparse, pixel: 100_000.0 / F64(board_pixels) }
-  (unrounded, rounded) = (exact_score(sparse.stroke()), exact_score(coarse.stroke())) catch why {
+  (unrounded, rounded) = (Attempt.by(sparse), Attempt.by(coarse)) catch why {
     // At full speed, so few samples can be more than 40 degrees apart.
     if why == :skipped and steps <= 16 { return }
     fail why
   }
 
-  expect unrounded.is_near(truth, leeway_at(steps))
-  expect rounded.is_near(unrounded, pixel_leeway(coarse))
+  expect unrounded.exact_score().is_near(truth, leeway_at(steps))
+  expect rounded.exact_score().is_near(unrounded.exact_score(), pixel_leeway(coarse))
 }
 
 test "a crest beside a gap is no flick at any rate" {
@@ -90,15 +84,16 @@ test "a crest beside a gap is no flick at any rate" {
   ]
 
   hand = Hand { waves, drift: 0.123, start: 2.0, sweep: -345.0, steps: 500 }
-  expect exact_score(Hand { ..hand, steps: 60 }.stroke()).is_near(exact_score(hand.stroke()), 0.05)
+  (dense, sparse) = (Attempt.by(hand), Attempt.by(Hand { ..hand, steps: 60 }))
+  expect sparse.exact_score().is_near(dense.exact_score(), 0.05)
 }
 
 test "a fast pointer stays within them too, however often it repeats a pixel" (quirks: Quirks) {
-  truth = exact_score(Hand { ..quirks.hand(), ease: 0.0 }.stroke())
+  truth = Attempt.by(Hand { ..quirks.hand(), ease: 0.0 }).exact_score()
   dense = Hand { ..quirks.hand(), steps: 1000, radius: 11_000.0 }
   coarse = Hand { ..dense, pixel: phone_pixel }
-  expect exact_score(dense.stroke()).is_near(truth, leeway_at(1000))
-  expect exact_score(coarse.stroke()).is_near(truth, pixel_leeway(coarse))
+  expect Attempt.by(dense).exact_score().is_near(truth, leeway_at(1000))
+  expect Attempt.by(coarse).exact_score().is_near(truth, pixel_leeway(coarse))
 }
 
 const phone_pixel = 100_000.0 / 358.0
@@ -110,12 +105,12 @@ fn small_clumsy(steps: Int) -> Hand {
 
 test "on a small roti, whole pixels scatter the score, but favor no rate" {
   (steps, typical, worst) = each((15, 1.0, 3.5), (30, 0.7, 2.5), (60, 0.5, 1.5), (500, 0.35, 1.0))
-  truth = exact_score(clumsy().stroke())
+  truth = Attempt.by(clumsy()).exact_score()
 
   // The loop is drawn at 64 places within one pixel.
   misses = List.filled_by(64, place => {
     center = Point { x: F64(place % 8), y: F64(place / 8) } * phone_pixel / 8.0
-    exact_score(Hand { ..small_clumsy(steps), center }.stroke()) - truth
+    Attempt.by(Hand { ..small_clumsy(steps), center }).exact_score() - truth
   })
 
   expect (misses.sum() / 64.0).abs() < 0.35
@@ -138,13 +133,13 @@ test "loops that are eight points apart can reach the page as the very same pixe
   lumpier = List.filled_by(pixels.size, i => pixels[i] + nudges[i])
   expect rounder.map(point => nearest_pixel(point, phone_pixel)) == pixels
   expect lumpier.map(point => nearest_pixel(point, phone_pixel)) == pixels
-  expect score(rounder.map(spot_at)) - score(lumpier.map(spot_at)) >= 8
+  expect Attempt.along(rounder).score() - Attempt.along(lumpier).score() >= 8
 }
 
 test "whole pixels cost a large true circle up to a point, and a small one two to four" {
   hand = Hand { steps: each(15, 60, 500), ease: 1.0, pixel: phone_pixel }
-  expect 96 <= score(Hand { ..hand, radius: 11_000.0 }.stroke()) <= 98
-  expect score(Hand { ..hand, radius: 45_000.0 }.stroke()) >= 99
+  expect 96 <= Attempt.by(Hand { ..hand, radius: 11_000.0 }).score() <= 98
+  expect Attempt.by(Hand { ..hand, radius: 45_000.0 }).score() >= 99
 }
 
 // The pen leaves the loop's end in a straight flick of this many radii, which takes a tenth as long
@@ -160,7 +155,7 @@ fn flicked(hand: Hand, length: F64, lean: F64) -> List<Spot> {
 test "a loop that ends in a flick scores the same when it's moved by part of a pixel" {
   scores = List.filled_by(8, place => {
     center = Point { x: 20.0, y: 7.0 } * F64(place)
-    score(flicked(Hand { center, sweep: 340.0, pixel: 160.0 }, 0.2, 0.0))
+    Attempt(flicked(Hand { center, sweep: 340.0, pixel: 160.0 }, 0.2, 0.0)).score()
   })
 
   expect scores.all(other => (other - scores[0]).abs() <= 1)
@@ -181,7 +176,7 @@ test "however a pen flicks as it lands or lifts, pixels and rates stay within th
   coarse = Hand { ..hand, steps: each(60, 125, 500), pixel: 160.0 }
   scores = [hand, coarse].map(sampled => {
     stroke = flicked(sampled, F64(percent) / 100.0, F64(lean))
-    exact_score(if is_landing { stroke.reversed() } else { stroke })
+    Attempt(if is_landing { stroke.reversed() } else { stroke }).exact_score()
   })
 
   expect scores[1].is_near(scores[0], 2.5)
@@ -199,7 +194,7 @@ fn curled(hand: Hand, turns: Int, size: F64) -> List<Spot> {
 // A large curl is a detour, but only its edge can show that. So this is the score that it would
 // get.
 fn fitted_score(stroke: [Spot]) -> F64 {
-  100.0 - 500.0 * size_of(fit_shape(shape_of(stroke)).edge.errors)
+  Attempt { edge: fit_shape(shape_of(stroke)).edge }.exact_score()
 }
 
 test "a loop with curls in it scores the same at 120 samples as at 1000" {
@@ -239,8 +234,8 @@ test "the blame goes by the square of each fault" {
     Wave { crests: 2, height: 0.08 },
     Wave { crests: 4, height: 0.04, toward: 22.5 },
   ]
-  edge = judge(Hand { waves }.with_true_oval().stroke()).edge
-  expect score_of(edge) == 68 and costs_of(split(edge), 68) == [26, 0, 6, 0, 0]
+  attempt = Attempt.by(Hand { waves }.with_true_oval())
+  expect attempt.score() == 68 and attempt.costs() == [26, 0, 6, 0, 0]
 }
 
 test "points are shared in proportion" {
@@ -252,8 +247,8 @@ test "points are shared in proportion" {
 test "a quick loop with a 10 Hz tremor scores the same at 60 samples a second as at 1000" {
   tremor = Wave { crests: 10, height: 0.02, toward: 5.0 }
   hand = Hand { ..clumsy(), waves: clumsy().waves + [tremor] }
-  slow = exact_score(Hand { ..hand, steps: each(60, 125) }.stroke())
-  expect slow.is_near(exact_score(Hand { ..hand, steps: 1000 }.stroke()), 0.1)
+  slow = Attempt.by(Hand { ..hand, steps: each(60, 125) }).exact_score()
+  expect slow.is_near(Attempt.by(Hand { ..hand, steps: 1000 }).exact_score(), 0.1)
 }
 
 fn polygon(corners: Int) -> List<Spot> {
@@ -265,15 +260,14 @@ fn polygon(corners: Int) -> List<Spot> {
 
 test "a corner that's near one end of a closed square is no flick, and adds nothing to its spiral" {
   (spots, start) = (polygon(4), each(3, 27))
-  edge = judge(spots[start..] + spots[..start + 1]).edge
-  expect split(edge).drift.abs().is_near(0.024, 0.001)
+  square = Attempt(spots[start..] + spots[..start + 1])
+  expect square.parts().drift.abs().is_near(0.024, 0.001)
 }
 
 test "a real ellipse, triangle and square are blamed on their own faults" {
   ellipse = Hand {}.points().map(point => spot_at(Point { x: point.x, y: point.y * 0.7 }))
   (stroke, part) =
     each((ellipse, Part.oval), (polygon(3), Part.triangle), (polygon(4), Part.square))
-  edge = judge(stroke).edge
-  expect score_of(edge) < 50
-  expect 10 * costs_of(split(edge), score_of(edge))[Int(part)] > 8 * (100 - score_of(edge))
+  attempt = Attempt(stroke)
+  expect attempt.score() < 50 and 10 * attempt.costs()[Int(part)] > 8 * (100 - attempt.score())
 }
