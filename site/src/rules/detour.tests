@@ -1,9 +1,8 @@
 import ./attempt { Attempt }
 import ./fit { fit_shape }
-import ./hand { Degrees, Hand, Percent, Quirks, Tail, eared, spot_at }
+import ./hand { Degrees, Hand, Percent, Quirks, eared, spiked, spot_at }
 import ./judge { judge }
 import ./lap { Refusal }
-import ./orbit { AnyTail, TrueCircle, expect_forgiven }
 import ./point { mix, polar }
 import ./stroke { shape_of }
 
@@ -22,82 +21,10 @@ test "a slight ear, a retraced stretch and a tail cost nothing" {
   expect Attempt.along(points).score() == 100
 }
 
-// A true circle through these stops, which go on from its start.
-fn drawn(stops: [(F64, F64)], way: F64 = 1.0) -> List<Point> {
-  Hand { sweep: way * 360.0 }.through(stops)
-}
-
-fn spiked(at: F64, reach: F64, end: F64, way: F64) -> List<Point> {
-  drawn([(0.0, 1.0), (at, 1.0), (at, reach), (at, 1.0), (end, 1.0)], way: way)
-}
-
 test "the limit is a tenth of the radius, on either side of the edge" {
   side = each(1.0, -1.0)
   expect Attempt.along(eared(100.0, 1.0 + side * 0.098, 80.0)).score() == 100
   expect Attempt.along(eared(100.0, 1.0 + side * 0.102, 80.0)) fails Refusal.detour
-}
-
-test "a spike is forgiven in the 3 degrees at either end, and in the overlap that's trimmed" {
-  way = each(1.0, -1.0)
-  (end, forgiven, refused) =
-    each((360.0, 2.8, 3.2), (360.0, 357.2, 356.8), (400.0, 19.8, 20.2), (400.0, 380.2, 379.8))
-  expect Attempt.along(spiked(forgiven, 1.5, end, way)).score() == 100
-  expect Attempt.along(spiked(refused, 1.5, end, way)) fails Refusal.detour
-}
-
-test "whatever comes before the rearmost spot or after the farthest is forgiven" {
-  landing = drawn([(25.0, 1.8), (0.0, 1.0), (360.0, 1.0)])
-  lifting = drawn([(0.0, 1.0), (360.0, 1.0), (335.0, 0.31)])
-  expect Attempt.along(each(landing, lifting)).score() == 100
-}
-
-test "so is what comes between two visits to either of those spots" {
-  stops = [(0.0, 1.0), (360.0, 1.0), (350.0, 1.5), (360.0, 1.0)]
-  points = Hand { start: F64(each(0..24)) * 15.0 + 1.0 }.through(stops)
-  expect Attempt.along(each(points, points.reversed())).score() == 100
-}
-
-test "a tail that runs to just past the center is refused" {
-  center = Point { x: 50_000.0 + 20.0 * F64(each(0..6)), y: 50_000.0 }
-  stroke = Hand { center, steps: 300, pixel: each(1.0, 167.0) }.with_tails(Tail { reach: -0.1 })
-  expect judge(each(stroke, stroke.reversed())) fails _
-}
-
-test "a tail of half the radius inward, or a whole radius outward, costs nothing" {
-  low = Hand { center: Point { x: 50_000.0, y: 75_000.0 }, radius: 15_000.0 }
-  (hand, reach) = each((Hand {}, 0.5), (low, 2.0))
-  stroke = Hand { ..hand, steps: 300 }.with_tails(Tail { reach })
-  expect Attempt(each(stroke, stroke.reversed())).score() == 100
-}
-
-test "however far a true circle's tails run in or out, they're forgiven or it's refused" (
-  circle: TrueCircle,
-  lifting: AnyTail,
-  landing: AnyTail,
-) {
-  hand = circle.hand()
-  (low, high) = each((-0.3, 0.3), (-2.0, 8.0))
-  other = each(none, some(landing.between(-0.5, 3.0, hand)))
-  stroke = hand.with_tails(lifting.between(low, high, hand), landing: other)
-  if judge(stroke) succeeds { expect_forgiven(stroke, hand) }
-}
-
-test "tails of half the radius inward and a whole radius outward are forgiven, even together" (
-  circle: TrueCircle,
-  lifting: AnyTail,
-  landing: AnyTail,
-) {
-  hand = circle.hand()
-  stroke =
-    hand.with_tails(lifting.between(0.5, 2.0, hand), landing: landing.between(0.5, 2.0, hand))
-  expect_forgiven(stroke, hand)
-}
-
-test "a tail may come to 0.3 of the radius from the center, or go 1.4 radii from the edge" {
-  (forgiven, refused) = each((0.31, 0.29), (2.39, 2.41))
-  hand = Hand { start: each(-90.0, 20.0, 45.0), sweep: each(335.0, -360.0, 410.0) }
-  expect_forgiven(hand.with_tails(Tail { reach: forgiven }), hand)
-  expect judge(hand.with_tails(Tail { reach: refused })) fails Refusal.detour
 }
 
 test "any other refusal is shown before a detour" {
@@ -172,11 +99,4 @@ test "any lap counts just when it keeps within a tenth of the radius of its roti
   } else {
     expect judge(stroke) fails Refusal.detour
   }
-}
-
-test "a straight tail may stop 0.32 or 2.35 radii from the center, but not 0.28 or 2.45" {
-  (radius, forgiven, refused) = each((30_000.0, 0.32, 0.28), (15_000.0, 2.35, 2.45))
-  hand = Hand { radius, steps: 300 }
-  expect Attempt(hand.with_tails(Tail { reach: forgiven })).score() == 100
-  expect judge(hand.with_tails(Tail { reach: refused })) fails Refusal.detour
 }

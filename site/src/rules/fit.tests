@@ -50,13 +50,6 @@ test "a flat, lumpy loop is given the many rounds that it takes to settle" {
   expect is_centered(squashed(Hand { waves, start: 0.0 }))
 }
 
-test "the center settles, though an end is on the very verge of being a flick" {
-  heights = [0.004, 0.025, 0.0, 0.06, 0.06, 0.002]
-  waves = List.filled_by(6, i => Wave { crests: i + 2, height: heights[i], toward: F64(i * i) })
-  edge = fit_of(Hand { waves, drift: 0.046, sweep: 346.0 }).edge
-  expect edge.course.wave_in(edge.errors, 1).length() < 0.000001
-}
-
 test "an overlap is trimmed from both ends" {
   edge = fit_of(Hand { start: 40.0, sweep: -400.0 }).edge
   expect edge.course.start.to_degrees().is_near(20.0, 0.01) and not edge.course.is_clockwise

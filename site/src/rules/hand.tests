@@ -143,7 +143,13 @@ pub fn eared(from: F64, reach: F64, to: F64) -> List<Point> {
   Hand {}.through([(0.0, 1.0), (from, 1.0), (90.0, reach), (to, 1.0), (360.0, 1.0)])
 }
 
-// A straight flick or tail at one end of a loop. Its tip is `reach` times as far from the center as
+// A true circle with a spike at so many degrees. It goes clockwise if `way` is 1, and not if
+// it's -1.
+pub fn spiked(at: F64, reach: F64, end: F64, way: F64) -> List<Point> {
+  Hand { sweep: way * 360.0 }.through([(0.0, 1.0), (at, 1.0), (at, reach), (at, 1.0), (end, 1.0)])
+}
+
+// A straight flick or tail at one end of a loop. It stops `reach` times as far from the center as
 // that end is, and `lean` degrees farther around. A reach below 0 is past the center.
 pub data Tail { reach: F64, lean: F64 = 0.0, steps: Int = 20 }
 
@@ -155,8 +161,17 @@ pub fn Hand.with_tails(self, lifting: Tail, landing: Tail? = none) -> List<Spot>
 
 fn Hand.tail_from(self, end: Point, tail: Tail, way: F64) -> List<Spot> {
   offset = end - @center
-  tip = @center + polar(offset.angle() + way * tail.lean.to_radians(), offset.length() * tail.reach)
+  stop =
+    @center + polar(offset.angle() + way * tail.lean.to_radians(), offset.length() * tail.reach)
   List.filled_by(tail.steps, step => {
-    spot_at(nearest_pixel(end + (tip - end) * F64(step + 1) / F64(tail.steps), @pixel))
+    spot_at(nearest_pixel(end + (stop - end) * F64(step + 1) / F64(tail.steps), @pixel))
+  })
+}
+
+// A regular polygon, with 30 spots to a side. The first is at a corner.
+pub fn polygon(corners: Int) -> List<Spot> {
+  corner = List.filled_by(corners + 1, i => polar(F64(i) / F64(corners) * tau + 0.3, 30_000.0))
+  List.filled_by(corners * 30, step => {
+    spot_at(corner[step / 30] + (corner[step / 30 + 1] - corner[step / 30]) * F64(step % 30) / 30.0)
   })
 }

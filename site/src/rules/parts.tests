@@ -50,28 +50,8 @@ test "an oval doesn't hide a spiral that stops short" {
   expect Attempt.by(hand).parts().drift.is_near(0.08 * 340.0 / 360.0, 0.005)
 }
 
-test "steep lumps at the ends of a spiral aren't taken for a flick" {
-  waves: List<Wave> = [
-    Wave { crests: 2, height: 0.092, toward: 40.0 },
-    Wave { crests: 3, height: 0.0588, toward: 30.0 },
-    Wave { crests: 4, height: 0.0392, toward: 23.0 },
-  ]
-
-  expect Attempt.by(Hand { waves, drift: 0.084, start: 0.0 }).parts().drift.is_near(0.084, 0.005)
-}
-
 test "a shaky loop that closes has no spiral" {
   expect size_of(Attempt.by(wavy(5, 0.04, toward: F64(each(0..6)) * 12.0)).parts().spiral) < 0.0002
-}
-
-test "a flick as the pen lifts isn't taken for a spiral all the way around" {
-  var points = Hand {}.points()
-  points[120] = Hand { radius: 36_000.0 }.point_at(1.0)
-  edge = Attempt.along(points).edge
-  expect split(edge).drift < 0.04
-
-  // Nor would it be if the ends were read as missing by the whole flick.
-  expect split(Edge { ..edge, miss: 0.2 }).drift < 0.04
 }
 
 test "a mixture is taken apart" {

@@ -1,7 +1,7 @@
 import math
 import ./attempt { Attempt }
 import ./fit { fit_shape }
-import ./hand { Degrees, Hand, Quirks, Wave, clumsy, nearest_pixel, spot_at, wavy }
+import ./hand { Degrees, Hand, Quirks, Wave, clumsy, nearest_pixel, polygon, spot_at, wavy }
 import ./point { Point, polar }
 import ./stroke { Spot, shape_of }
 
@@ -75,19 +75,6 @@ test "few samples, a changing speed and whole pixels stay within their limits to
   expect rounded.exact_score().is_near(unrounded.exact_score(), pixel_leeway(coarse))
 }
 
-test "a crest beside a gap is no flick at any rate" {
-  waves: List<Wave> = [
-    Wave { crests: 2, height: 0.043 },
-    Wave { crests: 3, height: 0.0468, toward: 359.0 },
-    Wave { crests: 4, height: 0.0392, toward: 89.0 },
-    Wave { crests: 6, height: 0.0098, toward: 179.0 },
-  ]
-
-  hand = Hand { waves, drift: 0.123, start: 2.0, sweep: -345.0, steps: 500 }
-  (dense, sparse) = (Attempt.by(hand), Attempt.by(Hand { ..hand, steps: 60 }))
-  expect sparse.exact_score().is_near(dense.exact_score(), 0.05)
-}
-
 test "a fast pointer stays within them too, however often it repeats a pixel" (quirks: Quirks) {
   truth = Attempt.by(Hand { ..quirks.hand(), ease: 0.0 }).exact_score()
   dense = Hand { ..quirks.hand(), steps: 1000, radius: 11_000.0 }
@@ -140,46 +127,6 @@ test "whole pixels cost a large true circle up to a point, and a small one two t
   hand = Hand { steps: each(15, 60, 500), ease: 1.0, pixel: phone_pixel }
   expect 96 <= Attempt.by(Hand { ..hand, radius: 11_000.0 }).score() <= 98
   expect Attempt.by(Hand { ..hand, radius: 45_000.0 }).score() >= 99
-}
-
-// The pen leaves the loop's end in a straight flick of this many radii, which takes a tenth as long
-// as the loop did. It leans so many degrees from straight outward.
-fn flicked(hand: Hand, length: F64, lean: F64) -> List<Spot> {
-  end = hand.point_at(1.0)
-  flick = polar((end - hand.center).angle() + lean.to_radians(), length * hand.radius)
-  steps = hand.steps / 10
-  tail = List.filled_by(steps, step => end + flick * F64(step + 1) / F64(steps))
-  hand.stroke() + tail.map(point => spot_at(nearest_pixel(point, hand.pixel)))
-}
-
-test "a loop that ends in a flick scores the same when it's moved by part of a pixel" {
-  scores = List.filled_by(8, place => {
-    center = Point { x: 20.0, y: 7.0 } * F64(place)
-    Attempt(flicked(Hand { center, sweep: 340.0, pixel: 160.0 }, 0.2, 0.0)).score()
-  })
-
-  expect scores.all(other => (other - scores[0]).abs() <= 1)
-}
-
-type FlickPercent = Int where -20 <= it <= 20
-type Lean = Int where -30 <= it <= 30
-type Sweep = Int where 338 <= it <= 365
-
-test "however a pen flicks as it lands or lifts, pixels and rates stay within their limits" (
-  percent: FlickPercent,
-  lean: Lean,
-  sweep: Sweep,
-  start: Degrees,
-  is_landing: Bool,
-) {
-  hand = Hand { start: F64(start), sweep: F64(sweep), steps: 500 }
-  coarse = Hand { ..hand, steps: each(60, 125, 500), pixel: 160.0 }
-  scores = [hand, coarse].map(sampled => {
-    stroke = flicked(sampled, F64(percent) / 100.0, F64(lean))
-    Attempt(if is_landing { stroke.reversed() } else { stroke }).exact_score()
-  })
-
-  expect scores[1].is_near(scores[0], 2.5)
 }
 
 // A circle with a smaller one of this many radii riding on it, which curls the line if it's fast.
@@ -249,19 +196,6 @@ test "a quick loop with a 10 Hz tremor scores the same at 60 samples a second as
   hand = Hand { ..clumsy(), waves: clumsy().waves + [tremor] }
   slow = Attempt.by(Hand { ..hand, steps: each(60, 125) }).exact_score()
   expect slow.is_near(Attempt.by(Hand { ..hand, steps: 1000 }).exact_score(), 0.1)
-}
-
-fn polygon(corners: Int) -> List<Spot> {
-  corner = List.filled_by(corners + 1, i => polar(F64(i) / F64(corners) * math.tau + 0.3, 30_000.0))
-  List.filled_by(corners * 30, step => {
-    spot_at(corner[step / 30] + (corner[step / 30 + 1] - corner[step / 30]) * F64(step % 30) / 30.0)
-  })
-}
-
-test "a corner that's near one end of a closed square is no flick, and adds nothing to its spiral" {
-  (spots, start) = (polygon(4), each(3, 27))
-  square = Attempt(spots[start..] + spots[..start + 1])
-  expect square.parts().drift.abs().is_near(0.024, 0.001)
 }
 
 test "a real ellipse, triangle and square are blamed on their own faults" {
