@@ -21,7 +21,7 @@ test "a slight ear, a retraced stretch and a tail cost nothing" {
   expect Attempt.along(points).score() == 100
 }
 
-test "the limit is a tenth of the radius, on either side of the edge" {
+test "a detour begins a tenth of the radius from the edge, on either side of it" {
   side = each(1.0, -1.0)
   expect Attempt.along(eared(100.0, 1.0 + side * 0.098, 80.0)).score() == 100
   expect Attempt.along(eared(100.0, 1.0 + side * 0.102, 80.0)) fails Refusal.detour
@@ -88,8 +88,8 @@ test "any lap counts just when it keeps within a tenth of the radius of its roti
   hand = Hand { ..quirks.hand(), radius: F64(radius) }
   end = hand.sweep.abs()
   leaves = each(F64(place) / 360.0 * end, F64(place) / 18.0, end - F64(place) / 18.0)
-  tip = (leaves + F64(swerves.0), mix(0.6, 1.4, F64(reach) / 100.0))
-  stops = [(0.0, 1.0), (leaves, 1.0), tip, (tip.0 + F64(swerves.1), 1.0), (end, 1.0)]
+  peak = (leaves + F64(swerves.0), mix(0.6, 1.4, F64(reach) / 100.0))
+  stops = [(0.0, 1.0), (leaves, 1.0), peak, (peak.0 + F64(swerves.1), 1.0), (end, 1.0)]
   stroke = hand.through(stops).map(spot_at)
 
   // A large lump can take a stroke past one of the limits of a lap.

@@ -33,7 +33,7 @@ fn is_centered(stroke: [Spot]) -> Bool {
   nudges.all(nudge => points.sum(point => ((point - nudge).length() - 1.0).powi(2)) > best)
 }
 
-test "nor does one fit any believable hand better, even squashed flat" (quirks: Quirks) {
+test "no circle nearby fits any believable hand better, even squashed flat" (quirks: Quirks) {
   expect is_centered(quirks.hand().stroke())
 
   // Squashing would widen a gap or an overlap until the loop didn't count.

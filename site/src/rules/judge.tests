@@ -27,7 +27,7 @@ test "a thin oval isn't made large enough by its length" {
   expect judge(Hand { ..wavy(2, 0.3), radius: 9_000.0 }.stroke()) fails Refusal.too_small
 }
 
-test "it has to go around once, in either direction" {
+test "a stroke has to go around once, in either direction" {
   way = each(1.0, -1.0)
   _ = judge(Hand { ..clumsy(), sweep: way * each(338.0, 360.0, 412.0) }.stroke())
   expect judge(Hand { sweep: way * each(90.0, 180.0, 320.0) }.stroke()) fails Refusal.unfinished
@@ -64,7 +64,7 @@ fn circle_through(stops: [Stop], start: Int, is_clockwise: Bool) -> List<Spot> {
   })
 }
 
-test "a drawn stroke meets each limit to the degree" (start: Degrees, is_clockwise: Bool) {
+test "a drawn stroke meets each limit of a lap to the degree" (start: Degrees, is_clockwise: Bool) {
   (lap, halfway) = (Stop { degrees: 360 }, Stop { degrees: 180 })
   _ = judge(circle_through([Stop { degrees: 420 }], start, is_clockwise))
   expect judge(circle_through([Stop { degrees: 421 }], start, is_clockwise)) fails Refusal.overshot

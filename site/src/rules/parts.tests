@@ -40,7 +40,7 @@ test "a gap is a failure to close" {
   expect size_of(parts.spiral) > 0.004 and is_alone(parts, :spiral, 0.0005)
 }
 
-test "so is a spiral with a gap" {
+test "a spiral with a gap is a failure to close, and nothing else" {
   parts = Attempt.by(Hand { drift: each(0.15, -0.15), sweep: each(340.0, -340.0) }).parts()
   expect is_alone(parts, :spiral, 0.002)
 }

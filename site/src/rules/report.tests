@@ -35,14 +35,14 @@ test "a spiral is still there if it winds the same way, and overdone if it winds
   expect verdict_for(freehand, Hand { drift: 0.02 * way, sweep }) == (:no_habit_left, 100)
 }
 
-test "a spiral takes seven votes in a round too" {
+test "a spiral takes seven votes to be a habit in a round" {
   (count, outcome) = each((7, Outcome.still_there), (6, Outcome.no_habit_left))
   spirals = Attempt.by(Hand { drift: 0.1 }.finely()).stack()
   round = spirals[..count] + Attempt.by(Hand {}.finely()).stack()[count..]
   expect verdicts_on(round, spirals, Strengths {}).map(verdict => verdict.outcome) == [outcome]
 }
 
-test "the step is to the nearest 5, and a half goes up" {
+test "a strength's step is to the nearest 5, and a half goes up" {
   crests = each(2, 3, 4)
   (height, step) = each((0.0298, 35), (0.03, 40), (0.01, 15), (0.05, 65), (0.07, 90), (0.0338, 40))
   freehand = wavy(crests, 0.08)

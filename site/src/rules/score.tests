@@ -28,7 +28,7 @@ test "the sampling rate doesn't affect the score" {
   expect Attempt.by(Hand { ..hand, steps: each(24, 30) }).exact_score().is_near(usual, 0.5)
 }
 
-test "nor does a change of speed, or a rest on the way" {
+test "a change of speed, or a rest on the way, doesn't affect the score" {
   hand = clumsy()
   speeding = List.filled_by(201, i => spot_at(hand.point_at((F64(i) / 200.0).powi(3))))
   expect Attempt(speeding).exact_score().is_near(Attempt.by(hand).exact_score(), 0.1)
@@ -37,7 +37,7 @@ test "nor does a change of speed, or a rest on the way" {
   expect Attempt(resting).exact_score() == Attempt(stroke).exact_score()
 }
 
-test "a mouse's whole pixels hardly affect it, even on a small roti" {
+test "a mouse's whole pixels hardly affect the score, even on a small roti" {
   hand = Hand { ..clumsy(), radius: each(11_000.0, 45_000.0), steps: each(60, 2000), pixel: 160.0 }
   expect Attempt.by(hand).exact_score().is_near(Attempt.by(clumsy()).exact_score(), 0.5)
 }
@@ -75,7 +75,9 @@ test "few samples, a changing speed and whole pixels stay within their limits to
   expect rounded.exact_score().is_near(unrounded.exact_score(), pixel_leeway(coarse))
 }
 
-test "a fast pointer stays within them too, however often it repeats a pixel" (quirks: Quirks) {
+test "a fast pointer's score stays within its limits, however often it repeats a pixel" (
+  quirks: Quirks,
+) {
   truth = Attempt.by(Hand { ..quirks.hand(), ease: 0.0 }).exact_score()
   dense = Hand { ..quirks.hand(), steps: 1000, radius: 11_000.0 }
   coarse = Hand { ..dense, pixel: phone_pixel }

@@ -20,6 +20,6 @@ test "a habit takes six votes from a full stack" {
   expect is_habit(part, 6, 8) and not is_habit(part, 5, 8) and not is_habit(part, 7, 7)
 }
 
-test "a spiral takes seven" {
+test "a spiral habit takes seven votes from a full stack" {
   expect is_habit(:spiral, 7, 8) and not is_habit(:spiral, 6, 8) and not is_habit(:spiral, 7, 7)
 }
