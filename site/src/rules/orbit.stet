@@ -1,10 +1,8 @@
 // A stroke as it's seen from a center. Reading it by angle, and not spot by spot, is what keeps the
 // pointer's sampling rate and the hand's speed out of the score.
 import math { tau }
-import ./edge { sample_count }
+import ./curve { Sighting, line_at, mean_near, sweep_of }
 import ./point { Point, mix, turn_between }
-
-const slice_width = tau / F64(sample_count)
 
 // A tip is the last three degrees at either end of a stroke.
 const tip_length = 3.0.to_radians()
@@ -23,9 +21,6 @@ const wide_gap = 10.0.to_radians()
 
 // Two visits to one pixel have the same angle, but for the rounding of the turns between them.
 const rounding = 1e-9
-
-// `angle` is how far the stroke has come around from its start, in its own direction.
-data Sighting { angle: F64, radius: F64 }
 
 pub type Orbit {
   // This is the direction of the rearmost spot, which isn't the first if the pen hooked backward.
@@ -118,14 +113,6 @@ fn stray(advances: [Sighting], from: F64, run: F64) -> F64 {
   farthest
 }
 
-// Unlike the curve, a straight line between two sightings isn't bent by a flick that comes next.
-fn line_at(advances: [Sighting], angle: F64) -> F64 {
-  next = advances.partition_point(sighting => sighting.angle <= angle)
-  (before, after) = (advances[max(next - 1, 0)], advances[min(next, advances.size - 1)])
-  if before.angle == after.angle { return before.radius }
-  mix(before.radius, after.radius, (angle - before.angle) / (after.angle - before.angle))
-}
-
 // How far each angle has turned from the first, counting whole turns too.
 fn unwound(angles: [F64]) -> List<F64> {
   var turned: List<F64> = [0.0]
@@ -137,7 +124,7 @@ fn unwound(angles: [F64]) -> List<F64> {
 }
 
 // The farthest that the stroke got around.
-pub fn Orbit.sweep(self) -> F64 { @advances[@advances.size - 1].angle }
+pub fn Orbit.sweep(self) -> F64 { sweep_of(@advances) }
 
 // How much is cut from each end, to leave no more than one turn.
 pub fn Orbit.trimmed(self) -> F64 { (@sweep() - min(@sweep(), tau)) / 2.0 }
@@ -174,52 +161,9 @@ pub fn Orbit.ends(self) -> List<Int> {
 // the farthest around. So a tip is read as no steeper than a tall lump.
 pub fn Orbit.radius_at(self, angle: F64) -> F64 {
   short_of_tips = min(max(angle, tip_length), @sweep() - tip_length)
-  radius = @mean_near(short_of_tips)
+  radius = mean_near(@advances, short_of_tips)
   if short_of_tips == angle { return radius }
 
   leeway = radius * steepest_tip * (angle - short_of_tips).abs()
-  @mean_near(angle).clamp(radius - leeway, radius + leeway)
-}
-
-// Each direction stands for a slice of the loop. If it read a single point, a step in the edge
-// could be moved right across it by one pixel.
-fn Orbit.mean_near(self, angle: F64) -> F64 {
-  reach = min(slice_width / 2.0, min(angle, @sweep() - angle))
-  if reach <= 0.0 { return @curve_at(angle) }
-
-  var from = angle - reach, area = 0.0
-  for sighting in @advances[@advances.partition_point(sighting => sighting.angle <= from)..] {
-    to = min(sighting.angle, angle + reach)
-    area += (to - from) * @curve_at((from + to) / 2.0)
-    if to == angle + reach { break }
-    from = to
-  }
-
-  area / (2.0 * reach)
-}
-
-// Joining the spots with straight lines would turn a slow pointer's circle into a polygon, so this
-// joins their radii with a cubic curve.
-fn Orbit.curve_at(self, angle: F64) -> F64 {
-  next = @advances.partition_point(sighting => sighting.angle <= angle)
-  if next == 0 { return @advances[0].radius }
-  if next == @advances.size { return @advances[next - 1].radius }
-
-  (before, after) = (@advances[next - 1], @advances[next])
-  width = after.angle - before.angle
-  share = (angle - before.angle) / width
-  rise = after.radius - before.radius
-  bow = mix(@slope_at(next - 1) * width - rise, rise - @slope_at(next) * width, share)
-  max(0.0, before.radius + rise * share + bow * share * (1.0 - share))
-}
-
-fn Orbit.slope_at(self, index: Int) -> F64 {
-  (before, after) = (@neighbor_of(index, -1), @neighbor_of(index, 1))
-  (after.radius - before.radius) / (after.angle - before.angle)
-}
-
-// At an end or a step, a sighting stands in for its own neighbor.
-fn Orbit.neighbor_of(self, index: Int, side: Int) -> Sighting {
-  own = @advances[index]
-  if @advances.get(index + side) is some(other) and other.angle != own.angle { other } else { own }
+  mean_near(@advances, angle).clamp(radius - leeway, radius + leeway)
 }
