@@ -1,14 +1,14 @@
 // The rule that a stroke keeps to the roti that it's scored as. The edge is read from the stroke's
 // first pass alone, so whatever is drawn while it's turned back would otherwise cost nothing.
+// Its ends may go much farther, as far as the limits that ends.stet gives a tail.
 import ./edge { rim_of, sample_count }
+import ./ends { ends_and_between, longest_tail, nearest_tail }
 import ./fit { Fit, points_of }
 import ./orbit { Orbit }
 import ./point { Point }
 
-// These are fractions of the radius. The last two limit the pen's landing and its lifting.
+// Between its ends, a stroke may go this many radii from the edge.
 const widest_stray = 0.1
-const longest_tail = 1.4
-const nearest_to_center = 0.3
 
 // A side runs from one of the rim's points to the next.
 type Side = Int where 0 <= it < sample_count
@@ -35,17 +35,17 @@ pub fn takes_detour(shape: [(Int, Int)], fitted: Fit) -> Bool {
   (ends, between) = spots_of(shape, fitted)
   not (stay_near(between, rim, widest_stray)
     and stay_near(ends, rim, longest_tail)
-    and ends.all(point => point.length() >= nearest_to_center))
+    and ends.all(point => point.length() >= nearest_tail))
 }
 
-// The spots of the pen's landing and lifting, and those between, in radii from the circle's center.
+// The spots that are in an end, and those between, in radii from the circle's center.
 fn spots_of(shape: [(Int, Int)], fitted: Fit) -> (List<Point>, List<Point>) {
   require not shape.is_empty()
 
   (points, circle) = (points_of(shape), fitted.circle)
-  orbit = Orbit(points, circle.center)
+  (ends, between) = ends_and_between(Orbit(points, circle.center))
   offsets = points.map(point => (point - circle.center) / circle.radius)
-  (orbit.ends().map(i => offsets[i]), orbit.between_ends().map(i => offsets[i]))
+  (ends.map(i => offsets[i]), between.map(i => offsets[i]))
 }
 
 fn stay_near(points: [Point], rim: [Point], limit: F64) -> Bool {

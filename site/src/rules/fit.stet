@@ -1,6 +1,7 @@
 // Finds the circle that best fits a shape, by least squares over evenly spaced directions.
 import math { tau }
 import ./edge { Course, Edge, cut_depth, mean, sample_count, travel_to }
+import ./ends { Tamed, has_hopeless_tail, trimmed_from }
 import ./lap { Refusal, check_lap, is_one_lap }
 import ./orbit { Orbit }
 import ./point { Point, mix }
@@ -13,9 +14,6 @@ const settled = 0.1
 
 // The rough middle only has to be within a few hundredths of the radius.
 const middle_rounds = 5
-
-// A tail that comes within this much of the radius of the center is well past its limit.
-const hopeless_tail = 0.15
 
 pub data Circle { center: Point, radius: F64 }
 pub data Fit { circle: Circle, edge: Edge }
@@ -65,10 +63,9 @@ fn best_center(points: [Point]) -> Point {
     if orbit.sweep() < 0.75 * tau { break }
     outline = outline_of(orbit)
 
-    // A tail this near the center will be refused too. It seems to go far around, so if the fitting
-    // went on, it would pull the center aside until it passed for the edge.
-    too_near = hopeless_tail * mean(outline.radii)
-    if orbit.ends().any(i => (points[i] - center).length() < too_near) { break }
+    // A tail that nearly reaches the center will be refused too. It seems to go far around, so if
+    // the fitting went on, it would pull the center aside until it passed for the edge.
+    if has_hopeless_tail(orbit, points, center, mean(outline.radii)) { break }
     shift = outline.course.wave_in(outline.radii, 1)
     center += shift
     if shift.length() < settled { break }
@@ -110,12 +107,13 @@ fn middle_of_extent(points: [Point]) -> Point {
 // straight across the gap.
 fn outline_of(orbit: Orbit) -> Outline {
   drawn = min(orbit.sweep(), tau)
-  trimmed = orbit.trimmed()
+  trimmed = trimmed_from(orbit)
   gap = tau - drawn
-  (first, last) = (orbit.radius_at(trimmed), orbit.radius_at(trimmed + drawn))
+  tamed = Tamed(orbit)
+  (first, last) = (tamed.radius_at(trimmed), tamed.radius_at(trimmed + drawn))
   radii = List.filled_by(sample_count, sample => {
     travel = travel_to(sample)
-    if travel <= drawn { return orbit.radius_at(trimmed + travel) }
+    if travel <= drawn { return tamed.radius_at(trimmed + travel) }
     mix(last, first, (travel - drawn) / gap) * (1.0 - cut_depth(travel, gap))
   })
 
