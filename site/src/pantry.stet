@@ -1,7 +1,8 @@
 // The player's rotis, which are kept in this browser.
 import storage
 import ./rules/edge { Edge }
-import ./rules/habit { Guide, guide_of, has_any_habit, tendencies_of, usual_course }
+import ./rules/guide { Guide, guide_of }
+import ./rules/habit { has_any_habit, tendencies_of, usual_course }
 import ./rules/kitchen { Kitchen, Roti, parts_of }
 import ./rules/offer { KitchenHasChanged, Offer, add_with_offer }
 

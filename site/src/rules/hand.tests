@@ -175,3 +175,17 @@ pub fn polygon(corners: Int) -> List<Spot> {
     spot_at(corner[step / 30] + (corner[step / 30 + 1] - corner[step / 30]) * F64(step % 30) / 30.0)
   })
 }
+
+// A hand that draws a true ellipse, up to 1.6 times as long as it's wide, and closes it.
+pub data Stretching { length: Percent, tilt: Degrees, start: Degrees, overrun: Percent, ease: Percent }
+
+pub fn Stretching.hand(self, way: F64) -> Hand {
+  Hand {
+    stretch: 1.0 + 0.006 * F64(@length),
+    tilt: F64(@tilt),
+    start: F64(@start),
+    sweep: way * (360.0 + 0.55 * F64(@overrun)),
+    steps: 300,
+    ease: F64(@ease) / 100.0,
+  }
+}

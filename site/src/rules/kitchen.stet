@@ -1,7 +1,8 @@
 // What's kept between visits: the latest rotis, the best score, and what the rounds have found.
 import json { Json }
 import ./edge { Edge }
-import ./habit { Guide, guide_of, has_any_habit, tendencies_of, tendency_of, usual_course }
+import ./guide { Guide, guide_of }
+import ./habit { has_any_habit, tendencies_of, tendency_of, usual_course }
 import ./parts { Part, Parts, split }
 import ./report { Report, strengths_after, strengths_kept, verdicts_on }
 import ./score { Score, score_of }

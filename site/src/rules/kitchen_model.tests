@@ -1,7 +1,7 @@
 // Plays any run of rotis against a plain model of rounds, which has whole numbers and no geometry.
 import json
 import ./edge { Course, Edge }
-import ./habit { Guide }
+import ./guide { Guide }
 import ./kitchen { Kitchen }
 import ./offer { Offer, add_with_offer, may_be_taken_back }
 import ./parts { Part, plus, wave_along }

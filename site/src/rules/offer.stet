@@ -1,6 +1,6 @@
 // The offer to take back the latest roti.
 import ./edge { Edge }
-import ./habit { Guide }
+import ./guide { Guide }
 import ./kitchen { Kitchen, Roti }
 
 // The whole kitchen is remembered, so that nothing the roti changed can be overlooked.

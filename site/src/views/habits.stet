@@ -4,7 +4,8 @@ import ../paint/bread { Loaf }
 import ../paint/griddle { Portrait }
 import ../pantry
 import ../rules/edge { rim_of }
-import ../rules/habit { Tendency, habitual_errors }
+import ../rules/guide { habitual_errors }
+import ../rules/habit { Tendency }
 import ../rules/parts { scaled }
 import ../rules/vote { stack_size, votes_needed }
 import ../words { describe_pull, name_of }
