@@ -2,6 +2,7 @@
 import ./example { example_fit, example_stroke }
 import ./motion { animate }
 import ./pantry
+import ./rules/edge { Edge }
 import ./rules/fit { Circle, Fit }
 import ./rules/judge { judge }
 import ./rules/kitchen { GuideHasChanged, Roti }
@@ -60,8 +61,7 @@ pub fn end_stroke(by: Int, at: Spot) {
     return
   }
 
-  drawn_with = if @is_guided { some(pantry.guide) } else { none }
-  roti = pantry.keep(fitted.edge, drawn_with) catch GuideHasChanged(_) {
+  roti = keep(fitted.edge) catch GuideHasChanged(_) {
     @phase = :waiting
     return
   }
@@ -69,6 +69,12 @@ pub fn end_stroke(by: Int, at: Spot) {
   @phase = :served
   serving.serve(fitted, roti.number)
   serving.bake()
+}
+
+// A stroke whose guide has only just gone mustn't be stacked as freehand.
+fn keep(edge: Edge) -> Roti {
+  if not @is_guided { return pantry.keep(edge, none) }
+  pantry.keep(edge, pantry.guide else fail GuideHasChanged {})
 }
 
 // A stroke that's interrupted is thrown away, and not judged.

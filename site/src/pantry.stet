@@ -1,8 +1,7 @@
 // The player's rotis, which are kept in this browser.
 import storage
 import ./rules/edge { Edge }
-import ./rules/guide { Guide, guide_of }
-import ./rules/habit { has_any_habit, tendencies_of, usual_course }
+import ./rules/guide { Guide, reading_of }
 import ./rules/kitchen { Kitchen, Roti, parts_of }
 import ./rules/offer { KitchenHasChanged, Offer, add_with_offer }
 
@@ -15,13 +14,18 @@ live saved = storage.slot("kitchen", Kitchen(), on.outside_change: @offer = none
 
 pub live contents = @saved.value
 
-live freehand_parts = parts_of(@contents.freehand)
+// These seldom change for a guided roti, and the stack is read again only when they do.
+live freehand = @contents.freehand
+live strengths = @contents.strengths
 
-pub live tendencies = tendencies_of(@freehand_parts)
+live freehand_parts = parts_of(@freehand)
+live reading = reading_of(@freehand_parts, @strengths)
 
-pub live has_habit = has_any_habit(@tendencies)
-pub live course = usual_course(@freehand_parts)
-pub live guide = guide_of(@tendencies, @course, @contents.strengths)
+pub live tendencies = @reading.tendencies
+
+// This is `Kitchen.guide`, which a guided roti has to come with, or `Kitchen.add` refuses it.
+pub live guide = @reading.guide
+pub live has_habit = @guide is not none
 
 pub fn keep(edge: Edge, drawn_with: Guide?) -> Roti {
   (roti, offered) = @saved.change(it => add_with_offer(edit it, edge, drawn_with))

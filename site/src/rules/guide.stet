@@ -1,7 +1,7 @@
 // Adds the habits up to one shape, and bends a guide to cancel it.
 import ./edge { Course, sample_count }
-import ./habit { Tendency, errors_for }
-import ./parts { plus, scaled }
+import ./habit { Tendency, errors_for, has_any_habit, tendencies_of, usual_course }
+import ./parts { Parts, plus, scaled }
 import ./strength { Strengths }
 
 // The guide strays from its circle by at most this much of the radius, and so stays on the board.
@@ -9,6 +9,18 @@ const widest_bend = 0.5
 
 // The line to aim for, as its distance outside a circle at each sample.
 pub data Guide { course: Course, errors: List<F64> }
+
+// What a freehand stack says about the player's hand. It has a guide just if it has a habit.
+pub data Reading { tendencies: List<Tendency>, guide: Guide? }
+
+// This is the only place where a guide is made.
+pub fn reading_of(stack: [Parts], strengths: Strengths) -> Reading {
+  tendencies = tendencies_of(stack)
+  if not has_any_habit(tendencies) { return Reading { tendencies, guide: none } }
+  course = usual_course(stack)
+  guide = Guide { course, errors: guide_errors(tendencies, course, strengths) }
+  Reading { tendencies, guide }
+}
 
 // The habitual shape has every habit in it, and nothing else. Each is whole, unless it's given
 // another strength.
@@ -50,13 +62,9 @@ spec fn habits_at(
   }
 }
 
-pub fn guide_of(tendencies: [Tendency], course: Course, strengths: Strengths) -> Guide {
-  Guide { course, errors: guide_errors(tendencies, course, strengths) }
-}
-
 // The guide goes in wherever the habits go out, and by as much as their strengths say. If any of it
 // would be too wide, the whole of it is shrunk evenly.
-pub fn guide_errors(tendencies: [Tendency], course: Course, strengths: Strengths) -> List<F64> {
+fn guide_errors(tendencies: [Tendency], course: Course, strengths: Strengths) -> List<F64> {
   spec shape = habitual_errors(tendencies, course, strengths)
   spec widest = peak_of(shape)
   claim result.size == sample_count

@@ -1,7 +1,7 @@
 import math
 import ./attempt { Attempt, stack_of }
 import ./edge { travel_to }
-import ./habit { tendency_of, usual_course }
+import ./habit { tendency_of }
 import ./hand { Hand, Quirks, Stretching, Wave, clumsy, spot_at, wavy }
 import ./parts { Part, size_of }
 import ./point { polar }

@@ -177,7 +177,13 @@ pub fn polygon(corners: Int) -> List<Spot> {
 }
 
 // A hand that draws a true ellipse, up to 1.6 times as long as it's wide, and closes it.
-pub data Stretching { length: Percent, tilt: Degrees, start: Degrees, overrun: Percent, ease: Percent }
+pub data Stretching {
+  length: Percent,
+  tilt: Degrees,
+  start: Degrees,
+  overrun: Percent,
+  ease: Percent,
+}
 
 pub fn Stretching.hand(self, way: F64) -> Hand {
   Hand {

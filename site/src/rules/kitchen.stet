@@ -1,8 +1,8 @@
 // What's kept between visits: the latest rotis, the best score, and what the rounds have found.
 import json { Json }
 import ./edge { Edge }
-import ./guide { Guide, guide_of }
-import ./habit { has_any_habit, tendencies_of, tendency_of, usual_course }
+import ./guide { Guide, reading_of }
+import ./habit { tendency_of }
 import ./parts { Part, Parts, split }
 import ./report { Report, strengths_after, strengths_kept, verdicts_on }
 import ./score { Score, score_of }
@@ -49,12 +49,7 @@ pub fn Kitchen.new() -> Kitchen { Kitchen {} }
 pub fn parts_of(stack: [Roti]) -> List<Parts> { stack.map(roti => split(roti.edge)) }
 
 // There's a guide for as long as there's a habit.
-pub fn Kitchen.guide(self) -> Guide? {
-  stack = parts_of(@freehand)
-  tendencies = tendencies_of(stack)
-  if not has_any_habit(tendencies) { return none }
-  guide_of(tendencies, usual_course(stack), @strengths)
-}
+pub fn Kitchen.guide(self) -> Guide? { reading_of(parts_of(@freehand), @strengths).guide }
 
 // The number of the round that's being played, or will be next.
 pub fn Kitchen.round(self) -> Size { (@reports.last()?.round else 0) + 1 }
@@ -68,7 +63,8 @@ pub fn Kitchen.round_just_over(self) -> Size? {
 pub data GuideHasChanged {}
 
 // `drawn_with` is the guide that the player saw, or none for a freehand roti. Another tab may have
-// changed the guide since.
+// changed the guide since, so this fails unless it's exactly equal to the kitchen's own, at every
+// sample. It therefore has to come from `reading_of` too, and can't be worked out another way.
 pub fn Kitchen.add(edit self, edge: Edge, drawn_with: Guide?) -> Roti {
   claim fails == (drawn_with is not none and drawn_with != (old self).guide())
   claim if fails { identical(self, old self) }

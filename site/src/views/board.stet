@@ -105,10 +105,10 @@ view Surface() {
       role="img"
       aria-label="The board"
     />
-    if game.is_guided {
+    if game.is_guided and pantry.guide is some(guide) {
       <Painting
         id="guide"
-        picture={:guide(rim_of(pantry.guide.course, pantry.guide.errors), game.middle)}
+        picture={:guide(rim_of(guide.course, guide.errors), game.middle)}
         pixels={board_pixels}
         role="img"
         aria-label="The bent guide"

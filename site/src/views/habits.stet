@@ -3,7 +3,7 @@ import ../game
 import ../paint/bread { Loaf }
 import ../paint/griddle { Portrait }
 import ../pantry
-import ../rules/edge { rim_of }
+import ../rules/edge { Course, rim_of }
 import ../rules/guide { habitual_errors }
 import ../rules/habit { Tendency }
 import ../rules/parts { scaled }
@@ -20,16 +20,12 @@ live portrait = Portrait {
   tries: pantry.contents.freehand.map(
     roti => rim_of(roti.edge.course, scaled(roti.edge.errors, exaggeration))
   ),
-  habit: if pantry.has_habit { some(@habitual_loaf) } else { none },
+  habit: pantry.guide.map(guide => habitual_loaf(pantry.tendencies, guide.course)),
 }
 
-live habitual_loaf = Loaf {
-  bread: :roti,
-  rim: rim_of(
-    pantry.course,
-    scaled(habitual_errors(pantry.tendencies, pantry.course), exaggeration),
-  ),
-  seed: 3,
+fn habitual_loaf(tendencies: [Tendency], course: Course) -> Loaf {
+  errors = scaled(habitual_errors(tendencies, course), exaggeration)
+  Loaf { bread: :roti, rim: rim_of(course, errors), seed: 3 }
 }
 
 live headline = if @tries < stack_size {
@@ -63,11 +59,11 @@ pub view Habits() {
           if pantry.has_habit { "Your habit, doubled" } else { "Wobbles, doubled" }
         </figcaption>
       </figure>
-      if pantry.has_habit {
+      if pantry.guide is some(guide) {
         <figure>
           <Painting
             id="antidote"
-            picture={:small_guide(rim_of(pantry.course, scaled(pantry.guide.errors, exaggeration)))}
+            picture={:small_guide(rim_of(guide.course, scaled(guide.errors, exaggeration)))}
             pixels={280}
             aria-hidden="true"
           />
