@@ -42,9 +42,9 @@ pub fn takes_detour(shape: [(Int, Int)], fitted: Fit) -> Bool {
 fn spots_of(shape: [(Int, Int)], fitted: Fit) -> (List<Point>, List<Point>) {
   require not shape.is_empty()
 
-  (points, circle) = (points_of(shape), fitted.circle)
-  (ends, between) = ends_and_between(Orbit(points, circle.center))
-  offsets = points.map(point => (point - circle.center) / circle.radius)
+  orbit = Orbit(points_of(shape), fitted.circle.center)
+  (ends, between) = ends_and_between(orbit)
+  offsets = orbit.offsets.map(offset => offset / fitted.circle.radius)
   (ends.map(i => offsets[i]), between.map(i => offsets[i]))
 }
 

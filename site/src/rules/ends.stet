@@ -12,7 +12,7 @@
 import math { tau }
 import ./curve { Sighting, line_at, mean_near, sweep_of }
 import ./orbit { Orbit }
-import ./point { Point, mix }
+import ./point { mix }
 
 const tip_length = 3.0.to_radians()
 
@@ -36,7 +36,7 @@ pub const nearest_tail = 0.3
 const hopeless_tail = nearest_tail / 2.0
 
 // How much is cut from each end, to leave no more than one turn.
-pub fn trimmed_from(orbit: Orbit) -> F64 { (orbit.sweep() - min(orbit.sweep(), tau)) / 2.0 }
+pub fn trimmed_from(orbit: Orbit) -> F64 { (orbit.sweep - min(orbit.sweep, tau)) / 2.0 }
 
 // The places of the spots that are in an end, and of those that are between the ends.
 pub fn ends_and_between(orbit: Orbit) -> (List<Int>, List<Int>) {
@@ -52,17 +52,16 @@ pub fn ends_and_between(orbit: Orbit) -> (List<Int>, List<Int>) {
   (ends, between)
 }
 
-// `orbit` is these points as they're seen from this center.
-pub fn has_hopeless_tail(orbit: Orbit, points: [Point], center: Point, radius: F64) -> Bool {
+pub fn has_hopeless_tail(orbit: Orbit, radius: F64) -> Bool {
   (ends, _) = ends_and_between(orbit)
-  ends.any(i => (points[i] - center).length() < hopeless_tail * radius)
+  ends.any(i => orbit.offsets[i].length() < hopeless_tail * radius)
 }
 
 // A stroke as its edge is read.
 pub type Tamed { advances: List<Sighting> }
 
 pub fn Tamed.new(orbit: Orbit) -> Tamed {
-  var advances = orbit.advances
+  var advances = orbit.advances()
   smooth_out_flicks(edit advances)
   Tamed { advances }
 }

@@ -30,7 +30,7 @@ pub fn fit_shape(shape: [(Int, Int)]) -> Fit {
   points = points_of(shape)
   center = best_center(points)
   orbit = Orbit(points, center)
-  check_lap(orbit.progress)
+  check_lap(orbit.progress())
 
   outline = outline_of(orbit)
   radius = mean(outline.radii)
@@ -45,7 +45,7 @@ pub fn fit_shape(shape: [(Int, Int)]) -> Fit {
 pub spec fn goes_around_once(shape: [(Int, Int)]) -> Bool {
   require not shape.is_empty()
 
-  is_one_lap(Orbit(points_of(shape), best_center(points_of(shape))).progress)
+  is_one_lap(Orbit(points_of(shape), best_center(points_of(shape))).progress())
 }
 
 pub fn points_of(shape: [(Int, Int)]) -> List<Point> {
@@ -60,12 +60,12 @@ fn best_center(points: [Point]) -> Point {
     orbit = Orbit(points, center)
 
     // This is far from a loop, and will be refused.
-    if orbit.sweep() < 0.75 * tau { break }
+    if orbit.sweep < 0.75 * tau { break }
     outline = outline_of(orbit)
 
     // A tail that nearly reaches the center will be refused too. It seems to go far around, so if
     // the fitting went on, it would pull the center aside until it passed for the edge.
-    if has_hopeless_tail(orbit, points, center, mean(outline.radii)) { break }
+    if has_hopeless_tail(orbit, mean(outline.radii)) { break }
     shift = outline.course.wave_in(outline.radii, 1)
     center += shift
     if shift.length() < settled { break }
@@ -106,7 +106,7 @@ fn middle_of_extent(points: [Point]) -> Point {
 // If the stroke overlaps itself, this trims both of its ends alike. If it stops short, this cuts
 // straight across the gap.
 fn outline_of(orbit: Orbit) -> Outline {
-  drawn = min(orbit.sweep(), tau)
+  drawn = min(orbit.sweep, tau)
   trimmed = trimmed_from(orbit)
   gap = tau - drawn
   tamed = Tamed(orbit)
@@ -117,7 +117,7 @@ fn outline_of(orbit: Orbit) -> Outline {
     mix(last, first, (travel - drawn) / gap) * (1.0 - cut_depth(travel, gap))
   })
 
-  untrimmed = Course { start: orbit.start, is_clockwise: orbit.is_clockwise }
+  untrimmed = Course { start: orbit.start(), is_clockwise: orbit.is_clockwise }
   course = Course { ..untrimmed, start: untrimmed.angle_after(trimmed).floor_mod(tau) }
   Outline { course, radii, gap, miss: last - first }
 }

@@ -11,21 +11,17 @@ const rounding = 1e-9
 pub data Extreme { angle: F64, place: Int }
 
 pub type Orbit {
-  // This is the direction that the advances are measured from.
-  pub readonly start: F64,
   pub readonly is_clockwise: Bool,
-  // There's one of these for each spot, in whole degrees from the first.
-  pub readonly progress: List<Int>,
-  // These are the same in radians, and aren't rounded.
+  // Where each spot is from the center, and how far it has come around from the first.
+  pub readonly offsets: List<Point>,
   pub readonly angles: List<F64>,
   // These aren't the first and the last spots if the pen hooked backward.
   pub readonly rearmost: Extreme,
   pub readonly farthest: Extreme,
-  // These are only the spots that went farther around than any before them. Where the stroke turned
-  // back, the edge has a step, which is two sightings at one angle.
-  pub readonly advances: List<Sighting>,
+  // The edge is read from the spot in this place, and goes so far around from there.
+  origin: Int,
+  pub readonly sweep: F64,
 }
-  claim @progress.first() == 0 and not @advances.is_empty()
 
 pub fn Orbit.new(points: [Point], center: Point) -> Orbit {
   require not points.is_empty()
@@ -35,20 +31,10 @@ pub fn Orbit.new(points: [Point], center: Point) -> Orbit {
   is_clockwise = turned[turned.size - 1] >= 0.0
   angles = turned.map(angle => if is_clockwise { angle } else { -angle })
   (rearmost, farthest) = extremes_of(angles)
-  first = past_any_creep(angles, rearmost.place)
-  Orbit {
-    start: offsets[first].angle(),
-    is_clockwise,
-    progress: in_whole_degrees(angles),
-    angles,
-    rearmost,
-    farthest,
-    advances: advances_from(first, angles, offsets),
-  }
+  origin = past_any_creep(angles, rearmost.place)
+  sweep = (angles[origin..].max() else never) - angles[origin]
+  Orbit { is_clockwise, offsets, angles, rearmost, farthest, origin, sweep }
 }
-
-// The farthest that the stroke got around.
-pub fn Orbit.sweep(self) -> F64 { sweep_of(@advances) }
 
 // How far each angle has turned from the first, counting whole turns too.
 fn unwound(angles: [F64]) -> List<F64> {
@@ -58,17 +44,6 @@ fn unwound(angles: [F64]) -> List<F64> {
   }
 
   turned
-}
-
-fn in_whole_degrees(angles: [F64]) -> List<Int> {
-  claim result.first() == 0
-
-  var degrees: List<Int> = [0]
-  for i in 1..angles.size {
-    degrees.push(angles[i].to_degrees().round().to_int_clamped())
-  }
-
-  degrees
 }
 
 // The last visit to the rearmost spot, and the first visit to the farthest.
@@ -92,20 +67,37 @@ fn past_any_creep(angles: [F64], rearmost: Int) -> Int {
   last
 }
 
-fn advances_from(first: Int, angles: [F64], offsets: [Point]) -> List<Sighting> {
+// The direction on the screen that the edge is read from.
+pub fn Orbit.start(self) -> F64 { @offsets[@origin].angle() }
+
+// The angles in whole degrees, which the rule for a lap is stated on.
+pub fn Orbit.progress(self) -> List<Int> {
+  claim result.first() == 0
+
+  var degrees: List<Int> = [0]
+  for i in 1..@angles.size {
+    degrees.push(@angles[i].to_degrees().round().to_int_clamped())
+  }
+
+  degrees
+}
+
+// These are only the spots that went farther around than any before them. Where the stroke turned
+// back, the edge has a step, which is two sightings at one angle.
+pub fn Orbit.advances(self) -> List<Sighting> {
   claim not result.is_empty()
 
-  var advances: List<Sighting> = [Sighting { angle: 0.0, radius: offsets[first].length() }]
-  for i in first + 1..angles.size {
-    (from, to) = (angles[i - 1] - angles[first], angles[i] - angles[first])
+  var advances: List<Sighting> = [Sighting { angle: 0.0, radius: @offsets[@origin].length() }]
+  for i in @origin + 1..@angles.size {
+    (from, to) = (@angles[i - 1] - @angles[@origin], @angles[i] - @angles[@origin])
     reached = sweep_of(advances)
     if to <= reached { continue }
-    radius = offsets[i].length()
+    radius = @offsets[i].length()
 
     // After turning back, the stroke is picked up again just where it was left, and not at
     // whichever spot happens to come next.
     if from < reached {
-      resumed = mix(offsets[i - 1].length(), radius, (reached - from) / (to - from))
+      resumed = mix(@offsets[i - 1].length(), radius, (reached - from) / (to - from))
       advances.push(Sighting { angle: reached, radius: resumed })
     }
 
