@@ -3,11 +3,11 @@ import ./example { example_fit, example_stroke }
 import ./motion { animate }
 import ./pantry
 import ./rules/edge { Edge }
-import ./rules/fit { Circle, Fit }
+import ./rules/fit { Circle }
 import ./rules/judge { judge }
 import ./rules/kitchen { GuideHasChanged, Roti }
 import ./rules/lap { Refusal }
-import ./rules/offer { may_be_taken_back }
+import ./rules/offer { might_have_been_taken_back }
 import ./rules/parts { Part }
 import ./rules/point { Point }
 import ./rules/pointers { Pointers }
@@ -67,7 +67,7 @@ pub fn end_stroke(by: Int, at: Spot) {
   }
 
   @phase = :served
-  serving.serve(fitted, roti.number)
+  serving.serve(:own(roti, fitted.circle))
   serving.bake()
 }
 
@@ -109,14 +109,14 @@ pub action demonstrate() {
   })
 
   @phase = :served
-  serving.serve(example_fit(), none)
+  serving.serve(:example(example_fit()))
   serving.bake()
 }
 
 // Puts one fault on the board, or takes it off again. With no roti served, it's the example's.
 pub fn toggle_spotlight(part: Part) {
   cancel_stroke()
-  if serving.served is none { serving.serve(example_fit(), none) }
+  if serving.served is none { serving.serve(:example(example_fit())) }
   @phase = :served
   serving.shine_on(if serving.spotlight == part { none } else { some(part) })
 }
@@ -124,7 +124,7 @@ pub fn toggle_spotlight(part: Part) {
 pub fn look_back_at(roti: Roti) {
   cancel_stroke()
   @phase = :served
-  serving.serve(Fit { circle: middle, edge: roti.edge }, roti.number)
+  serving.serve(:own(roti, middle))
 }
 
 // This clears the board, so that no stroke is partly guided, and no roti hides the guide.
@@ -161,9 +161,8 @@ var last_seen = pantry.contents
 task drop_roti_when_taken_back {
   restart on pantry.contents
 
-  if serving.number is some(number)
-      and serving.served is some(fit)
-      and may_be_taken_back(number, fit.edge, @last_seen, pantry.contents) {
+  if serving.served is some(:own(roti, _))
+      and might_have_been_taken_back(roti, @last_seen, pantry.contents) {
     serving.clear()
     if @phase == :served { @phase = :waiting }
   }

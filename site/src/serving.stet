@@ -1,16 +1,24 @@
 // The roti that's being looked at, and which of its faults the board is showing.
 import ./motion { animate }
-import ./rules/fit { Fit }
+import ./rules/edge { Edge }
+import ./rules/fit { Circle, Fit }
 import ./rules/kitchen { Roti }
 import ./rules/parts { Part, plus, scaled, split }
 
 const baking_time = 900ms
 const morphing_time = 350ms
 
-pub var served: Fit? = none
+// The example is in no stack. A player's own roti is served on the circle that it's to lie on.
+pub type Dish = example(fit: Fit) | own(roti: Roti, circle: Circle)
 
-// This is none for the example, which is in no stack.
-pub var number: Int? = none
+pub fn Dish.edge(self) -> read Edge {
+  match self {
+    :example(fit) => fit.edge
+    :own(roti, _) => roti.edge
+  }
+}
+
+pub var served: Dish? = none
 pub var doneness = 1.0
 pub var spotlight: Part? = none
 
@@ -18,11 +26,11 @@ pub var spotlight: Part? = none
 var errors_before: List<F64> = []
 var morph = 1.0
 
-pub live parts = @served.map(fit => split(fit.edge))
+pub live parts = @served.map(dish => split(dish.edge()))
 
 live errors_after: List<F64> = match (@served, @parts, @spotlight) {
   (_, some(parts), some(part)) => parts.errors_of(part)
-  (some(fit), _, _) => fit.edge.errors
+  (some(dish), _, _) => dish.edge().errors
   else => []
 }
 
@@ -32,17 +40,16 @@ pub live shown_errors = if @morph == 1.0 {
   plus(scaled(@errors_before, 1.0 - @morph), scaled(@errors_after, @morph))
 }
 
-// Its number isn't enough, since another tab can start over and use that again.
-pub fn is_served(roti: Roti) -> Bool { @number == roti.number and @served?.edge == roti.edge }
+pub fn is_served(roti: Roti) -> Bool { @served is some(:own(shown, _)) and shown.is_same_as(roti) }
 
-pub fn serve(fit: Fit, roti_number: Int?) {
+pub fn serve(dish: Dish) {
   settle()
-  (@served, @number) = (fit, roti_number)
+  @served = dish
 }
 
 pub fn clear() {
   settle()
-  (@served, @number) = (none, none)
+  @served = none
 }
 
 // Goes straight to the whole roti, fully baked.

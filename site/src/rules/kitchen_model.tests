@@ -3,7 +3,7 @@ import json
 import ./edge { Course, Edge }
 import ./guide { Guide }
 import ./kitchen { Kitchen }
-import ./offer { Offer, add_with_offer, may_be_taken_back }
+import ./offer { Offer, add_with_offer, might_have_been_taken_back }
 import ./parts { Part, plus, wave_along }
 import ./point { Point }
 import ./report { Outcome, Verdict }
@@ -178,7 +178,7 @@ test "whatever two tabs take back, it's as if only the other rotis had been draw
   // A third tab may have gone away after any act, while it was showing any roti.
   for seen in glimpses {
     for roti in seen.freehand + seen.guided {
-      is_dropped = may_be_taken_back(roti.number, roti.edge, seen, kitchen)
+      is_dropped = might_have_been_taken_back(roti, seen, kitchen)
       if gone.has(roti.edge) { expect is_dropped }
       if (kitchen.freehand + kitchen.guided).has(roti) { expect not is_dropped }
     }

@@ -45,18 +45,17 @@ pub fn Offer.take_back(self, edit kitchen: Kitchen) {
 
 // Taking back leaves no trace, so a tab can only compare the kitchen that it last saw with the one
 // that it finds, however much happened in between. In doubt, this says yes.
-pub fn may_be_taken_back(number: Int, edge: Edge, was: Kitchen, now: Kitchen) -> Bool {
+pub fn might_have_been_taken_back(roti: Roti, was: Kitchen, now: Kitchen) -> Bool {
   // Nothing up to the end of a report can be taken back.
-  if is_stacked(number, edge, now) or was.round_just_over() is not none { return false }
+  if is_stacked(roti, now) or was.round_just_over() is not none { return false }
 
   // No roti can be taken back while a later one stands.
   latest = roti_numbered(was.made, was) else return false
-  not is_stacked(latest.number, latest.edge, now)
+  not is_stacked(latest, now)
 }
 
-// Its number isn't enough, since the next roti gets that of one that's taken back.
-fn is_stacked(number: Int, edge: Edge, kitchen: Kitchen) -> Bool {
-  roti_numbered(number, kitchen) is some(roti) and roti.edge == edge
+fn is_stacked(roti: Roti, kitchen: Kitchen) -> Bool {
+  roti_numbered(roti.number, kitchen) is some(stacked) and stacked.is_same_as(roti)
 }
 
 fn roti_numbered(number: Int, kitchen: Kitchen) -> read Roti? {

@@ -6,9 +6,8 @@ import ../paint/recipes { bread_for }
 import ../paint/scene { Bake, Scene }
 import ../pantry
 import ../rules/edge { rim_of }
-import ../rules/fit { Fit }
 import ../rules/stroke { Spot, board_width, farthest }
-import ../serving
+import ../serving { Dish }
 import ../words { advice_for, name_of }
 import ./painting { Painting }
 import ./round { Round }
@@ -19,19 +18,19 @@ const board_pixels = 1400
 live scene: Scene = match game.phase {
   :waiting | :taken_back => :bare
   :rolling => :rolling(game.spots)
-  :served => if serving.served is some(fit) { :baking(bake_of(fit)) } else { :bare }
+  :served => if serving.served is some(dish) { :baking(bake_of(dish)) } else { :bare }
   :refused(_) => :spoiled(game.spots)
 }
 
-fn bake_of(fit: Fit) -> Bake {
-  bread = serving.spotlight.map(bread_for) else :roti
-  loaf = Loaf {
-    bread,
-    rim: rim_of(fit.edge.course, serving.shown_errors),
-    seed: serving.number else 0,
+fn bake_of(dish: Dish) -> Bake {
+  (circle, seed) = match dish {
+    :example(fit) => (fit.circle, 0)
+    :own(roti, circle) => (circle, roti.number)
   }
 
-  Bake { loaf, circle: fit.circle, doneness: serving.doneness }
+  bread = serving.spotlight.map(bread_for) else :roti
+  loaf = Loaf { bread, rim: rim_of(dish.edge().course, serving.shown_errors), seed }
+  Bake { loaf, circle, doneness: serving.doneness }
 }
 
 // A pointer that's let go in another window may never be reported.

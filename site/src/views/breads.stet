@@ -35,7 +35,7 @@ fn loaf_of(parts: Parts, part: Part) -> Loaf {
 live example = split(example_fit().edge)
 
 live costs: List<Int>? = match (serving.served, serving.parts) {
-  (some(fit), some(parts)) => costs_of(parts, score_of(fit.edge))
+  (some(dish), some(parts)) => costs_of(parts, score_of(dish.edge()))
   else => none
 }
 
@@ -52,8 +52,8 @@ pub view Breads() {
     </div>
     <p class="diagnosis">
       match (serving.served, serving.parts, @diagnosed) {
-        (some(fit), some(parts), some(part)) => <span>
-          <b>"{name_of(part)}: "</b> "{describe_part(parts, part, fit.edge.gap)}."
+        (some(dish), some(parts), some(part)) => <span>
+          <b>"{name_of(part)}: "</b> "{describe_part(parts, part, dish.edge().gap)}."
         </span>
         else => <span>"These are samples, until you roll your own."</span>
       }

@@ -7,19 +7,19 @@ import ../words { percent, verdict_for }
 
 pub view Verdict() {
   <section class="verdict" aria-label="Score" aria-live="polite" aria-atomic="true">
-    if serving.served is some(fit) {
-      score = score_of(fit.edge)
+    if serving.served is some(dish) {
+      score = score_of(dish.edge())
       <p class="score"><b>"{score}"</b> <small>"out of 100"</small></p>
       <div>
         <h2>
-          if serving.number is none {
+          if dish is :example(_) {
             "That’s an example. Your turn."
           } else {
             {verdict_for(score)}
           }
         </h2>
         <p>
-          "Its edge typically misses the circle by {percent(size_of(fit.edge.errors))} of the radius."
+          "Its edge typically misses the circle by {percent(size_of(dish.edge().errors))} of the radius."
         </p>
       </div>
     } else {
