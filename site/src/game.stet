@@ -127,12 +127,17 @@ pub fn look_back_at(roti: Roti) {
   serving.serve(:own(roti, middle))
 }
 
-// This clears the board, so that no stroke is partly guided, and no roti hides the guide.
-pub fn set_guided(is_on: Bool) {
+// Drops any stroke that's under way, and any roti that's being looked at.
+fn clear_board() {
   cancel_stroke()
   @phase = :waiting
-  @is_guided = is_on
   serving.clear()
+}
+
+// No stroke may be partly guided, and no roti may hide the guide.
+pub fn set_guided(is_on: Bool) {
+  clear_board()
+  @is_guided = is_on
 }
 
 // Another tab can roll the habit away, and then there's no guide to follow.
@@ -151,7 +156,8 @@ task drop_stroke_with_guide {
 
 pub fn take_back() {
   if not pantry.take_back() { return }
-  set_guided(@is_guided and pantry.has_habit)
+  clear_board()
+  if not pantry.has_habit { @is_guided = false }
   @phase = :taken_back
 }
 
@@ -171,6 +177,7 @@ task drop_roti_when_taken_back {
 }
 
 pub fn start_over() {
-  set_guided(false)
+  clear_board()
+  @is_guided = false
   pantry.empty()
 }
