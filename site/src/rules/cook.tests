@@ -23,10 +23,18 @@ pub fn kitchen_of(hand: Hand) -> Kitchen {
   kitchen
 }
 
+// No edge had `allows_for_shake` when either of the saves below was written.
+fn with_old_edges(saved: Str) -> Text {
+  older = saved.replace(`,"allows_for_shake":true`, "")
+  expect not older.contains("allows_for_shake")
+  older
+}
+
 // What the page saved before it had rounds, after eight freehand rotis and five guided ones.
 pub fn saved_before_rounds() -> Text {
   rotis = List.filled_by(13, i => {
-    edge = json.encode(Attempt.by(lumpy(if i < 8 { 0.06 } else { 0.03 }).finely()).edge)
+    hand = lumpy(if i < 8 { 0.06 } else { 0.03 })
+    edge = with_old_edges(json.encode(Attempt.by(hand.finely()).edge))
     `{"number":` + "{i + 1}" + `,"edge":` + edge + `,"is_guided":` + "{i >= 8}}"
   })
 
@@ -36,5 +44,5 @@ pub fn saved_before_rounds() -> Text {
 
 // What the page saved before it allowed for a shake, after eight freehand rotis.
 pub fn saved_before_shakes(hand: Hand) -> Text {
-  json.encode(kitchen_of(hand)).replace(`,"allows_for_shake":true`, "")
+  with_old_edges(json.encode(kitchen_of(hand)))
 }

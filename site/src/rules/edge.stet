@@ -17,8 +17,9 @@ pub data Edge {
   gap: F64,
   // How much farther out the stroke ended than it began, as a fraction of the radius.
   miss: F64,
-  // A roti that was saved without this keeps the spiral that it had. Otherwise the guide could
-  // change in the middle of a saved round.
+  // Whether `split` cuts down a spiral that a shake beside the gap could have faked. This is true
+  // of every new edge. One that was saved without it keeps the whole spiral that it had, or else
+  // the guide could change in the middle of a saved round.
   allows_for_shake: Bool = false,
 }
   where errors.size == sample_count

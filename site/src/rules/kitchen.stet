@@ -16,7 +16,9 @@ pub data Roti { key number: Int, edge: Edge, is_guided: Bool }
 pub Roti is Json
 
 // Its number isn't enough, since that's used again after taking back or starting over.
-pub fn Roti.is_same_as(self, other: Roti) -> Bool { @number == other.number and @edge == other.edge }
+pub fn Roti.is_same_as(self, other: Roti) -> Bool {
+  @number == other.number and @edge == other.edge
+}
 
 type Progress = Int where 0 <= it < stack_size
 

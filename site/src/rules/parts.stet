@@ -98,32 +98,47 @@ fn coil_of(gap: F64) -> List<F64> {
   })
 }
 
-// The drift is the amount of coil that best explains what no lumps can. It's never more than the
-// ends would miss by if they met, so a loop that closes has no spiral, however shaky it is.
+// How much the radius grows in one turn.
 fn drift_in(edge: Edge) -> F64 {
-  errors = minus(edge.errors, cut_of(edge.gap))
-  coil = coil_of(edge.gap)
-  step = without_waves(coil, edge.course, 4)
-  best = math.dot(errors, step) / math.dot(step, step)
-  miss = edge.miss + rise_across_gap(minus(errors, scaled(coil, best)), edge)
-  drift = no_more_than(best, miss)
+  (errors, coil) = (minus(edge.errors, cut_of(edge.gap)), coil_of(edge.gap))
+  estimate = estimated_drift(errors, coil, edge.course)
+  capped = capped_by_miss(estimate, errors, coil, edge)
+  if edge.allows_for_shake { allowing_for_shake(capped, errors, coil, edge) } else { capped }
+}
 
-  // There's no knowing what a shake would have done in a gap, so the ends may miss by that alone.
+// The amount of coil that best explains what no lumps can.
+fn estimated_drift(errors: [F64], coil: [F64], course: Course) -> F64 {
+  amount_of(without_waves(coil, course, 4), errors)
+}
+
+// A drift is never more than the ends would miss by if they met, so a loop that closes has no
+// spiral, however shaky it is.
+fn capped_by_miss(drift: F64, errors: [F64], coil: [F64], edge: Edge) -> F64 {
+  no_more_than(drift, edge.miss + rise_across_gap(minus(errors, scaled(coil, drift)), edge))
+}
+
+// There's no knowing what a shake would have done in a gap, so the ends may miss by that alone.
+fn allowing_for_shake(drift: F64, errors: [F64], coil: [F64], edge: Edge) -> F64 {
   shake = size_of(without_waves(minus(errors, scaled(coil, drift)), edge.course, 4))
   is_in_doubt = drift.abs() < doubt_per_degree * edge.gap.to_degrees() * shake
-  if is_in_doubt and edge.allows_for_shake { borne_out(drift, errors, edge) } else { drift }
+  if is_in_doubt { borne_out(drift, errors, coil, edge.course) } else { drift }
 }
 
 // A true spiral also shows in the waves of two, three and four crests, and a shake doesn't. This is
 // as much of the drift as all three of them show.
-fn borne_out(drift: F64, errors: [F64], edge: Edge) -> F64 {
+fn borne_out(drift: F64, errors: [F64], coil: [F64], course: Course) -> F64 {
   var least = drift
   for crests in 2..=4 {
-    wave = wave_along(edge.course, edge.course.wave_in(coil_of(edge.gap), crests), crests)
-    least = no_more_than(least, math.dot(errors, wave) / math.dot(wave, wave))
+    wave = wave_along(course, course.wave_in(coil, crests), crests)
+    least = no_more_than(least, amount_of(wave, errors))
   }
 
   least
+}
+
+// The multiple of a pattern that best matches some errors.
+fn amount_of(pattern: [F64], errors: [F64]) -> F64 {
+  math.dot(errors, pattern) / math.dot(pattern, pattern)
 }
 
 // This is 0 if the two wind opposite ways.
