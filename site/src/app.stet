@@ -6,9 +6,9 @@ import ./rules/kitchen { Kitchen }
 import ./views/board { Board }
 import ./views/breads { Breads }
 import ./views/habits { Habits }
-import ./views/progress { Progress }
+import ./views/reports { Reports }
+import ./views/scorecard { Scorecard }
 import ./views/stack { Stack }
-import ./views/verdict { Verdict }
 
 // A roti is stacked only when a stroke ends, and with the edge of a stroke that has just counted.
 claim before Kitchen.add(_, edge, _) {
@@ -50,7 +50,7 @@ view Page() {
       }
     </header>
     <Board/>
-    <div class="counter"><Verdict/><Breads/><Stack/><Habits/><Progress/></div>
+    <div class="counter"><Scorecard/><Breads/><Stack/><Habits/><Reports/></div>
     <dialog.ConfirmDialog/>
   </main>
 }

@@ -12,7 +12,7 @@ test "a loop is scored" {
   tab = open_page()
   roll(tab, wavy(2, 0.1))
   expect score(tab) == "65" and tab.is_visible("Fold it, and nobody will know.")
-  expect tab.has_text(css(".verdict"), "by 7.1% of the radius")
+  expect tab.has_text(css(".scorecard"), "by 7.1% of the radius")
 }
 
 test "the roti is baked where it was drawn, and marked where it misses its circle" {
@@ -67,7 +67,7 @@ test "a stroke that doesn't count says why" {
 // All that the page says of the roti that's being looked at, and whatever it marks.
 fn appraisal(tab: BrowserTab) -> List<Text> {
   tab.texts(
-    css(".verdict, .bread, .diagnosis, .costliest, [aria-pressed=true], [aria-current=true]")
+    css(".scorecard, .bread, .diagnosis, .costliest, [aria-pressed=true], [aria-current=true]")
   )
 }
 

@@ -15,7 +15,7 @@ pub table advice_for(refusal: Refusal) -> Str {
   :detour       => "That took a detour. Keep to the edge of your loop."
 }
 
-pub table verdict_for(score: Score) -> Str {
+pub table remark_on(score: Score) -> Str {
   100     => "Perfectly round. Who taught you?"
   95..=99 => "Grandmother has nothing to add."
   90..=94 => "Fit for guests."

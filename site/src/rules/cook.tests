@@ -43,6 +43,4 @@ pub fn saved_before_rounds() -> Text {
 }
 
 // What the page saved before it allowed for a shake, after eight freehand rotis.
-pub fn saved_before_shakes(hand: Hand) -> Text {
-  with_old_edges(json.encode(kitchen_of(hand)))
-}
+pub fn saved_before_shakes(hand: Hand) -> Text { with_old_edges(json.encode(kitchen_of(hand))) }

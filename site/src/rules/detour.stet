@@ -8,7 +8,7 @@ import ./orbit { Orbit }
 import ./point { Point }
 
 // Between its ends, a stroke may go this many radii from the edge.
-const widest_stray = 0.1
+const widest_swerve = 0.1
 
 // A side runs from one of the rim's points to the next.
 type Side = Int where 0 <= it < sample_count
@@ -33,7 +33,7 @@ pub fn takes_detour(shape: [(Int, Int)], fitted: Fit) -> Bool {
 
   rim = rim_of(fitted.edge.course, fitted.edge.errors)
   (ends, between) = spots_of(shape, fitted)
-  not (stay_near(between, rim, widest_stray)
+  not (stay_near(between, rim, widest_swerve)
     and stay_near(ends, rim, longest_tail)
     and ends.all(point => point.length() >= nearest_tail))
 }

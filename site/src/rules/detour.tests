@@ -49,7 +49,7 @@ fn distance_to_line(point: Point, from: Point, to: Point) -> F64 {
 }
 
 // How many radii from the roti's edge a shape gets, apart from its two ends.
-fn worst_stray(shape: [(Int, Int)], fitted: Fit) -> F64 {
+fn worst_swerve(shape: [(Int, Int)], fitted: Fit) -> F64 {
   Fit { circle, edge } = fitted
   points = shape.map(((x, y)) => (Point { x: F64(x), y: F64(y) } - circle.center) / circle.radius)
   rim = List.filled_by(181, i => polar(edge.course.angle_of(i), 1.0 + edge.errors[i % 180]))
@@ -94,7 +94,7 @@ test "any lap counts just when it keeps within a tenth of the radius of its roti
 
   // A large lump can take a stroke past one of the limits of a lap.
   fitted = fit_shape(shape_of(stroke)) catch _ { return }
-  if worst_stray(shape_of(stroke), fitted) <= 0.1 {
+  if worst_swerve(shape_of(stroke), fitted) <= 0.1 {
     expect judge(stroke).edge == fitted.edge
   } else {
     expect judge(stroke) fails Refusal.detour

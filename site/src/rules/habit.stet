@@ -39,7 +39,7 @@ fn lean_of(parts: Parts, part: Part) -> Lean {
   pull = pull_of(parts, part)
   Lean {
     heading: heading_of(pull.angle()),
-    strength: stray_of(size_of(errors_for(part, pull, parts.course))),
+    stray: stray_of(size_of(errors_for(part, pull, parts.course))),
   }
 }
 

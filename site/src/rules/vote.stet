@@ -19,8 +19,8 @@ const widest_spread = 45
 // flat is at 0, and one that stands up is at 180.
 pub type Heading = Int where 0 <= it < 360
 
-// One distortion, in one attempt.
-pub data Lean { heading: Heading, strength: Stray }
+// Which way one distortion points in one attempt, and how far it typically strays.
+pub data Lean { heading: Heading, stray: Stray }
 
 fn degrees_apart(a: Heading, b: Heading) -> Int { min((a - b).abs(), 360 - (a - b).abs()) }
 
@@ -32,9 +32,9 @@ pub fn are_alike(a: Heading, b: Heading) -> Bool { degrees_apart(a, b) <= widest
 
 pub fn Lean.points_toward(self, heading: Heading) -> Bool {
   // The claims spell out their own numbers, so that a slip in a constant can't change them too.
-  claim result == (@strength >= 50 and (@heading - heading + 45).floor_mod(360) <= 90)
+  claim result == (@stray >= 50 and (@heading - heading + 45).floor_mod(360) <= 90)
 
-  @strength >= faintest and are_alike(@heading, heading)
+  @stray >= faintest and are_alike(@heading, heading)
 }
 
 pub fn votes_for(leans: [Lean], heading: Heading) -> Int {
@@ -67,5 +67,5 @@ pub fn is_habit(part: Part, votes: Size, attempts: Size) -> Bool {
 pub proof fn agreeing_leans_pull_together(a: Lean, b: Lean, heading: Heading) {
   require a.points_toward(heading), b.points_toward(heading)
   claim (a.heading - b.heading + 90).floor_mod(360) <= 180
-  claim a.strength > 0 and b.strength > 0
+  claim a.stray > 0 and b.stray > 0
 }

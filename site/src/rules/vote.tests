@@ -1,5 +1,5 @@
-fn leans(headings: [Heading], strength: Stray = 300) -> List<Lean> {
-  headings.map(heading => Lean { heading, strength })
+fn leans(headings: [Heading], stray: Stray = 300) -> List<Lean> {
+  headings.map(heading => Lean { heading, stray })
 }
 
 fn most_votes(all: [Lean]) -> Int { votes_for(all, favorite_heading(all)) }
@@ -10,8 +10,8 @@ test "attempts agree if they fit in a quarter turn, even across zero" {
 }
 
 test "a faint distortion has no vote" {
-  expect most_votes(leans([10, 10, 10], strength: 50)) == 3
-  expect most_votes(leans([10, 10, 10], strength: 49)) == 0
+  expect most_votes(leans([10, 10, 10], stray: 50)) == 3
+  expect most_votes(leans([10, 10, 10], stray: 49)) == 0
   expect most_votes([]) == 0
 }
 

@@ -8,15 +8,15 @@ import ../rules/hand { Hand, Wave, lumpy, wavy }
 
 with test_tabs
 
-fn title_of(tab: BrowserTab) -> Text { tab.texts(css("#habit-title")).join("") }
+fn habit_title(tab: BrowserTab) -> Text { tab.texts(css("#habit-title")).join("") }
 
 test "the habit is named only once the stack is full" {
-  expect title_of(open_page()) == "Roll 8 to meet your habit"
+  expect habit_title(open_page()) == "Roll 8 to meet your habit"
   upright = wavy(2, 0.08, toward: 90.0)
   tab = open_with(List.filled(6, upright) + [wavy(3, 0.05)])
-  expect title_of(tab) == "Roll 1 more to meet your habit" and tab.count(css(".habit")) == 0
+  expect habit_title(tab) == "Roll 1 more to meet your habit" and tab.count(css(".habit")) == 0
   roll(tab, wavy(2, 0.08), steps: 24)
-  expect title_of(tab) == "Your hand has a habit"
+  expect habit_title(tab) == "Your hand has a habit"
   expect tab.texts(css(".tally"))
     == ["6 of 8 alike", "1 of 8 alike", "0 of 8 alike", "0 of 8 alike"]
   expect tab.count(css(".agrees")) == 7 and tab.texts(css(".habit b")) == ["Oval"]
@@ -30,7 +30,8 @@ test "the habit is named only once the stack is full" {
 test "six spirals of eight are no habit, and the page says how many it takes" {
   tab = open_with(List.filled(6, Hand { drift: 0.1 }) + List.filled(2, Hand { drift: -0.1 }))
   expect tab.texts(css(".tally"))[3] == "6 of 8 alike" and tab.count(css(".habit")) == 0
-  expect title_of(tab) == "No habit so far. Keep rolling." and tab.count(css(".habits button")) == 0
+  expect habit_title(tab) == "No habit so far. Keep rolling."
+    and tab.count(css(".habits button")) == 0
   expect tab.has_text(css(".advice"), "in 6 of your last 8 freehand rotis, or 7 for a spiral.")
 }
 
@@ -38,7 +39,7 @@ test "a habit is dropped when too few of the latest rotis have it" {
   tab = open_with(List.filled(7, Hand { drift: 0.1 }) + [Hand { drift: -0.1 }])
   expect tab.texts(css(".how")) == ["winds outward by 10.0%"]
   roll(tab, Hand {}, steps: 12)
-  expect title_of(tab) == "No habit so far. Keep rolling." and tab.count(css(".how")) == 0
+  expect habit_title(tab) == "No habit so far. Keep rolling." and tab.count(css(".how")) == 0
 }
 
 test "the guide is bent against the habit, and starts where the player does" {

@@ -2,7 +2,7 @@
 import ../game
 import ../pantry
 import ../rules/vote { stack_size }
-import ./progress { go_to_newest_report }
+import ./reports { go_to_newest_report }
 
 pub view Round() {
   <p id="round" role="status">

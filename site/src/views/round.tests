@@ -98,7 +98,7 @@ test "the board, the round, the score and the breads fit a laptop's window" {
   tab.resize(1366, 768)
   tab.click("Back to freehand")
   tab.reload()
-  for part in [".board", ".caption", "#round", ".verdict", ".breads"] {
+  for part in [".board", ".caption", "#round", ".scorecard", ".breads"] {
     box = tab.bounding_box(css(part))
     expect box.y >= 0.0 and box.y + box.height <= 768.0
   }

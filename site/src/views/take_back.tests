@@ -101,11 +101,11 @@ test "a roti that ends a round stays, and the next round's first gives back the 
   expect tab.is_visible(button) and not tab.is_visible(reason)
   roll(tab, lumpy(0.03))
   expect not tab.is_visible(button) and tab.is_visible(reason)
-  before = tab.texts(css("#round, .rotis, .figures, .habits, #progress"))
+  before = tab.texts(css("#round, .rotis, .figures, .habits, #reports"))
   roll(tab, Hand {}, steps: 12)
   expect scores(tab) == ["100"]
   tab.click(button)
-  expect tab.texts(css("#round, .rotis, .figures, .habits, #progress")) == before
+  expect tab.texts(css("#round, .rotis, .figures, .habits, #reports")) == before
   expect round_line(tab).ends_with("Round 2 is at 0 of 8.")
 
   // The reason would seem to be about the roti that has just gone, so it waits.

@@ -3,20 +3,16 @@ import ../game
 import ../rules/parts { size_of }
 import ../rules/score { score_of }
 import ../serving
-import ../words { percent, verdict_for }
+import ../words { percent, remark_on }
 
-pub view Verdict() {
-  <section class="verdict" aria-label="Score" aria-live="polite" aria-atomic="true">
+pub view Scorecard() {
+  <section class="scorecard" aria-label="Score" aria-live="polite" aria-atomic="true">
     if serving.served is some(dish) {
       score = score_of(dish.edge())
       <p class="score"><b>"{score}"</b> <small>"out of 100"</small></p>
       <div>
         <h2>
-          if dish is :example(_) {
-            "That’s an example. Your turn."
-          } else {
-            {verdict_for(score)}
-          }
+          if dish is :example(_) { "That’s an example. Your turn." } else { {remark_on(score)} }
         </h2>
         <p>
           "Its edge typically misses the circle by {percent(size_of(dish.edge().errors))} of the radius."

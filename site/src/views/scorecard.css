@@ -1,4 +1,4 @@
-.verdict { display: flex; align-items: center; gap: 1.1rem }
+.scorecard { display: flex; align-items: center; gap: 1.1rem }
 .score { flex: none; width: 6.2rem; text-align: center; color: var(--saffron) }
 .score b {
   display: block;
@@ -12,7 +12,7 @@ h2 { font-size: 1.5rem; line-height: 1.2 }
 h2 + p { margin-top: 0.25rem; color: var(--faded) }
 
 @container (max-width: 28rem) {
-  .verdict { gap: 0.6rem }
+  .scorecard { gap: 0.6rem }
   .score { width: 5rem }
   .score b { font-size: 3rem }
   h2 { font-size: 1.2rem }

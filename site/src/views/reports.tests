@@ -28,7 +28,7 @@ test "a report comes with the eighth roti, and has a verdict for each freehand h
   add_guided(edit kitchen, 7, guided)
   tab = open_kitchen(kitchen)
   tab.click("Try the bent guide")
-  expect tab.count(css("#progress")) == 0
+  expect tab.count(css("#reports")) == 0
   roll(tab, guided)
   expect report_in(tab) == [
     "Round 1 averaged 89, beside 77 freehand",
@@ -79,7 +79,7 @@ test "on a phone, a press under the board goes to the report of the round that's
   expect tab.bounding_box(css(".report")).y > 700.0
   tab.click("Read its report")
   box = tab.bounding_box(css(".report"))
-  expect box.y >= 0.0 and box.y + box.height <= 700.0 and tab.is_focused(css("#progress"))
+  expect box.y >= 0.0 and box.y + box.height <= 700.0 and tab.is_focused(css("#reports"))
   expect report_in(tab)[0] == "Round 2 averaged 100, beside 79 freehand"
 }
 
@@ -102,10 +102,10 @@ test "the last ten reports are kept, until the player starts over" {
   tab.click("Start over")
   expect tab.has_text(css("dialog"), "your rounds, strengths and reports will be gone.")
   tab.click("Eat them all")
-  expect tab.count(css("#progress")) == 0
+  expect tab.count(css("#reports")) == 0
   for _ in 0..8 { roll(tab, lumpy(0.06), steps: 12) }
   tab.click("Try the bent guide")
-  expect round_line(tab) == "Round 1 is at 0 of 8." and tab.count(css("#progress")) == 0
+  expect round_line(tab) == "Round 1 is at 0 of 8." and tab.count(css("#reports")) == 0
   expect tab.texts(css(".strength")) == ["Strength 100%"]
 }
 

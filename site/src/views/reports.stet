@@ -20,20 +20,20 @@ task turn_to_each_new_report {
 
 pub fn go_to_newest_report() {
   @chosen = none
-  Window.focus("progress")
-  Window.scroll_into_view("progress")
+  Window.focus("reports")
+  Window.scroll_into_view("reports")
 }
 
-pub view Progress() {
+pub view Reports() {
   if @shown is some(shown) {
-    <section id="progress" aria-labelledby="progress-title" tabindex="-1">
+    <section id="reports" aria-labelledby="reports-title" tabindex="-1">
       <header>
-        <h2 id="progress-title">"Your rounds"</h2>
+        <h2 id="reports-title">"Your rounds"</h2>
         <small>"Choose a round to read its report."</small>
       </header>
       <Chart reports={@reports}/>
       <tabs.Tabs
-        id="reports"
+        id="report-tabs"
         aria-label="Rounds"
         items={@reports}
         selected={shown}
@@ -41,7 +41,7 @@ pub view Progress() {
       >
         view label(report) { <Figures report={report}/> }
       </tabs.Tabs>
-      <tabs.Panel id="reports"><ReportCard report={shown}/></tabs.Panel>
+      <tabs.Panel id="report-tabs"><ReportCard report={shown}/></tabs.Panel>
     </section>
   }
 }

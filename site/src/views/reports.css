@@ -1,4 +1,4 @@
-#progress {
+#reports {
   display: grid;
   grid-template-columns: minmax(0, 1fr);
   gap: 0.5rem;
@@ -12,8 +12,8 @@ header { display: flex; flex-wrap: wrap; align-items: baseline; justify-content:
 header small { color: var(--faded) }
 h2 { font-size: 1.2rem }
 
-#progress :global([role="tablist"]) { display: flex; gap: 0; margin: 0; overflow: visible }
-#progress :global([role="tab"]) {
+#reports :global([role="tablist"]) { display: flex; gap: 0; margin: 0; overflow: visible }
+#reports :global([role="tab"]) {
   container-type: inline-size;
   flex: 1 1 0;
   flex-direction: column;
@@ -27,7 +27,7 @@ h2 { font-size: 1.2rem }
   line-height: 1.3;
 }
 
-#progress :global([aria-selected="true"]) { background: var(--cloth) }
+#reports :global([aria-selected="true"]) { background: var(--cloth) }
 .number { color: var(--cream) }
 .guided { color: var(--chalk) }
 .freehand { color: var(--faded) }
