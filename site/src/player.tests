@@ -70,6 +70,9 @@ pub fn caption(tab: BrowserTab) -> Text { tab.texts(css(".caption")).join("") }
 
 pub fn round_line(tab: BrowserTab) -> Text { tab.texts(css("#round")).join("") }
 
+// The heading of the report that's showing, and each verdict with its change of strength.
+pub fn report_in(tab: BrowserTab) -> List<Text> { tab.texts(css(".report :is(h3, b, .change)")) }
+
 pub fn color_on_board(tab: BrowserTab, point: Point) -> TestColor {
   scale = pixel_scale(tab)
   tab.color_at(board, point.x * scale, point.y * scale)

@@ -1,5 +1,5 @@
 import test_tabs { BrowserTab, css, role }
-import ../player { open_kitchen, roll, round_line }
+import ../player { open_kitchen, open_page, report_in, roll, round_line }
 import ../rules/cook { add_freehand, add_guided, kitchen_of }
 import ../rules/hand { Hand, lumpy }
 import ../rules/kitchen { Kitchen }
@@ -14,13 +14,22 @@ fn after_rounds(hands: [Hand]) -> Kitchen {
   kitchen
 }
 
-fn report_in(tab: BrowserTab) -> List<Text> { tab.texts(css(".report :is(h3, b, .change)")) }
-
 const first_report: List<Text> = [
   "Round 1 averaged 89, beside 79 freehand",
   "Triangle: Still there",
   "Strength 100% to 150%",
 ]
+
+test "the game in README.md goes from a first roti to a first report" {
+  set_time_limit(120s)
+  tab = open_page()
+  for _ in 0..8 { roll(tab, lumpy(0.06)) }
+  expect tab.is_visible("Your hand has a habit")
+  tab.click("Try the bent guide")
+  for _ in 0..8 { roll(tab, lumpy(0.03)) }
+  tab.click("Read its report")
+  expect report_in(tab) == first_report
+}
 
 test "a report comes with the eighth roti, and has a verdict for each freehand habit" {
   var kitchen = kitchen_of(Hand { ..lumpy(0.06), drift: 0.1 })

@@ -1,8 +1,8 @@
 import json
 import test_tabs { BrowserTab, css, open_tab }
 import ../player {
-  board_reaches, caption, drag_along, figures, open_after, open_kitchen, open_page, open_with, roll,
-  round_line, score, scores,
+  board_reaches, caption, drag_along, figures, open_after, open_kitchen, open_page, open_with,
+  report_in, roll, round_line, score, scores,
 }
 import ../rules/cook { add_freehand, add_guided, kitchen_of }
 import ../rules/hand { Hand, lumpy, wavy }
@@ -67,7 +67,7 @@ test "a guided roti is taken back after a refusal and a look at another, and the
   expect round_line(tab) == "Round 1 is at 3 of 8." and scores(tab) == ["89", "89", "89"]
   expect tab.is_visible(css("#guide")) and score(tab) == "?"
   for _ in 0..5 { roll(tab, lumpy(0.03)) }
-  expect tab.texts(css(".report :is(h3, b, .change)"))
+  expect report_in(tab)
     == ["Round 1 averaged 89, beside 79 freehand", "Triangle: Still there", "Strength 100% to 150%"]
 }
 
