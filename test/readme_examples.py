@@ -1,5 +1,8 @@
 #!/usr/bin/env python3
-"""Pastes README.md's example into a shell, and checks what it prints and that it has time to spare."""
+"""Pastes each of README.md's examples into a shell, and checks its answer and that it has time to spare.
+
+An example is a ```sh block, and its answer is the next indented line, before any heading or other block.
+"""
 import concurrent.futures
 import os
 import pathlib
@@ -8,15 +11,20 @@ import shutil
 import subprocess
 import tempfile
 
-REPORT = '["Round 1 averaged 89, beside 79 freehand", "Triangle: Still there", "Strength 100% to 150%"]'
+EXAMPLE = re.compile(r"^```sh\n([^`]*)^```\n(?:(?!#|```).*\n)*?    (.+)$", re.M)
 
 # What `stet eval` gives a case when there's no --for (stet help eval).
 DEFAULT_SECONDS = 15
 TIME_LIMIT = re.compile(r" --for (\d+)([sm])\b")
 
 
-def example():
-    return re.search(r"^```sh\n(.*?)^```$", pathlib.Path("README.md").read_text("utf-8"), re.M | re.S)[1]
+def examples():
+    """Returns each command, with the answer that README.md promises."""
+    readme = pathlib.Path("README.md").read_text("utf-8")
+    found = EXAMPLE.findall(readme)
+    unchecked = re.findall(r"^ *(?:stet eval|```sh).*", EXAMPLE.sub("", readme), re.M)
+    assert found and not unchecked, f"README.md needs examples that each have an answer: {unchecked}"
+    return found
 
 
 def with_a_fifth_of_its_time(command):
@@ -49,15 +57,15 @@ def main():
         with open(os.environ["SKIP_FILE"], "w") as reason:
             return reason.write("there's no Chromium")
 
-    command = example()
-    tries = {
-        "as it's shown, in a fresh checkout": command,
-        "at the same time, in another checkout": command,
-        "with a fifth of its time": with_a_fifth_of_its_time(command),
-    }
-    with concurrent.futures.ThreadPoolExecutor(len(tries)) as pool:
-        for title, run in zip(tries, pool.map(paste_in_fresh_checkout, tries.values())):
-            check(title, run, REPORT)
+    for command, answer in examples():
+        tries = {
+            "as it's shown, in a fresh checkout": command,
+            "at the same time, in another checkout": command,
+            "with a fifth of its time": with_a_fifth_of_its_time(command),
+        }
+        with concurrent.futures.ThreadPoolExecutor(len(tries)) as pool:
+            for title, run in zip(tries, pool.map(paste_in_fresh_checkout, tries.values())):
+                check(title, run, answer)
 
 
 if __name__ == "__main__":
